@@ -1,0 +1,151 @@
+// Reads a formula by recursive descent, and explains what it can't read.
+import ./names { Names }
+import ./tokens { Kind, Token }
+import ./tree { Expression, Formula, Operator }
+
+// Everything that walks a formula is recursive, so its size is limited to what the stack can hold.
+const max_tokens = 400
+
+// The part of the text that's at fault is from byte `start` up to `end`, and may be empty.
+pub data Mistake { message: Text, start: Size, end: Size }
+
+type Parser { text: Str, tokens: List<Token>, at: Size = 0, names: Names = Names() }
+
+pub fn parse(text: Str) -> Formula fails Mistake {
+  var parser = Parser { text, tokens: tokens.split(text) }
+  if parser.tokens.get(max_tokens) is some(extra) {
+    fail Mistake { message: "This formula is too long.", start: extra.start, end: text.size }
+  }
+
+  result = parser.result_name()
+  expression = parser.sum()
+  if parser.next() is not none { fail parser.unexpected() }
+  if result is some(name) and parser.names.list.has(name) {
+    fail parser.mistake_at(0, "{name} is the result, so it can't be a measurement too.")
+  }
+
+  Formula { result, expression, names: parser.names }
+}
+
+// Lists the measurements even of a formula that has a mistake, so that their fields needn't vanish
+// while it's being typed.
+pub fn measurement_names(text: Str) -> List<Text> {
+  var parser = Parser { text, tokens: tokens.split(text) }, found = Names()
+  _ = parser.result_name()
+  for token in parser.tokens[parser.at..] {
+    if token.kind is :name(name) { _ = found.enter(name) }
+  }
+
+  found.list
+}
+
+fn Parser.result_name(edit self) -> Text? {
+  [Token { kind: :name(name), .. }, Token { kind: :equals, .. }, ..] = @tokens else return none
+  @at = 2
+  name
+}
+
+fn Parser.sum(edit self) -> Expression fails Mistake {
+  var total = @product()
+  while @eat_operator([:add, :subtract]) is some(operator) {
+    total = :binary(operator, total, @product())
+  }
+
+  total
+}
+
+fn Parser.product(edit self) -> Expression fails Mistake {
+  var total = @signed(), last = Operator.multiply
+  loop {
+    if @eat_operator([:multiply, :divide]) is some(operator) {
+      last = operator
+    } else if @next() is not some(:name(_) | :pi | :function(_) | :open) {
+      return total
+    } else if last == :divide {
+      // People disagree on what a / 2b means, and a wrong guess would give a plausible answer.
+      fail @mistake("Is this above the line or below it? Write a / b * c, or a / (b c).")
+    }
+
+    total = :binary(last, total, @signed())
+  }
+}
+
+fn Parser.signed(edit self) -> Expression fails Mistake {
+  if @eat(:operator(:subtract)) { return :negate(@signed()) }
+  base = @atom()
+  if @eat(:operator(:power)) { return :binary(:power, base, @signed()) }
+  some(:superscript(exponent)) = @next() else return base
+  @at += 1
+  :binary(:power, base, :number(exponent))
+}
+
+fn Parser.atom(edit self) -> Expression fails Mistake {
+  if @eat(:open) { return @rest_of_brackets() }
+  if @next() is some(:function(function)) {
+    @at += 1
+    if @eat(:open) { return :call(function, @rest_of_brackets()) }
+    fail @mistake_at(@at - 1, "This needs brackets, as in {function.name}(x).")
+  }
+
+  leaf: Expression = match @next() {
+    some(:number(number)) => :number(number)
+    some(:pi) => :pi
+    some(:name(name)) => @measurement(name)
+    else => fail @unexpected()
+  }
+
+  @at += 1
+  leaf
+}
+
+// m(a + b) is a product, but a longer word that touches a bracket was meant as a function.
+fn Parser.measurement(edit self, name: Str) -> Expression {
+  if name == "log" { fail @mistake("Which logarithm? Write ln, log10 or log2.") }
+  is_word = name.char_count() >= 3 and not name.has('_')
+  if is_word and @text[@tokens[@at].end..].starts_with("(") {
+    fail @mistake("There's no function called {name}. To multiply, put * before the bracket.")
+  }
+
+  :measurement(@names.enter(name))
+}
+
+fn Parser.rest_of_brackets(edit self) -> Expression fails Mistake {
+  opening = @at - 1
+  inside = @sum()
+  if @next() is none { fail @mistake_at(opening, "This bracket is never closed.") }
+  if not @eat(:close) { fail @unexpected() }
+  inside
+}
+
+fn Parser.next(self) -> Kind? { @tokens.get(@at)?.kind }
+
+fn Parser.eat(edit self, kind: Kind) -> Bool {
+  if @next() != kind { return false }
+  @at += 1
+  true
+}
+
+fn Parser.eat_operator(edit self, wanted: [Operator]) -> Operator? {
+  for operator in wanted {
+    if @eat(:operator(operator)) { return operator }
+  }
+
+  none
+}
+
+fn Parser.unexpected(self) -> Mistake {
+  @mistake(match @next() {
+    none => "The formula isn't finished."
+    some(:stray) => "This isn't a number, a name or a sign that a formula can have."
+    some(:equals) => "Only the result's name can come before an equals sign."
+    some(:number(_)) => "Put a sign such as * before this number."
+    else => "Something is missing before this."
+  })
+}
+
+fn Parser.mistake(self, message: Str) -> Mistake { @mistake_at(@at, message) }
+
+fn Parser.mistake_at(self, position: Int, message: Str) -> Mistake {
+  token = @tokens.get(position) else return Mistake { message, start: @text.size, end: @text.size }
+  Mistake { message, start: token.start, end: token.end }
+}
