@@ -1,0 +1,103 @@
+// Works out a formula together with its slope, by the chain rule. Nothing is estimated from a small
+// step, so slopes that should cancel do so exactly.
+import math
+import ./tree { Expression, Function, Operator }
+
+pub table Angles | in_radians: F64 {
+  radians        | 1.0
+  degrees        | math.pi / 180.0
+}
+
+// `slope` is how fast the value changes while each measurement changes at its own slope. `noise` is
+// about how far the computer's own rounding may have moved the value.
+pub data Traced { value: F64, slope: F64 = 0.0, noise: F64 = 0.0 }
+
+pub fn Traced.is_finite(self) -> Bool { @value.is_finite() and @slope.is_finite() }
+
+pub fn evaluate(expression: Expression, inputs: [Traced], angles: Angles) -> Traced {
+  // Every use of a measurement is the same measurement.
+  claim if expression is :measurement(position) { identical(result, inputs[position]) }
+
+  // Anything that's subtracted from itself leaves exactly zero, whichever measurements change.
+  claim if expression is :binary(:subtract, left, right) and identical(left, right) {
+    if evaluate(left, inputs, angles).is_finite() { result.value == 0.0 and result.slope == 0.0 }
+  }
+
+  match expression {
+    :number(value) => Traced { value }
+    :pi => Traced { value: math.pi }
+    :measurement(position) => inputs[position]
+    :negate(inside) => {
+      x = evaluate(inside, inputs, angles)
+      chain(-x.value, x, -1.0)
+    }
+    :binary(operator, left, right) =>
+      combine(operator, evaluate(left, inputs, angles), evaluate(right, inputs, angles))
+    :call(function, inside) => {
+      x = evaluate(inside, inputs, angles)
+      (value, rate) = value_and_rate(function, x.value, angles.in_radians)
+      chain(value, x, rate)
+    }
+  }
+}
+
+fn combine(operator: Operator, left: Traced, right: Traced) -> Traced {
+  claim if operator == :subtract and identical(left, right) and left.is_finite() {
+    result.value == 0.0 and result.slope == 0.0
+  }
+
+  (a, b) = (left.value, right.value)
+  (value, left_rate, right_rate) = match operator {
+    :add => (a + b, 1.0, 1.0)
+    :subtract => (a - b, 1.0, -1.0)
+    :multiply => (a * b, b, a)
+    :divide => (a / b, 1.0 / b, -(a / b) / b)
+    :power => (a.pow(b), scaled(b, a.pow(b - 1.0)), scaled(a.pow(b), a.ln()))
+  }
+
+  (by_left, by_right) = (chain(value, left, left_rate), chain(value, right, right_rate))
+  slope = settled(by_left.slope + by_right.slope, by_left.slope)
+  Traced { value, slope, noise: by_left.noise + by_right.noise }
+}
+
+fn chain(value: F64, inside: Traced, rate: F64) -> Traced {
+  noise = scaled(inside.noise, rate.abs()) + value.abs() * F64.epsilon()
+  Traced { value, slope: scaled(inside.slope, rate), noise }
+}
+
+// `unit` is the size in radians of the unit that angles are in.
+fn value_and_rate(function: Function, x: F64, unit: F64) -> (F64, F64) {
+  match function {
+    :sqrt => (x.sqrt(), 0.5 / x.sqrt())
+    :cbrt => (x.cbrt(), 1.0 / (3.0 * x.cbrt().powi(2)))
+    :exp => (x.exp(), x.exp())
+    :ln => (x.ln(), 1.0 / x)
+    :log10 => (x.log10(), 1.0 / (x * 10.0.ln()))
+    :log2 => (x.log2(), 1.0 / (x * 2.0.ln()))
+    :abs => (x.abs(), x.sign())
+    :sin => (sine(x * unit), unit * cosine(x * unit))
+    :cos => (cosine(x * unit), -unit * sine(x * unit))
+    :tan => (sine(x * unit) / cosine(x * unit), unit / cosine(x * unit).powi(2))
+    :asin => (x.asin() / unit, 1.0 / (unit * (1.0 - x * x).sqrt()))
+    :acos => (x.acos() / unit, -1.0 / (unit * (1.0 - x * x).sqrt()))
+    :atan => (x.atan() / unit, 1.0 / (unit * (1.0 + x * x)))
+    :sinh => (x.sinh(), x.cosh())
+    :cosh => (x.cosh(), x.sinh())
+    :tanh => (x.tanh(), 1.0 / x.cosh().powi(2))
+  }
+}
+
+// No float is exactly a right angle, but the cosine of 90° should still be 0.
+fn sine(radians: F64) -> F64 { settled(radians.sin(), min(radians.abs(), 100.0)) }
+fn cosine(radians: F64) -> F64 { settled(radians.cos(), min(radians.abs(), 100.0)) }
+
+// A product in which nothing stays nothing, even at a rate that's infinite or undefined. That's how
+// x^2 has a slope at a negative x, although the rate for its exponent is a logarithm of x.
+pub fn scaled(amount: F64, rate: F64) -> F64 {
+  if amount == 0.0 { 0.0 } else { amount * rate }
+}
+
+// Returns zero for what's only left over from rounding numbers as large as `scale`.
+pub fn settled(remainder: F64, scale: F64) -> F64 {
+  if remainder.abs() < scale.abs() * 8.0 * F64.epsilon() { 0.0 } else { remainder }
+}
