@@ -1,0 +1,87 @@
+// The uncertainty budget: the result, its uncertainty, and where that comes from.
+import ../formula/evaluate { scaled }
+import ./correlations { Pair }
+import ./model { Model }
+
+// Each list has an item for each measurement. An effect is how far the result moves when the
+// measurement is too high by its uncertainty.
+pub type Budget {
+  pub readonly model: Model,
+  pub readonly value: F64,
+  pub readonly uncertainty: F64,
+  pub readonly sensitivities: List<F64>,
+  pub readonly effects: List<F64>,
+}
+
+pub type Breakdown = no_value | no_slope(name: Text) | too_large
+
+// This leaves room to work out and draw several uncertainties on each side of a result.
+const largest_result = 1e300
+
+pub fn Budget.new(take model: Model) -> Budget fails Breakdown {
+  // When every measurement cancels, the uncertainty is exactly zero, whatever their own are.
+  claim if succeeds and every slope in result.sensitivities { slope == 0.0 } {
+    result.uncertainty == 0.0
+  }
+
+  center = model.result()
+  if not center.value.is_finite() { fail Breakdown.no_value }
+
+  sensitivities = List.filled_by(model.measurements.size, i => model.sensitivity(i))
+  effects = List.filled_by(
+    sensitivities.size,
+    i => effect_of(sensitivities[i], model.measurements[i].uncertainty),
+  )
+  if effects.find_where(effect => not effect.is_finite()) is some(i) {
+    if sensitivities[i].is_finite() { fail Breakdown.too_large }
+    fail Breakdown.no_slope(model.measurements[i].name)
+  }
+
+  uncertainty = model.correlations.combine(effects)
+  if max(center.value.abs(), uncertainty) > largest_result { fail Breakdown.too_large }
+
+  // Floats make 0.1 x + 0.2 x - 0.3 x a little more than the zero that it is.
+  is_residue =
+    uncertainty == 0.0 and center.noise.is_finite() and center.value.abs() <= center.noise
+  value = if is_residue { 0.0 } else { center.value }
+  Budget { model, value, uncertainty, sensitivities, effects }
+}
+
+fn effect_of(sensitivity: F64, uncertainty: F64) -> F64 {
+  if sensitivity == 0.0 { 0.0 } else { scaled(uncertainty, sensitivity) }
+}
+
+// A measurement's fraction of the variance. These and the pairs' shares add up to 1.
+pub fn Budget.share(self, position: Size) -> F64 {
+  if @uncertainty == 0.0 { 0.0 } else { (@effects[position] / @uncertainty).powi(2) }
+}
+
+pub fn Budget.share_of_pair(self, pair: Pair) -> F64 {
+  if @uncertainty == 0.0 { 0.0 } else { pair.term(@effects.map(effect => effect / @uncertainty)) }
+}
+
+// The result's uncertainty if one measurement had another, and all else stayed the same.
+pub fn Budget.uncertainty_if(self, position: Size, uncertainty: F64) -> F64 {
+  var effects = copy @effects
+  effects[position] = effect_of(@sensitivities[position], uncertainty)
+  @model.correlations.combine(effects)
+}
+
+pub fn Budget.uncertainty_if_halved(self, position: Size) -> F64 {
+  @uncertainty_if(position, @model.measurements[position].uncertainty / 2.0)
+}
+
+// The measurement that it would help most to make twice as precise, or all those that tie. It
+// needn't be the one with the largest share, whose error may be canceling another's.
+pub fn Budget.most_worth_retaking(self) -> List<Size> {
+  outcomes = List.filled_by(@effects.size, i => @uncertainty_if_halved(i))
+  best = outcomes.min() else return []
+  tie = @uncertainty * 1e-9
+
+  var winners = List<Size>()
+  for position, outcome in outcomes {
+    if outcome <= best + tie and outcome < @uncertainty - tie { winners.push(position) }
+  }
+
+  winners
+}

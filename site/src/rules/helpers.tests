@@ -1,0 +1,23 @@
+import ../formula/parse { parse }
+import ./budget { Budget }
+import ./correlations { Correlations, Pair }
+import ./model { Measurement, Model }
+
+// `readings` has a value and an uncertainty for each name, in the order that the names appear.
+pub fn budget_of(text: Str, readings: [(F64, F64)], linked: [(Int, Int, F64)] = []) -> Budget {
+  formula = parse(text)
+  measurements = List.filled_by(readings.size, i => {
+    Measurement { name: formula.names.list[i], value: readings[i].0, uncertainty: readings[i].1 }
+  })
+
+  correlations = correlations_of(readings.size, linked) else panic("impossible correlations")
+  Budget(Model { expression: formula.expression, angles: :radians, measurements, correlations })
+}
+
+pub fn correlations_of(count: Size, linked: [(Int, Int, F64)]) -> Correlations? {
+  Correlations(count, linked.map(((first, second, coefficient)) => Pair {
+    first,
+    second,
+    coefficient,
+  }))
+}
