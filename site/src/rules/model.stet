@@ -16,7 +16,9 @@ pub data Model {
 // The result if each measurement were off by so many of its own uncertainties.
 pub fn Model.result_at(self, errors: [F64]) -> Traced {
   inputs = List.filled_by(@measurements.size, i => {
-    Traced { value: @measurements[i].value + errors[i] * @measurements[i].uncertainty }
+    offset = errors[i] * @measurements[i].uncertainty
+    value = @measurements[i].value + offset
+    Traced { value, noise: min(offset.abs(), value.abs() * F64.epsilon()) }
   })
 
   evaluate(@expression, inputs, @angles)
