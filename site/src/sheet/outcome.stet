@@ -1,0 +1,67 @@
+// Turns a sheet into its budget, or says what's in the way.
+import ../formula/parse { parse }
+import ../rules/budget { Breakdown, Budget }
+import ../rules/correlations { Correlations, Pair }
+import ../rules/model { Measurement, Model }
+import ./fields
+import ./sheet { Sheet }
+
+pub type Obstacle =
+  | no_formula
+  | bad_formula
+  | value(name: Text)
+  | uncertainty(name: Text)
+  | coefficient(first: Text, second: Text)
+  | contradiction
+  | breakdown(Breakdown)
+
+pub type Outcome = ready(Budget) | blocked(Obstacle)
+
+pub fn work_out(sheet: Sheet) -> Outcome {
+  model = read_model(sheet) catch obstacle { return :blocked(obstacle) }
+  budget = Budget(model) catch breakdown { return :blocked(:breakdown(breakdown)) }
+  :ready(budget)
+}
+
+pub fn Obstacle.message(self) -> Text {
+  match self {
+    :no_formula => "Type a formula to begin."
+    :bad_formula => "The formula can't be read yet."
+    :value(name) => "{name} needs a value."
+    :uncertainty(name) => "{name} needs an uncertainty. If it's exact, enter 0."
+    :coefficient(a, b) => "The correlation of {a} and {b} needs a number between −1 and 1."
+    :contradiction => "These correlations contradict each other: no real measurements could have them all. A pair that isn't listed counts as 0."
+    :breakdown(:no_value) => "The formula has no answer at these values. Look for a division by zero, the root or logarithm of a negative number, or a huge power."
+    :breakdown(:no_slope(name)) => "The formula has no finite slope at this value of {name}, so its uncertainty can't be carried through."
+    :breakdown(:too_large) => "These numbers are too large to work with. Try larger units."
+  }
+}
+
+fn read_model(sheet: Sheet) -> Model fails Obstacle {
+  if sheet.formula.is_blank() { fail Obstacle.no_formula }
+  formula = parse(sheet.formula) catch _ { fail Obstacle.bad_formula }
+  measurements = formula.names.list.map(name => read_measurement(sheet, name))
+  correlations = read_correlations(sheet, formula.names.list)
+  Model { expression: formula.expression, angles: sheet.angles, measurements, correlations }
+}
+
+fn read_measurement(sheet: Sheet, name: Str) -> Measurement fails Obstacle {
+  entry = sheet.entry(name)
+  value = fields.number(entry.value) catch _ { fail Obstacle.value(name) }
+  uncertainty = fields.uncertainty(entry) catch _ { fail Obstacle.uncertainty(name) }
+  Measurement { name, value, uncertainty, unit: entry.unit.trim() }
+}
+
+fn read_correlations(sheet: Sheet, names: [Text]) -> Correlations fails Obstacle {
+  pairs = sheet.active_links().map(link => {
+    coefficient = fields.coefficient(link) catch _ {
+      fail Obstacle.coefficient(link.first, link.second)
+    }
+
+    (some(first), some(second)) = (names.find(link.first), names.find(link.second))
+      else panic("an active link joins two of the formula's names")
+    Pair { first, second, coefficient }
+  })
+
+  Correlations(names.size, pairs) else fail Obstacle.contradiction
+}

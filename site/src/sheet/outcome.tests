@@ -1,0 +1,42 @@
+import ./examples { Example }
+import ./sheet { Link }
+
+fn ready(sheet: Sheet) -> Budget {
+  :ready(budget) = work_out(sheet) else panic("the sheet is blocked")
+  budget
+}
+
+fn link(first: Str, second: Str, coefficient: Str) -> Link { Link { first, second, coefficient } }
+
+test "each example comes out as it does by hand" {
+  answers = [
+    (2.69909, 0.020033), (9.81044, 0.109684), (1.51614, 0.028369), (149.855, 2.59784),
+    (2.354, 0.0057446), (222.222, 39.5062),
+  ]
+  for i, example in Example.all {
+    budget = ready(example.sheet())
+    expect (budget.value / answers[i].0).is_near(1.0, 1e-5)
+    expect (budget.uncertainty / answers[i].1).is_near(1.0, 1e-4)
+  }
+}
+
+test "a link is ignored if it's a repeat, joins a name to itself, or has lost a name" {
+  var sheet = Example.density.sheet()
+  sheet.links += [link("h", "d", "1"), link("m", "m", "1"), link("m", "gone", "nonsense")]
+  expect ready(sheet) == ready(Example.density.sheet())
+}
+
+test "whatever is missing is named, and nothing is assumed in its place" {
+  var sheet = Example.density.sheet()
+  sheet.links = [link("m", "d", "0.9"), link("d", "h", "0.9")]
+  expect work_out(sheet) == :blocked(:contradiction)
+  sheet.links[1].coefficient = "1.1"
+  expect work_out(sheet) == :blocked(:coefficient("d", "h"))
+  sheet.entries["h"].uncertainty = ""
+  expect work_out(sheet) == :blocked(:uncertainty("h"))
+  sheet.formula = "m / V"
+  expect work_out(sheet) == :blocked(:value("V"))
+  sheet.formula = "m /"
+  expect work_out(sheet) == :blocked(:bad_formula)
+  expect work_out(Sheet {}) == :blocked(:no_formula)
+}

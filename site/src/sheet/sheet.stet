@@ -1,0 +1,45 @@
+// A calculation exactly as it was typed, which may be unfinished or wrong.
+import ../formula/evaluate { Angles }
+import ../formula/parse { measurement_names }
+import ../rules/rounding { Figures }
+
+pub data Entry { value: Text = "", uncertainty: Text = "", unit: Text = "" }
+
+// A correlation between the measurements that have these names.
+pub data Link { first: Text, second: Text, coefficient: Text = "0" }
+
+// Entries and links outlast their names' place in the formula, so that editing it loses nothing.
+pub data Sheet {
+  formula: Text = "",
+  unit: Text = "",
+  angles: Angles = :radians,
+  entries: Map<Text, Entry> = Map(),
+  links: List<Link> = [],
+  target: Text = "",
+  figures: Figures = 2,
+}
+
+pub fn Sheet.names(self) -> List<Text> { measurement_names(@formula) }
+
+pub fn Sheet.entry(self, name: Str) -> Entry { @entries.get(name) else Entry {} }
+
+pub fn Link.joins(self, a: Str, b: Str) -> Bool {
+  (@first == a and @second == b) or (@first == b and @second == a)
+}
+
+// Every pair of the formula's measurements, once each.
+pub fn Sheet.possible_links(self) -> List<Link> {
+  names = @names()
+  var links = List<Link>()
+  for i, first in names {
+    for second in names[i + 1..] { links.push(Link { first, second }) }
+  }
+
+  links
+}
+
+// The links that count. No pair has two, and none joins a name to itself or to one that has gone.
+pub fn Sheet.active_links(self) -> List<Link> {
+  @possible_links()
+    .filter_map(pair => @links.first_where(link => link.joins(pair.first, pair.second)))
+}
