@@ -39,6 +39,11 @@ pub fn measurement_names(text: Str) -> List<Text> {
   found.list
 }
 
+pub fn uses_angles(text: Str) -> Bool {
+  tokens.split(text)
+    .any(token => token.kind is :function(:sin | :cos | :tan | :asin | :acos | :atan))
+}
+
 fn Parser.result_name(edit self) -> Text? {
   [Token { kind: :name(name), .. }, Token { kind: :equals, .. }, ..] = @tokens else return none
   @at = 2

@@ -58,10 +58,10 @@ pub fn brief(number: F64, figures: Figures = 3) -> Text {
   digits.written(power, max(power - digits.place, 0)) + times_ten_to(power)
 }
 
-// Writes a number with enough figures to show a change of a tenth of `step`.
-pub fn resolving(number: F64, step: F64) -> Text {
-  if not number.is_finite() or not step.is_finite() or step == 0.0 { return brief(number) }
-  brief(digits_of(number).rounded_at(last_place(step, 2)).to_float(), figures: 17)
+// Writes both ends of a 95% range to the place that a result with such a spread would end at.
+pub fn range(low: F64, high: F64) -> Text {
+  ends = [low, high].map(end => report(end, (high - low) / 4.0, 2))
+  ends.map(end => end.value + times_ten_to(end.power)).join(" to ")
 }
 
 // Drops all but the first figures, as a limit that mustn't be passed is rounded.

@@ -44,7 +44,7 @@ expect report(2.5, 0.1, 1).with_unit("°") == "(2.5 ± 0.1)°"
 expect [0.0, 0.5, -1234.0, 0.99996, 1.26e-7].map(x => brief(x))
   == ["0", "0.5", "−1230", "1", "1.26 × 10⁻⁷"]
 
-expect resolving(1234.5678, 0.2) == "1234.57"
+expect range(2.66, 2.7384) == "2.660 to 2.738"
 expect round_down(0.01299, 2) == 0.012 and round_down(0.3, 2) == 0.3
 
 test "any floats are written to the same place" (value: F64, uncertainty: F64, figures: Figures) {

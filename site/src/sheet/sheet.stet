@@ -1,6 +1,6 @@
 // A calculation exactly as it was typed, which may be unfinished or wrong.
 import ../formula/evaluate { Angles }
-import ../formula/parse { measurement_names }
+import ../formula/parse { measurement_names, parse }
 import ../rules/rounding { Figures }
 
 pub data Entry { value: Text = "", uncertainty: Text = "", unit: Text = "" }
@@ -20,6 +20,10 @@ pub data Sheet {
 }
 
 pub fn Sheet.names(self) -> List<Text> { measurement_names(@formula) }
+
+pub fn Sheet.result_name(self) -> Text? {
+  (parse(@formula).result) catch _ { none }
+}
 
 pub fn Sheet.entry(self, name: Str) -> Entry { @entries.get(name) else Entry {} }
 

@@ -1,0 +1,81 @@
+import widgets/menus
+import ../formula/evaluate { Angles }
+import ../formula/parse { Mistake, parse, uses_angles }
+import ../formula/tree { Formula, Function }
+import ../state
+import ./field { Field, Problem }
+
+type Parsed = understood(Formula) | mistaken(Mistake)
+
+fn try_parse(text: Str) -> Parsed {
+  :understood(parse(text) catch mistake { return :mistaken(mistake) })
+}
+
+pub view FormulaForm() {
+  live text = state.current.formula
+  live parsed = try_parse(@text)
+
+  <section>
+    <header><h2>"Formula"</h2><Help/></header>
+    <div class="fields">
+      <Field
+        id="formula"
+        class="formula"
+        aria-label="Formula"
+        placeholder="rho = m / V"
+        text={@text}
+        on.typed={state.set_formula(value)}
+      />
+      <Field
+        aria-label="Unit of the result"
+        placeholder="unit"
+        text={state.current.unit}
+        on.typed={state.set_unit(value)}
+      />
+    </div>
+    if @parsed is :mistaken(mistake) and not @text.is_blank() {
+      <Marked text={@text} mistake={mistake}/>
+    }
+    if uses_angles(@text) { <AngleChoice/> }
+  </section>
+}
+
+view Marked(text: Str, mistake: Mistake) {
+  <div class="marked">
+    <p class="formula">
+      {text[..mistake.start]}<mark>{text[mistake.start..mistake.end]}</mark>{text[mistake.end..]}
+    </p>
+    <Problem message={mistake.message}/>
+  </div>
+}
+
+view AngleChoice() {
+  <div class="row">
+    "Angles are in"
+    <div class="segmented" role="group" aria-label="Angles">
+      for angles in Angles.all {
+        <button aria-pressed={state.current.angles == angles} on.click={state.set_angles(angles)}>
+          {angles.name}
+        </button>
+      }
+    </div>
+  </div>
+}
+
+view Help() {
+  <menus.Popover class="ghost small" popup_label="How to write a formula">
+    view label() { "What can I type?" }
+    <dl class="help">
+      <dt>"Signs"</dt>
+      <dd>"+ - * / ^ and brackets. A space multiplies, so m g is a product but mg is one name."</dd>
+      <dt>"Names"</dt>
+      <dd>"Any word is a measurement. Type rho for ρ, and m_1 for a subscript."</dd>
+      <dt>"Constants"</dt>
+      <dd>
+        "pi, and numbers such as 6.02e23, which count as exact. For a power of Euler's number, write exp(x)."
+      </dd>
+      <dt>"Functions"</dt>
+      <dd>{Function.all.map(function => function.name).join(", ")}</dd>
+    </dl>
+  </menus.Popover>
+}

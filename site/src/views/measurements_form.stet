@@ -1,0 +1,59 @@
+import ../sheet/fields
+import ../sheet/sheet { Entry }
+import ../state
+import ./field { Field, Problem }
+import ./symbol { Symbol }
+
+pub view MeasurementsForm() {
+  live names = state.current.names()
+
+  <section>
+    <h2>"Measurements"</h2>
+    if @names.is_empty() {
+      <p class="note">"Each name in the formula gets a row here."</p>
+    } else {
+      <div class="measurements">
+        <div class="measurement note" aria-hidden="true">
+          <span></span>
+          <span>"Value"</span>
+          <span></span>
+          <span>"Uncertainty"</span>
+          <span>"Unit"</span>
+        </div>
+        for position, name in @names key name { <MeasurementRow name={name} position={position}/> }
+      </div>
+      <p class="note">
+        "Give one standard deviation, as an amount or a percentage such as 2%. Units are only labels, and aren't converted."
+      </p>
+    }
+  </section>
+}
+
+view MeasurementRow(name: Str, position: Size) {
+  live entry = state.current.entry(name)
+  live value_problem = fields.problem(() => fields.number(@entry.value))
+  live uncertainty_problem = fields.problem(() => fields.uncertainty(@entry))
+
+  <div class="measurement">
+    <span class="name"><Symbol name={name} position={position}/></span>
+    <Field
+      aria-label="Value of {name}"
+      text={@entry.value}
+      is_wrong={@value_problem is not none}
+      on.typed={state.set_entry(name, Entry { ..@entry, value })}
+    />
+    <span aria-hidden="true">"±"</span>
+    <Field
+      aria-label="Uncertainty of {name}"
+      text={@entry.uncertainty}
+      is_wrong={@uncertainty_problem is not none}
+      on.typed={state.set_entry(name, Entry { ..@entry, uncertainty: value })}
+    />
+    <Field
+      aria-label="Unit of {name}"
+      text={@entry.unit}
+      on.typed={state.set_entry(name, Entry { ..@entry, unit: value })}
+    />
+    <Problem message={@value_problem else @uncertainty_problem}/>
+  </div>
+}

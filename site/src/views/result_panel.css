@@ -1,0 +1,14 @@
+.answer {
+  --symbol-size: 1em;
+  padding-block: 0.5rem;
+  font: clamp(1.55rem, 4.2vw, 3.1rem)/1.15 var(--font-math);
+  text-align: center;
+  overflow-wrap: anywhere;
+}
+
+.unknown { color: var(--muted-foreground) }
+.obstacle { max-width: 32rem; margin: 0 auto 1.5rem; text-align: center }
+
+.details { display: flex; flex-wrap: wrap; gap: 0.6rem 2.5rem; justify-content: center; text-align: center }
+.details dt { color: var(--muted-foreground); font-size: 0.82rem }
+.details dd { margin: 0; font-variant-numeric: tabular-nums; overflow-wrap: anywhere }

@@ -1,0 +1,56 @@
+import ../rules/budget { Budget }
+import ../rules/curvature { coverage }
+import ../rules/rounding { brief, report, with_unit }
+import ../sheet/outcome { Obstacle }
+import ../state
+import ./symbol { Symbol }
+
+pub view NoResult(obstacle: Obstacle) {
+  <section class="panel">
+    <h2>"Your result"</h2>
+    <p class="answer unknown" aria-hidden="true">"? ± ?"</p>
+    <p class="obstacle" role="status">{obstacle.message()}</p>
+  </section>
+}
+
+pub view ResultPanel(budget: Budget) {
+  live reported = report(budget.value, budget.uncertainty, state.current.figures)
+
+  <section class="panel">
+    <header><h2>"Your result"</h2><FiguresChoice/></header>
+    <p class="answer" role="status">
+      if state.current.result_name() is some(name) { <Symbol name={name}/>" = " }
+      {@reported.with_unit(state.unit)}
+    </p>
+    if budget.uncertainty > 0.0 { <Details budget={budget}/> }
+  </section>
+}
+
+view FiguresChoice() {
+  <div class="segmented" role="group" aria-label="Significant figures in the uncertainty">
+    for figures in 1..=2 {
+      <button aria-pressed={state.current.figures == figures} on.click={state.set_figures(figures)}>
+        {figures.with_noun("figure", "figures")}
+      </button>
+    }
+  </div>
+}
+
+view Details(budget: Budget) {
+  reach = coverage * budget.uncertainty
+  percent = 100.0 * budget.uncertainty / budget.value.abs()
+
+  <dl class="details">
+    if percent.is_finite() {
+      <div><dt>"Relative uncertainty"</dt><dd>"{brief(percent, figures: 2)}%"</dd></div>
+    }
+    <div>
+      <dt>"95% range"</dt>
+      <dd>{with_unit(rounding.range(budget.value - reach, budget.value + reach), state.unit)}</dd>
+    </div>
+    <div>
+      <dt>"To calculate further with"</dt>
+      <dd>{report(budget.value, budget.uncertainty, 4).with_unit("")}</dd>
+    </div>
+  </dl>
+}

@@ -1,0 +1,14 @@
+// style.css has a class for each of these colors.
+const tints = 8
+
+pub fn tint(position: Size) -> Int { position % tints }
+
+// A name as it's printed in mathematics. A measurement has a position, which gives it its color.
+pub view Symbol(name: Str, position: Size? = none) {
+  (stem, subscript) = name.cut('_')
+
+  <var class="tint-{tint(position else 0)}" class.tinted={position is not none}>
+    {stem}
+    if subscript is some(below) { <sub>{below}</sub> }
+  </var>
+}
