@@ -3,6 +3,7 @@
 @palette { color: #1d5c8c; gray: warm }
 
 :root {
+  --font-size: 0.94rem;
   --font-heading: "Iowan Old Style", "Palatino Linotype", Cambria, "Liberation Serif", serif;
   --font-math: "STIX Two Text", Cambria, "Times New Roman", "Liberation Serif", serif;
   --desk: light-dark(#f5f2ea, #131211);
@@ -22,7 +23,8 @@
 .tint-6 { --tint: light-dark(#53761a, #a8cd68) }
 .tint-7 { --tint: light-dark(#4f55c4, #a6aaf7) }
 
-body { background: var(--desk) }
+html, body { background: var(--desk) }
+h2, h3, p, dl, figure { margin: 0 }
 
 .desk { max-width: 80rem; margin-inline: auto; padding: 1.5rem clamp(0.75rem, 3vw, 2rem) 3rem }
 

@@ -59,3 +59,10 @@ test "angles can be switched to degrees, where the formula has any" {
   tab.click("degrees")
   expect tab.texts(css(".answer")) == ["0.500 ± 0.015"]
 }
+
+test "the formula is printed as it was understood" {
+  tab = open_tab("/")
+  tab.type("Formula", "m / d * h^3")
+  expect tab.texts(css(".fraction > *")) == ["m", "d"] and tab.texts(css(".exponent")) == ["3"]
+  expect tab.texts(css(".printed .tint-1")) == tab.texts(css(".measurement .tint-1"))
+}

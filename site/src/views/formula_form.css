@@ -1,7 +1,18 @@
 .fields { display: grid; grid-template-columns: minmax(0, 1fr) 4.8rem; gap: 0.5rem }
 .formula { font-family: var(--font-mono, monospace) }
 
-.marked { display: grid; gap: 0.4rem; text-align: center }
+/* This is tall enough for a fraction or a mistake, so the rows below don't jump during typing. */
+.preview {
+  display: grid;
+  align-items: center;
+  min-height: 7.4rem;
+  padding: 0.3rem 0.6rem;
+  border-radius: var(--radius);
+  background: var(--desk);
+  text-align: center;
+}
+
+.marked { display: grid; gap: 0.4rem }
 .marked .formula { white-space: pre-wrap; overflow-wrap: anywhere }
 
 mark {

@@ -2,8 +2,10 @@ import widgets/menus
 import ../formula/evaluate { Angles }
 import ../formula/parse { Mistake, parse, uses_angles }
 import ../formula/tree { Formula, Function }
+import ../formula/typeset { typeset }
 import ../state
 import ./field { Field, Problem }
+import ./printed { Printed }
 
 type Parsed = understood(Formula) | mistaken(Mistake)
 
@@ -33,9 +35,15 @@ pub view FormulaForm() {
         on.typed={state.set_unit(value)}
       />
     </div>
-    if @parsed is :mistaken(mistake) and not @text.is_blank() {
-      <Marked text={@text} mistake={mistake}/>
-    }
+    <div class="preview">
+      match @parsed {
+        :understood(formula) => <Printed piece={typeset(formula)}/>
+        :mistaken(_) if @text.is_blank() => <p class="note">
+          "Your formula is printed here as it's understood."
+        </p>
+        :mistaken(mistake) => <Marked text={@text} mistake={mistake}/>
+      }
+    </div>
     if uses_angles(@text) { <AngleChoice/> }
   </section>
 }
