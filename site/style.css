@@ -6,8 +6,8 @@
   --font-size: 0.94rem;
   --font-heading: "Iowan Old Style", "Palatino Linotype", Cambria, "Liberation Serif", serif;
   --font-math: "STIX Two Text", Cambria, "Times New Roman", "Liberation Serif", serif;
-  --desk: light-dark(#f5f2ea, #131211);
-  --paper: light-dark(#fffefb, #1e1d1b);
+  --desk: light-dark(#f0ece2, #080807);
+  --paper: var(--background);
   --good: light-dark(#17693f, #74d19d);
   --caution: light-dark(#8f4b00, #f3b562);
   --bad: light-dark(#b3261e, #ff9a90);

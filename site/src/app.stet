@@ -1,4 +1,5 @@
 import ./state
+import ./views/budget_panel { BudgetPanel }
 import ./views/formula_form { FormulaForm }
 import ./views/measurements_form { MeasurementsForm }
 import ./views/result_panel { NoResult, ResultPanel }
@@ -22,6 +23,7 @@ view Page() {
           :blocked(obstacle) => <NoResult obstacle={obstacle}/>
           :ready(budget) => {
             <ResultPanel budget={budget}/>
+            <BudgetPanel budget={budget}/>
           }
         }
       </div>

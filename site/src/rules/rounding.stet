@@ -58,6 +58,27 @@ pub fn brief(number: F64, figures: Figures = 3) -> Text {
   digits.written(power, max(power - digits.place, 0)) + times_ten_to(power)
 }
 
+// Writes an uncertainty by itself, and keeps a last zero that's significant.
+pub fn plus_or_minus(uncertainty: F64, unit: Str, figures: Figures = 2) -> Text {
+  shown = report(0.0, uncertainty, figures)
+  is_plain = 0 < shown.power <= 5
+  number = if is_plain {
+    brief(uncertainty, figures: figures)
+  } else {
+    shown.uncertainty + times_ten_to(shown.power)
+  }
+
+  with_unit("±{number}", unit)
+}
+
+pub fn percent(fraction: F64) -> Text { "{brief(100.0 * fraction, figures: 2)}%" }
+
+// A share that's too small to show still isn't nothing.
+pub fn whole_percent(fraction: F64) -> Text {
+  whole = (100.0 * fraction).round()
+  if whole == 0.0 and fraction != 0.0 { "≈0%" } else { "{brief(whole, figures: 6)}%" }
+}
+
 // Writes both ends of a 95% range to the place that a result with such a spread would end at.
 pub fn range(low: F64, high: F64) -> Text {
   ends = [low, high].map(end => report(end, (high - low) / 4.0, 2))

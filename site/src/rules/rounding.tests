@@ -44,6 +44,10 @@ expect report(2.5, 0.1, 1).with_unit("°") == "(2.5 ± 0.1)°"
 expect [0.0, 0.5, -1234.0, 0.99996, 1.26e-7].map(x => brief(x))
   == ["0", "0.5", "−1230", "1", "1.26 × 10⁻⁷"]
 
+expect [0.02, 395.0, 2e-7].map(u => plus_or_minus(u, "g"))
+  == ["±0.020 g", "±400 g", "±2.0 × 10⁻⁷ g"]
+
+expect [0.0, 0.001, -1.697].map(whole_percent) == ["0%", "≈0%", "−170%"]
 expect range(2.66, 2.7384) == "2.660 to 2.738"
 expect round_down(0.01299, 2) == 0.012 and round_down(0.3, 2) == 0.3
 

@@ -1,6 +1,6 @@
 import ../rules/budget { Budget }
 import ../rules/curvature { coverage }
-import ../rules/rounding { brief, report, with_unit }
+import ../rules/rounding { percent, report, with_unit }
 import ../sheet/outcome { Obstacle }
 import ../state
 import ./symbol { Symbol }
@@ -38,11 +38,11 @@ view FiguresChoice() {
 
 view Details(budget: Budget) {
   reach = coverage * budget.uncertainty
-  percent = 100.0 * budget.uncertainty / budget.value.abs()
+  relative = budget.uncertainty / budget.value.abs()
 
   <dl class="details">
-    if percent.is_finite() {
-      <div><dt>"Relative uncertainty"</dt><dd>"{brief(percent, figures: 2)}%"</dd></div>
+    if relative.is_finite() {
+      <div><dt>"Relative uncertainty"</dt><dd>{percent(relative)}</dd></div>
     }
     <div>
       <dt>"95% range"</dt>

@@ -1,3 +1,5 @@
+import ../rules/budget { Budget }
+
 // style.css has a class for each of these colors.
 const tints = 8
 
@@ -11,4 +13,20 @@ pub view Symbol(name: Str, position: Size? = none) {
     {stem}
     if subscript is some(below) { <sub>{below}</sub> }
   </var>
+}
+
+pub view Name(budget: Budget, position: Size) {
+  if budget.model.measurements.get(position) is some(measurement) {
+    <Symbol name={measurement.name} position={position}/>
+  }
+}
+
+// Lists alternatives, as in "a, b or c".
+pub view Names(budget: Budget, positions: [Size]) {
+  for i, position in positions key i {
+    if i > 0 {
+      if i == positions.size - 1 { " or " } else { ", " }
+    }
+    <Name budget={budget} position={position}/>
+  }
 }
