@@ -1,5 +1,6 @@
 import ./state
 import ./views/budget_panel { BudgetPanel }
+import ./views/correlations_form { CorrelationsForm }
 import ./views/formula_form { FormulaForm }
 import ./views/measurements_form { MeasurementsForm }
 import ./views/result_panel { NoResult, ResultPanel }
@@ -17,6 +18,7 @@ view Page() {
       <div class="panel inputs">
         <FormulaForm/>
         <MeasurementsForm/>
+        <CorrelationsForm/>
       </div>
       <div class="findings">
         match state.worked {

@@ -3,7 +3,7 @@ import ./formula/evaluate { Angles }
 import ./rules/rounding { Figures }
 import ./sheet/examples { Example }
 import ./sheet/outcome { work_out }
-import ./sheet/sheet { Entry }
+import ./sheet/sheet { Entry, Link }
 
 pub var current = Example.density.sheet()
 pub live unit = Text(@current.unit.trim())
@@ -14,3 +14,5 @@ pub fn set_unit(text: Str) { @current.unit = text }
 pub fn set_angles(angles: Angles) { @current.angles = angles }
 pub fn set_figures(figures: Figures) { @current.figures = figures }
 pub fn set_entry(name: Str, entry: Entry) { @current.entries[name] = entry }
+pub fn set_link(link: Link) { @current.set_link(link) }
+pub fn remove_link(link: Link) { @current.remove_link(link) }

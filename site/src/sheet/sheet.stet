@@ -27,12 +27,14 @@ pub fn Sheet.result_name(self) -> Text? {
 
 pub fn Sheet.entry(self, name: Str) -> Entry { @entries.get(name) else Entry {} }
 
-pub fn Link.joins(self, a: Str, b: Str) -> Bool {
+pub fn Link.title(self) -> Text { "{@first} with {@second}" }
+
+fn Link.joins(self, a: Str, b: Str) -> Bool {
   (@first == a and @second == b) or (@first == b and @second == a)
 }
 
 // Every pair of the formula's measurements, once each.
-pub fn Sheet.possible_links(self) -> List<Link> {
+fn Sheet.possible_links(self) -> List<Link> {
   names = @names()
   var links = List<Link>()
   for i, first in names {
@@ -46,4 +48,17 @@ pub fn Sheet.possible_links(self) -> List<Link> {
 pub fn Sheet.active_links(self) -> List<Link> {
   @possible_links()
     .filter_map(pair => @links.first_where(link => link.joins(pair.first, pair.second)))
+}
+
+pub fn Sheet.missing_links(self) -> List<Link> {
+  @possible_links().filter(pair => not @links.any(link => link.joins(pair.first, pair.second)))
+}
+
+pub fn Sheet.remove_link(edit self, pair: Link) {
+  @links.retain(link => not link.joins(pair.first, pair.second))
+}
+
+pub fn Sheet.set_link(edit self, link: Link) {
+  @remove_link(link)
+  @links.push(link)
 }
