@@ -4,6 +4,7 @@ import ./views/correlations_form { CorrelationsForm }
 import ./views/formula_form { FormulaForm }
 import ./views/measurements_form { MeasurementsForm }
 import ./views/result_panel { NoResult, ResultPanel }
+import ./views/target_panel { TargetPanel }
 
 view Page() {
   <div class="desk">
@@ -26,6 +27,7 @@ view Page() {
           :ready(budget) => {
             <ResultPanel budget={budget}/>
             <BudgetPanel budget={budget}/>
+            if budget.uncertainty > 0.0 { <TargetPanel budget={budget}/> }
           }
         }
       </div>

@@ -11,6 +11,7 @@ pub live worked = work_out(@current)
 
 pub fn set_formula(text: Str) { @current.formula = text }
 pub fn set_unit(text: Str) { @current.unit = text }
+pub fn set_target(text: Str) { @current.target = text }
 pub fn set_angles(angles: Angles) { @current.angles = angles }
 pub fn set_figures(figures: Figures) { @current.figures = figures }
 pub fn set_entry(name: Str, entry: Entry) { @current.entries[name] = entry }

@@ -32,12 +32,6 @@ pub fn Correlations.new(count: Size, take pairs: List<Pair>) -> Correlations? {
   Correlations { pairs, mixing }
 }
 
-pub fn Correlations.involve(self, position: Size) -> Bool {
-  @pairs.any(
-    pair => pair.coefficient != 0.0 and (pair.first == position or pair.second == position)
-  )
-}
-
 // Turns independent standard errors into ones that have these correlations.
 pub fn Correlations.mix(self, independent: [F64]) -> List<F64> {
   @mixing.map(row => math.dot(row, independent))

@@ -13,7 +13,7 @@ pub type Verdict =
 // An uncertainty that's only past its target by the rounding of floats has met it.
 const slack = 1e-12
 
-pub fn meets(uncertainty: F64, target: F64) -> Bool { uncertainty <= target * (1.0 + slack) }
+fn meets(uncertainty: F64, target: F64) -> Bool { uncertainty <= target * (1.0 + slack) }
 
 pub fn solve(budget: Budget, position: Size, target: F64) -> Verdict {
   spec present = budget.model.measurements[position].uncertainty
@@ -42,6 +42,12 @@ pub fn solve(budget: Budget, position: Size, target: F64) -> Verdict {
   }
 
   :unreachable(parabola.floor)
+}
+
+// The fraction that every uncertainty would have to shrink to, if they all shrank together.
+pub fn common_fraction(budget: Budget, target: F64) -> F64 {
+  if meets(budget.uncertainty, target) { return 1.0 }
+  round_down(target / budget.uncertainty * (1.0 + slack), 2)
 }
 
 // The variance is least at the fraction `vertex`. `best` is the nearest to that from 0 to 1, and

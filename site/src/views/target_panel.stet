@@ -1,0 +1,94 @@
+import ../charts/descent
+import ../rules/budget { Budget }
+import ../rules/rounding { brief, percent, with_unit }
+import ../rules/target { Verdict, solve }
+import ../sheet/fields
+import ../state
+import ./descent_chart { DescentChart }
+import ./field { Field, Problem }
+import ./symbol { Name, Names }
+
+pub view TargetPanel(budget: Budget) {
+  live typed = state.current.target
+  live problem = fields.problem(() => fields.spread(@typed, budget.value))
+  live goal: F64? = some(fields.spread(@typed, budget.value)) catch _ { none }
+  live verdicts: List<Verdict> =
+    @goal.map(wanted => List.filled_by(budget.effects.size, i => solve(budget, i, wanted))) else []
+
+  <section class="panel">
+    <header>
+      <h2>"What would reach your target"</h2>
+      <label class="goal">
+        "Target ±"
+        <Field
+          placeholder="0.01 or 1%"
+          text={@typed}
+          is_wrong={@problem is not none}
+          on.typed={state.set_target(value)}
+        />
+      </label>
+    </header>
+    if @goal is some(goal) {
+      <Summary budget={budget} goal={goal} verdicts={@verdicts}/>
+    } else if @problem is not none {
+      <Problem message={@problem}/>
+    } else {
+      <p>"Enter the uncertainty that you need, to see how precise one measurement must be."</p>
+    }
+    <div class="plan">
+      <DescentChart budget={budget} chart={descent.lay_out(budget, @goal, @verdicts)}/>
+      if @verdicts.any(verdict => verdict != :already_met) {
+        <ul class="verdicts">
+          for position, verdict in @verdicts key position {
+            <li>
+              <Name budget={budget} position={position}/>
+              <Prospect budget={budget} position={position} verdict={verdict}/>
+            </li>
+          }
+        </ul>
+      }
+    </div>
+  </section>
+}
+
+view Summary(budget: Budget, goal: F64, verdicts: [Verdict]) {
+  wanted = with_unit("±{brief(goal)}", state.unit)
+  able = List.filled_by(verdicts.size, i => Size(i)).filter(i => verdicts[i] is :reachable(_))
+
+  <p class="summary">
+    if verdicts.has(:already_met) {
+      <strong>"You're already within {wanted}."</strong>
+    } else if not able.is_empty() {
+      "You can reach {wanted} by improving " <Names budget={budget} positions={able}/> " alone."
+    } else {
+      <strong>"{wanted} is unreachable by improving any one measurement."</strong>
+      if goal > 0.0 {
+        " You'd get there if every uncertainty fell to {percent(target.common_fraction(budget, goal))} of what it is."
+      }
+    }
+  </p>
+}
+
+view Prospect(budget: Budget, position: Size, verdict: Verdict) {
+  measurement = budget.model.measurements.get(position) else return
+
+  match verdict {
+    :already_met => {}
+    :reachable(needed) => {
+      <div>
+        <strong class="reachable">
+          "Needs {with_unit("±{brief(needed, figures: 17)}", measurement.unit)}"
+        </strong>
+        <p class="note">
+          "That's {percent(needed / measurement.uncertainty)} of its uncertainty now."
+        </p>
+      </div>
+    }
+    :unreachable(floor) => {
+      <div>
+        <strong>"Unreachable"</strong>
+        <p class="note">"The result can't get below {with_unit("±{brief(floor)}", state.unit)}."</p>
+      </div>
+    }
+  }
+}

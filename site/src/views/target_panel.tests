@@ -1,0 +1,44 @@
+import test_tabs { css, open_tab }
+
+with test_tabs
+
+test "each measurement gets a verdict, and following one meets the target" {
+  tab = open_tab("/")
+  expect tab.texts(css(".summary")) == ["You can reach ±0.0135 g/cm³ by improving d alone."]
+  expect tab.texts(css(".verdicts strong")) == ["Unreachable", "Needs ±0.0021 cm", "Unreachable"]
+  expect tab.texts(css(".verdicts .note")) == [
+    "The result can't get below ±0.0192 g/cm³.",
+    "That's 42% of its uncertainty now.",
+    "The result can't get below ±0.0152 g/cm³.",
+  ]
+  tab.type("Uncertainty of d", "0.0022")
+  expect tab.is_visible("Needs ±0.0021 cm")
+  tab.type("Uncertainty of d", "0.0021")
+  expect tab.texts(css(".summary")) == ["You're already within ±0.0135 g/cm³."]
+}
+
+test "the chart draws the target, and where the line of d arrives and ends" {
+  tab = open_tab("/")
+  expect tab.attribute(css(".descent line"), "y1") == "37.62"
+  expect tab.attribute(css(".dot.tint-1"), "style") == "left: 58%; top: 38.02%;"
+  expect (tab.attribute(css(".descent polyline.tint-1"), "points") else "").ends_with(",52.92")
+}
+
+test "a target that no one measurement can reach is called unreachable" {
+  tab = open_tab("/")
+  tab.type("Target ±", "0.005")
+  expect tab.texts(css(".summary")) == [
+    "±0.005 g/cm³ is unreachable by improving any one measurement. You'd get there if every uncertainty fell to 24% of what it is.",
+  ]
+  expect tab.count(css(".dot")) == 0
+  tab.type("Target ±", "0")
+  expect tab.texts(css(".summary")) == ["±0 g/cm³ is unreachable by improving any one measurement."]
+}
+
+test "a blank or mistyped target gets no verdicts" {
+  tab = open_tab("/")
+  tab.type("Target ±", "-1")
+  expect tab.is_visible("An uncertainty can't be negative.") and tab.count(css(".verdicts")) == 0
+  tab.type("Target ±", "")
+  expect tab.count(css(".verdicts, .problem")) == 0 and tab.count(css(".descent polyline")) == 3
+}
