@@ -1,3 +1,5 @@
+import ./rules/budget { Budget }
+import ./rules/curvature
 import ./state
 import ./views/budget_panel { BudgetPanel }
 import ./views/correlations_form { CorrelationsForm }
@@ -24,13 +26,17 @@ view Page() {
       <div class="findings">
         match state.worked {
           :blocked(obstacle) => <NoResult obstacle={obstacle}/>
-          :ready(budget) => {
-            <ResultPanel budget={budget}/>
-            <BudgetPanel budget={budget}/>
-            if budget.uncertainty > 0.0 { <TargetPanel budget={budget}/> }
-          }
+          :ready(budget) => <Findings budget={budget}/>
         }
       </div>
     </main>
   </div>
+}
+
+view Findings(budget: Budget) {
+  live simulation = curvature.simulate(budget)
+
+  <ResultPanel budget={budget} simulation={@simulation}/>
+  <BudgetPanel budget={budget}/>
+  if budget.uncertainty > 0.0 { <TargetPanel budget={budget}/> }
 }

@@ -1,9 +1,9 @@
 // The usual approximation treats a formula as straight. This checks it by simulating the experiment
 // many times, with normal errors, and comparing the ranges that hold 95% of the results.
 import math
-import random
 import sorted
 import ./budget { Budget }
+import ./sampling
 
 pub const trials = 20_000
 
@@ -25,11 +25,10 @@ pub type Finding = holds | curves | is_flat | breaks
 pub data Simulation { deviations: List<F64>, low: F64, high: F64, finding: Finding }
 
 pub fn simulate(budget: Budget) -> Simulation {
-  // The seed is fixed, so that the same numbers always get the same verdict.
-  var generator = random.new(1), deviations = List<F64>()
-  for _ in 0..trials {
-    errors =
-      budget.model.correlations.mix(List.filled_by(budget.effects.size, _ => generator.normal()))
+  independent = sampling.standard_errors(budget.effects.size, trials)
+  var deviations = List<F64>()
+  for trial in 0..trials {
+    errors = budget.model.correlations.mix(independent.map(column => column[trial]))
     if deviation(budget, errors) is some(found) { deviations.push(found) }
   }
 

@@ -18,8 +18,8 @@ test "a square passes until its range is off by a tenth" {
 
 test "the simulated range is the true one" {
   simulation = simulate(budget_of("exp(x)", [(0.0, 0.5)]))
-  expect simulation.low.is_near((-0.98).exp() - 1.0, 0.01)
-  expect simulation.high.is_near(0.98.exp() - 1.0, 0.05)
+  expect simulation.low.is_near((-0.98).exp() - 1.0, 0.002)
+  expect simulation.high.is_near(0.98.exp() - 1.0, 0.002)
 }
 
 test "a curve is found where there's no second derivative to show it" {

@@ -12,3 +12,15 @@
 .details { display: flex; flex-wrap: wrap; gap: 0.6rem 2.5rem; justify-content: center; text-align: center }
 .details dt { color: var(--muted-foreground); font-size: 0.82rem }
 .details dd { margin: 0; font-variant-numeric: tabular-nums; overflow-wrap: anywhere }
+
+.caveat {
+  display: flex;
+  gap: 0.7rem;
+  align-items: center;
+  padding: 0.75rem 1rem;
+  border: 1px solid color-mix(in srgb, var(--caution) 45%, transparent);
+  border-radius: var(--radius);
+  background: color-mix(in srgb, orange 14%, transparent);
+}
+
+.caveat :global(svg) { flex: none; color: var(--caution) }

@@ -1,6 +1,8 @@
+import icons { Icon }
 import ../rules/budget { Budget }
-import ../rules/curvature { coverage }
-import ../rules/rounding { percent, report, with_unit }
+import ../rules/curvature { Simulation }
+import ../rules/rounding { percent, report }
+import ../sheet/caveat { approximate_range, caveat_for }
 import ../sheet/outcome { Obstacle }
 import ../state
 import ./symbol { Symbol }
@@ -13,7 +15,7 @@ pub view NoResult(obstacle: Obstacle) {
   </section>
 }
 
-pub view ResultPanel(budget: Budget) {
+pub view ResultPanel(budget: Budget, simulation: Simulation) {
   live reported = report(budget.value, budget.uncertainty, state.current.figures)
 
   <section class="panel">
@@ -22,7 +24,14 @@ pub view ResultPanel(budget: Budget) {
       if state.current.result_name() is some(name) { <Symbol name={name}/>" = " }
       {@reported.with_unit(state.unit)}
     </p>
-    if budget.uncertainty > 0.0 { <Details budget={budget}/> }
+    if caveat_for(budget, simulation, state.unit) is some(warning) {
+      <p class="caveat" role="alert">
+        <Icon name={icons.triangle_alert}/>
+        <span><strong>{warning.headline}</strong>" {warning.detail}"</span>
+      </p>
+    } else if budget.uncertainty > 0.0 {
+      <Details budget={budget}/>
+    }
   </section>
 }
 
@@ -37,7 +46,6 @@ view FiguresChoice() {
 }
 
 view Details(budget: Budget) {
-  reach = coverage * budget.uncertainty
   relative = budget.uncertainty / budget.value.abs()
 
   <dl class="details">
@@ -46,7 +54,7 @@ view Details(budget: Budget) {
     }
     <div>
       <dt>"95% range"</dt>
-      <dd>{with_unit(rounding.range(budget.value - reach, budget.value + reach), state.unit)}</dd>
+      <dd>{approximate_range(budget, state.unit)}</dd>
     </div>
     <div>
       <dt>"To calculate further with"</dt>

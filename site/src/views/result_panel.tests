@@ -1,0 +1,41 @@
+import test_tabs { BrowserTab, css, open_tab }
+
+with test_tabs
+
+fn open_with(formula: Str, value: Str, uncertainty: Str) -> BrowserTab {
+  tab = open_tab("/")
+  tab.type("Formula", formula)
+  tab.type("Unit of the result", "")
+  tab.type("Value of x", value)
+  tab.type("Uncertainty of x", uncertainty)
+  tab
+}
+
+test "the warning comes and goes with the curve" {
+  tab = open_with("exp(x)", "1", "0.01")
+  expect tab.count(css(".caveat")) == 0
+  tab.type("Uncertainty of x", "0.4")
+
+  // The true range is from exp(1 - 0.784) to exp(1 + 0.784).
+  expect tab.texts(css(".caveat"))
+    == ["The formula curves too much for a plus-or-minus. The simulated 95% range is 1.2 to 6.0."]
+  expect tab.count(css(".details")) == 0
+  tab.type("Formula", "2 x")
+  expect tab.count(css(".caveat")) == 0 and tab.is_visible("95% range")
+}
+
+test "a false zero is flagged, and a true one isn't" {
+  tab = open_with("cos(x)", "0", "0.1")
+  expect tab.texts(css(".caveat strong")) == ["The uncertainty isn't really zero."]
+  tab.type("Formula", "x - x")
+  expect tab.texts(css(".answer")) == ["0 ± 0"] and tab.count(css(".caveat")) == 0
+}
+
+test "a formula that fails near the value, or at it, says so" {
+  tab = open_with("sqrt(x)", "1", "1")
+  expect tab.has_text(css(".caveat"), "It had no answer in 16% of simulated experiments.")
+  tab.type("Value of x", "0")
+  expect tab.has_text(css(".obstacle"), "no finite slope at this value of x")
+  tab.type("Value of x", "-1")
+  expect tab.has_text(css(".obstacle"), "no answer at these values")
+}
