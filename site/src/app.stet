@@ -3,6 +3,7 @@ import ./rules/curvature
 import ./state
 import ./views/budget_panel { BudgetPanel }
 import ./views/correlations_form { CorrelationsForm }
+import ./views/curvature_panel { CurvaturePanel }
 import ./views/formula_form { FormulaForm }
 import ./views/measurements_form { MeasurementsForm }
 import ./views/result_panel { NoResult, ResultPanel }
@@ -39,4 +40,5 @@ view Findings(budget: Budget) {
   <ResultPanel budget={budget} simulation={@simulation}/>
   <BudgetPanel budget={budget}/>
   if budget.uncertainty > 0.0 { <TargetPanel budget={budget}/> }
+  <CurvaturePanel budget={budget} simulation={@simulation}/>
 }
