@@ -1,3 +1,5 @@
+import widgets/dialog
+import widgets/toasts
 import ./rules/budget { Budget }
 import ./rules/curvature
 import ./state
@@ -8,6 +10,7 @@ import ./views/formula_form { FormulaForm }
 import ./views/measurements_form { MeasurementsForm }
 import ./views/result_panel { NoResult, ResultPanel }
 import ./views/target_panel { TargetPanel }
+import ./views/toolbar { Toolbar }
 
 view Page() {
   <div class="desk">
@@ -17,6 +20,7 @@ view Page() {
         <h1>"How sure is my result?"</h1>
         <p>"An honest plus-or-minus, and the measurement most worth taking again."</p>
       </hgroup>
+      <Toolbar/>
     </header>
     <main>
       <div class="panel inputs">
@@ -31,6 +35,8 @@ view Page() {
         }
       </div>
     </main>
+    <toasts.ToastList/>
+    <dialog.ConfirmDialog/>
   </div>
 }
 

@@ -1,19 +1,34 @@
 // The sheet that's open, what follows from it, and every way to change it.
+import storage
+import widgets/toasts
 import ./formula/evaluate { Angles }
 import ./rules/rounding { Figures }
 import ./sheet/examples { Example }
+import ./sheet/notebook { Notebook, is_untouched }
 import ./sheet/outcome { work_out }
-import ./sheet/sheet { Entry, Link }
+import ./sheet/sheet { Entry, Link, Sheet }
 
-pub var current = Example.density.sheet()
+live saved = storage.slot("how-sure", Notebook { current: Example.density.sheet() })
+
+pub live current = @saved.value.current
+pub live earlier = @saved.value.earlier
 pub live unit = Text(@current.unit.trim())
 pub live worked = work_out(@current)
 
-pub fn set_formula(text: Str) { @current.formula = text }
-pub fn set_unit(text: Str) { @current.unit = text }
-pub fn set_target(text: Str) { @current.target = text }
-pub fn set_angles(angles: Angles) { @current.angles = angles }
-pub fn set_figures(figures: Figures) { @current.figures = figures }
-pub fn set_entry(name: Str, entry: Entry) { @current.entries[name] = entry }
-pub fn set_link(link: Link) { @current.set_link(link) }
-pub fn remove_link(link: Link) { @current.remove_link(link) }
+pub fn set_formula(text: Str) { @saved.change(it => it.current.formula = text) }
+pub fn set_unit(text: Str) { @saved.change(it => it.current.unit = text) }
+pub fn set_target(text: Str) { @saved.change(it => it.current.target = text) }
+pub fn set_angles(angles: Angles) { @saved.change(it => it.current.angles = angles) }
+pub fn set_figures(figures: Figures) { @saved.change(it => it.current.figures = figures) }
+pub fn set_entry(name: Str, entry: Entry) { @saved.change(it => it.current.entries[name] = entry) }
+pub fn set_link(link: Link) { @saved.change(it => it.current.set_link(link)) }
+pub fn remove_link(link: Link) { @saved.change(it => it.current.remove_link(link)) }
+pub fn forget_earlier() { @saved.change(it => it.earlier.clear()) }
+
+pub fn open(next: Sheet) {
+  if next != @current and not is_untouched(@current) {
+    toasts.show("Your last calculation is kept under Open.")
+  }
+
+  @saved.change(it => it.open(next))
+}

@@ -3,6 +3,7 @@ import ../formula/parse { parse }
 import ../rules/budget { Breakdown, Budget }
 import ../rules/correlations { Correlations, Pair }
 import ../rules/model { Measurement, Model }
+import ../rules/rounding { report }
 import ./fields
 import ./sheet { Sheet }
 
@@ -21,6 +22,12 @@ pub fn work_out(sheet: Sheet) -> Outcome {
   model = read_model(sheet) catch obstacle { return :blocked(obstacle) }
   budget = Budget(model) catch breakdown { return :blocked(:breakdown(breakdown)) }
   :ready(budget)
+}
+
+// A line by which to tell one sheet from another that has the same formula.
+pub fn summary(sheet: Sheet) -> Text {
+  :ready(budget) = work_out(sheet) else return "Unfinished"
+  report(budget.value, budget.uncertainty, sheet.figures).with_unit(sheet.unit.trim())
 }
 
 pub fn Obstacle.message(self) -> Text {

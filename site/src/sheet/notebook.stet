@@ -1,0 +1,34 @@
+// What's saved in the browser: the open sheet, and those that were open before it.
+import json { Json }
+import ./examples { Example }
+import ./sheet { Sheet }
+
+// The latest of the earlier sheets comes first.
+pub data Notebook { current: Sheet, earlier: List<Sheet> = [] }
+pub Notebook is Json
+
+pub fn Notebook.open(edit self, sheet: Sheet) {
+  claim @current == sheet
+
+  // Opening one sheet never loses another that someone has worked on.
+  claim every kept in old @earlier { kept == sheet or @earlier.has(kept) }
+  claim old @current == sheet or is_untouched(old @current) or @earlier.has(old @current)
+
+  @earlier.retain(kept => kept != sheet)
+  if @current != sheet and not is_untouched(@current) { @earlier.insert(0, @current) }
+  @current = sheet
+}
+
+pub fn is_untouched(sheet: Sheet) -> Bool {
+  sheet == Sheet {} or Example.all.any(example => example.sheet() == sheet)
+}
+
+test "only sheets that were worked on are kept, and each only once" {
+  (mine, other) = (Sheet { formula: "a" }, Sheet { formula: "b" })
+  var notebook = Notebook { current: Sheet {} }
+  for sheet in [mine, Example.pendulum.sheet(), other, mine, mine, Sheet {}] {
+    notebook.open(sheet)
+  }
+
+  expect notebook.earlier == [mine, other]
+}

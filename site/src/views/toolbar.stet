@@ -1,0 +1,58 @@
+import icons { Icon }
+import widgets/dialog
+import widgets/menus
+import ../sheet/examples { Example }
+import ../sheet/outcome { summary }
+import ../sheet/sheet { Sheet }
+import ../state
+
+pub view Toolbar() {
+  <div class="row toolbar">
+    <button on.click={start_afresh()}><Icon name={icons.file_plus}/>"New"</button>
+    <OpenMenu/>
+  </div>
+}
+
+fn start_afresh() {
+  state.open(Sheet {})
+  Window.focus("formula")
+}
+
+action forget_earlier() {
+  skip if running
+
+  if await dialog.confirm(
+    "Forget your earlier calculations?",
+    accept: "Forget",
+    is_destructive: true,
+  ) {
+    state.forget_earlier()
+  }
+}
+
+view OpenMenu() {
+  <menus.Menu>
+    view label() { <Icon name={icons.folder_open}/>"Open" }
+    <p class="note heading" aria-hidden="true">"Examples"</p>
+    for example in Example.all {
+      <Choice title={example.title} detail={example.lesson} on.pick={state.open(example.sheet())}/>
+    }
+    if not state.earlier.is_empty() {
+      <p class="note heading" aria-hidden="true">"Your earlier calculations"</p>
+      for i, kept in state.earlier key i {
+        <Choice
+          title={if kept.formula.is_blank() { "No formula" } else { kept.formula }}
+          detail={summary(kept)}
+          on.pick={state.open(kept)}
+        />
+      }
+      <menus.MenuItem on.click={forget_earlier()}>"Forget these…"</menus.MenuItem>
+    }
+  </menus.Menu>
+}
+
+view Choice(title: Str, detail: Str, on.pick) {
+  <menus.MenuItem aria-label={title} on.click={on.pick()}>
+    <span class="choice">{title}<span class="note">{detail}</span></span>
+  </menus.MenuItem>
+}

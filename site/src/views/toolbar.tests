@@ -1,0 +1,53 @@
+import test_tabs { css, open_tab }
+
+with test_tabs
+
+test "work outlasts a reload, a new sheet and a look at an example" {
+  tab = open_tab("/")
+  tab.type("Formula", "2 h")
+  tab.reload()
+  expect tab.value("Formula") == "2 h"
+  tab.click("New")
+  tab.click("New")
+  expect tab.is_focused("Formula") and tab.is_visible("Type a formula to begin.")
+  tab.click("Open")
+  tab.click("Gravity from a pendulum")
+  expect tab.texts(css(".answer")) == ["g = (9.81 ± 0.11) m/s²"]
+  tab.click("Open")
+  expect tab.is_visible("(6.320 ± 0.020) g/cm³")
+  tab.click("2 h")
+  expect tab.texts(css(".answer")) == ["(6.320 ± 0.020) g/cm³"]
+}
+
+test "earlier work is only forgotten once that's confirmed" {
+  tab = open_tab("/")
+  tab.type("Formula", "2 h")
+  tab.click("New")
+  for answer in ["Cancel", "Forget"] {
+    tab.click("Open")
+    expect tab.count(css(".choice")) == 7
+    tab.click("Forget these…")
+    tab.click(answer)
+  }
+
+  tab.click("Open")
+  expect tab.count(css(".choice")) == 6
+}
+
+test "the page still calculates when its storage is damaged or full" {
+  tab = open_tab("/")
+  tab.store(:local, "how-sure", "not JSON")
+  tab.reload()
+  tab.set_storage_full(true)
+  tab.type("Formula", "2 h")
+  tab.type("Value of h", "4")
+  expect tab.texts(css(".answer")) == ["(8.000 ± 0.020) g/cm³"]
+}
+
+test "two tabs edit one sheet without undoing each other" {
+  (one, other) = (open_tab("/"), open_tab("/"))
+  one.type("Formula", "2 h")
+  other.type("Value of h", "4")
+  one.type("Uncertainty of h", "0.25")
+  expect other.texts(css(".answer")) == ["(8.00 ± 0.50) g/cm³"]
+}
