@@ -1,4 +1,5 @@
 // The sheet that's open, what follows from it, and every way to change it.
+import router
 import storage
 import widgets/toasts
 import ./formula/evaluate { Angles }
@@ -6,6 +7,7 @@ import ./rules/rounding { Figures }
 import ./sheet/examples { Example }
 import ./sheet/notebook { Notebook, is_untouched }
 import ./sheet/outcome { work_out }
+import ./sheet/sharing
 import ./sheet/sheet { Entry, Link, Sheet }
 
 live saved = storage.slot("how-sure", Notebook { current: Example.density.sheet() })
@@ -31,4 +33,17 @@ pub fn open(next: Sheet) {
   }
 
   @saved.change(it => it.open(next))
+}
+
+task open_shared_link {
+  restart on router.fragment()
+
+  if router.fragment() == "" { return }
+  match sharing.decode(router.fragment()) {
+    some(shared) => open(shared)
+    none => toasts.show("That link can't be read. It may have been cut short.", kind: :error)
+  }
+
+  // If the link stayed in the address, a reload would open it again over any changes.
+  router.replace("./")
 }

@@ -1,8 +1,11 @@
+import browser
 import icons { Icon }
 import widgets/dialog
 import widgets/menus
+import widgets/toasts
 import ../sheet/examples { Example }
 import ../sheet/outcome { summary }
+import ../sheet/sharing
 import ../sheet/sheet { Sheet }
 import ../state
 
@@ -10,12 +13,24 @@ pub view Toolbar() {
   <div class="row toolbar">
     <button on.click={start_afresh()}><Icon name={icons.file_plus}/>"New"</button>
     <OpenMenu/>
+    <button on.click={copy_link()}><Icon name={icons.link}/>"Copy link"</button>
   </div>
 }
 
 fn start_afresh() {
   state.open(Sheet {})
   Window.focus("formula")
+}
+
+action copy_link() {
+  skip if running
+
+  link = "{window.origin}{window.location.pathname}#{sharing.encode(state.current)}"
+  if await Clipboard.write(link) {
+    toasts.show("Copied a link that holds this whole calculation.", kind: :success)
+  } else {
+    toasts.show("This browser wouldn't copy the link.", kind: :error)
+  }
 }
 
 action forget_earlier() {

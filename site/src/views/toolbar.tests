@@ -51,3 +51,27 @@ test "two tabs edit one sheet without undoing each other" {
   one.type("Uncertainty of h", "0.25")
   expect other.texts(css(".answer")) == ["(8.00 ± 0.50) g/cm³"]
 }
+
+test "a copied link opens in another browser, and keeps the work that was there" {
+  sender = open_tab("/")
+  sender.type("Formula", "d + h")
+  sender.click("Copy link")
+  link = sender.copied() else panic("nothing was copied")
+
+  reader = open_tab("/", browser: "supervisor")
+  reader.type("Formula", "3 m")
+  reader.visit("/#{link.cut('#').1 else ""}")
+  expect reader.texts(css(".answer")) == ["(5.065 ± 0.013) g/cm³"]
+  reader.type("Value of h", "4")
+  reader.reload()
+  expect reader.value("Value of h") == "4"
+  reader.click("Open")
+  reader.click("3 m")
+  expect reader.value("Value of m") == "24.31"
+}
+
+test "a broken link says so, and changes nothing" {
+  tab = open_tab("/#eyJzaGVldCI6")
+  expect tab.is_visible("That link can't be read. It may have been cut short.")
+  expect tab.value("Value of m") == "24.31"
+}
