@@ -11,6 +11,7 @@ import ./views/measurements_form { MeasurementsForm }
 import ./views/result_panel { NoResult, ResultPanel }
 import ./views/target_panel { TargetPanel }
 import ./views/toolbar { Toolbar }
+import ./views/write_up_panel { WriteUpPanel }
 
 view Page() {
   <div class="desk">
@@ -47,4 +48,5 @@ view Findings(budget: Budget) {
   <BudgetPanel budget={budget}/>
   if budget.uncertainty > 0.0 { <TargetPanel budget={budget}/> }
   <CurvaturePanel budget={budget} simulation={@simulation}/>
+  <WriteUpPanel budget={budget} simulation={@simulation}/>
 }

@@ -89,7 +89,7 @@ table sign(c: Char) -> Kind {
   else                     => :stray
 }
 
-fn lowered(raised: Char) -> Char? {
+pub fn lowered(raised: Char) -> Char? {
   position = try ['⁰', '¹', '²', '³', '⁴', '⁵', '⁶', '⁷', '⁸', '⁹', '⁻'].find(raised)
   Char("0123456789-"[position])
 }

@@ -92,7 +92,12 @@ pub fn round_down(number: F64, figures: Figures) -> F64 {
   digits.to_float()
 }
 
-pub fn times_ten_to(power: Int) -> Text {
+// How many figures `brief` would write.
+pub fn figures_in(number: F64, most: Figures) -> Figures {
+  "{shortest(number, most).units.abs()}".size
+}
+
+fn times_ten_to(power: Int) -> Text {
   if power == 0 { return "" }
   var text = if power < 0 { " × 10⁻" } else { " × 10" }
   for digit in "{power.abs()}".bytes {

@@ -1,0 +1,76 @@
+// The calculation as text to paste into a thesis. Any warning about it goes along.
+import ../formula/latex { from_name, from_piece, from_text, upright }
+import ../formula/parse { parse, uses_angles }
+import ../formula/typeset { typeset }
+import ../rules/budget { Budget }
+import ../rules/model { Measurement }
+import ../rules/rounding { Reported, brief, report, whole_percent }
+import ./caveat { Caveat }
+import ./sheet { Sheet }
+
+pub fn as_prose(sheet: Sheet, budget: Budget, caveat: Caveat?) -> Text {
+  inputs = budget.model.measurements
+  var given = inputs.map(input => "{input.name} = {as_measured(input).with_unit(input.unit)}")
+  for pair in budget.model.correlations.pairs {
+    given.push(
+      "a correlation of {brief(pair.coefficient, figures: 15)} between {inputs[pair.first].name} and {inputs[pair.second].name}"
+    )
+  }
+
+  if uses_angles(sheet.formula) { given.push("angles in {sheet.angles.name}") }
+  answer = report(budget.value, budget.uncertainty, sheet.figures).with_unit(sheet.unit.trim())
+  var text = "The formula {sheet.formula.trim()} gives {answer}, where the number after ± is the combined standard uncertainty to first order."
+  if not given.is_empty() { text += " This assumes {given.join("; ")}." }
+  if caveat is some(warning) { text += " Warning: {warning.headline} {warning.detail}" }
+  text
+}
+
+pub fn as_latex(sheet: Sheet, budget: Budget, caveat: Caveat?) -> Text {
+  formula = parse(sheet.formula) catch _ { panic("a sheet that has a budget has a formula") }
+  answer = quantity(report(budget.value, budget.uncertainty, sheet.figures), sheet.unit.trim())
+
+  var lines = List<Text>()
+  if caveat is some(warning) { lines.push("% Warning: {warning.headline} {warning.detail}") }
+  lines.push("\\[ {from_piece(typeset(formula))} = {answer} \\]")
+  lines += [
+    "",
+    `\begin{tabular}{llrr}`,
+    `  Source & Value & Sensitivity & Share of variance \\ \hline`,
+  ]
+  for cells in budget_rows(budget) {
+    lines.push("  {cells.map(cell => "\\({cell}\\)").join(" & ")} \\\\")
+  }
+
+  lines.push(`\end{tabular}`)
+  lines.join("\n")
+}
+
+fn budget_rows(budget: Budget) -> List<List<Text>> {
+  inputs = budget.model.measurements
+  var rows = List<List<Text>>()
+  for i, input in inputs {
+    sensitivity = from_text(brief(budget.sensitivities[i], figures: 4))
+    share = from_text(whole_percent(budget.share(i)))
+    rows.push([from_name(input.name), quantity(as_measured(input), input.unit), sensitivity, share])
+  }
+
+  for pair in budget.model.correlations.pairs {
+    name = "r({from_name(inputs[pair.first].name)}, {from_name(inputs[pair.second].name)})"
+    share = from_text(whole_percent(budget.share_of_pair(pair)))
+    rows.push([name, from_text(brief(pair.coefficient, figures: 15)), "", share])
+  }
+
+  rows
+}
+
+fn quantity(number: Reported, unit: Str) -> Text {
+  bare = from_text(number.with_unit(""))
+  if unit == "" { return bare }
+  enclosed = if number.power == 0 { "({bare})" } else { bare }
+  enclosed + `\,` + upright(unit)
+}
+
+// An input keeps the figures that its uncertainty was given with, up to three.
+fn as_measured(input: Measurement) -> Reported {
+  report(input.value, input.uncertainty, rounding.figures_in(input.uncertainty, 3))
+}
