@@ -3,7 +3,8 @@ import ../formula/evaluate { Angles }
 import ../formula/parse { measurement_names, parse }
 import ../rules/rounding { Figures }
 
-pub data Entry { value: Text = "", uncertainty: Text = "", unit: Text = "" }
+// `readings` are those last averaged, kept so that more can be added. No result depends on them.
+pub data Entry { value: Text = "", uncertainty: Text = "", unit: Text = "", readings: Text = "" }
 
 // A correlation between the measurements that have these names.
 pub data Link { first: Text, second: Text, coefficient: Text = "0" }

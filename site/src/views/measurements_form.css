@@ -1,6 +1,6 @@
 .measurements {
   display: grid;
-  grid-template-columns: fit-content(5.5rem) minmax(0, 1fr) auto minmax(0, 1fr) 3.6rem;
+  grid-template-columns: fit-content(5.5rem) minmax(0, 1fr) auto minmax(0, 1fr) 3.3rem auto;
   gap: 0.45rem 0.4rem;
 }
 

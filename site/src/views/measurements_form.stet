@@ -1,7 +1,9 @@
+import icons { Icon }
 import ../sheet/fields
 import ../sheet/sheet { Entry }
 import ../state
 import ./field { Field, Problem }
+import ./readings_dialog { ReadingsDialog }
 import ./symbol { Symbol }
 
 pub view MeasurementsForm() {
@@ -30,6 +32,7 @@ pub view MeasurementsForm() {
 }
 
 view MeasurementRow(name: Str, position: Size) {
+  var is_averaging = false
   live entry = state.current.entry(name)
   live value_problem = fields.problem(() => fields.number(@entry.value))
   live uncertainty_problem = fields.problem(() => fields.uncertainty(@entry))
@@ -54,6 +57,17 @@ view MeasurementRow(name: Str, position: Size) {
       text={@entry.unit}
       on.typed={state.set_entry(name, Entry { ..@entry, unit: value })}
     />
+    <button
+      class="ghost icon"
+      aria-label="Average readings of {name}"
+      data-tip="Average repeated readings"
+      on.click={@is_averaging = true}
+    >
+      <Icon name={icons.tally_5}/>
+    </button>
     <Problem message={@value_problem else @uncertainty_problem}/>
   </div>
+  if @is_averaging {
+    <ReadingsDialog name={name} position={position} on.close={@is_averaging = false}/>
+  }
 }

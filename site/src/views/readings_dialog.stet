@@ -1,0 +1,63 @@
+import widgets/dialog
+import ../sheet/readings { average }
+import ../sheet/sheet { Entry }
+import ../state
+import ./symbol { Symbol }
+
+pub view ReadingsDialog(name: Str, position: Size, on.close) {
+  var text = state.current.entry(name).readings
+  live averaged = average(@text)
+
+  fn use_average() {
+    :found(_, mean) = @averaged else return
+    (value, uncertainty) =
+      (as_typed(mean.value, mean.power), as_typed(mean.uncertainty, mean.power))
+    state.set_entry(name, Entry {
+      ..state.current.entry(name),
+      value,
+      uncertainty,
+      readings: @text,
+    })
+
+    on.close()
+  }
+
+  <dialog.Dialog aria-label="Repeated readings" on.close={on.close()}>
+    <form on.submit={use_average()}>
+      <h2>"Repeated readings of " <Symbol name={name} position={position}/></h2>
+      <label>
+        "Type them with spaces between, or paste a column"
+        <textarea
+          aria-label="Readings"
+          autofocus
+          placeholder="1.902 1.908 1.904"
+          value={edit @text}
+        ></textarea>
+      </label>
+      <p class="average" role="status">
+        match @averaged {
+          :too_few => "It takes two readings or more."
+          :unreadable(word) => "“{word}” isn't a number. Use a point for decimals."
+          :too_large => "These are too large to average."
+          :no_scatter => "These are all alike, so take the uncertainty from your instrument instead."
+          :found(count, mean) => {
+            "The mean of {count} readings is " <strong>{mean.with_unit("")}</strong> "."
+          }
+        }
+      </p>
+      <p class="note">
+        "The uncertainty is the standard error of the mean. It leaves out any error that all the readings share, "
+        "and is itself rough if there are only a few."
+      </p>
+      <footer>
+        <button type="button" on.click={on.close()}>"Cancel"</button>
+        <button class="primary" disabled={@averaged is not :found(_, _)}>"Use the mean"</button>
+      </footer>
+    </form>
+  </dialog.Dialog>
+}
+
+fn as_typed(digits: Str, power: Int) -> Text {
+  plain = digits.replace("−", "-")
+  if power == 0 { plain } else { "{plain}e{power}" }
+}

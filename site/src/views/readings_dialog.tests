@@ -1,0 +1,24 @@
+import test_tabs { css, open_tab }
+
+with test_tabs
+
+test "readings become a value and an uncertainty, and are kept to add to" {
+  tab = open_tab("/")
+  tab.click("Average readings of d")
+  tab.type("Readings", "1e-6 2e-6 6e-6")
+  tab.click("Use the mean")
+  expect ["Value", "Uncertainty", "Unit"].map(field => tab.value("{field} of d"))
+    == ["3.00e-6", "1.53e-6", "cm"]
+  tab.click("Average readings of d")
+  expect tab.texts(css(".average")) == ["The mean of 3 readings is (3.00 ± 1.53) × 10⁻⁶."]
+}
+
+test "readings that are all alike can't be used, and Cancel changes nothing" {
+  tab = open_tab("/")
+  tab.click("Average readings of h")
+  tab.type("Readings", "3 3 3")
+  expect tab.is_disabled("Use the mean")
+  tab.type("Readings", "3 4")
+  tab.click("Cancel")
+  expect tab.value("Value of h") == "3.16"
+}
