@@ -59,3 +59,8 @@ test "a formula with no value or no slope is refused" {
 // An exact exponent needs no slope, and a tiny uncertainty isn't squared away to nothing.
 expect budget_of("x^n", [(-3.0, 0.5), (2.0, 0.0)]).uncertainty == 3.0
 expect budget_of("x", [(1e-200, 1e-201)]).uncertainty == 1e-201
+
+test "a small error survives beside two large ones that cancel" {
+  readings = [(1.0, 1.0), (1.0, 1.0), (1.0, 1e-9)]
+  expect budget_of("a - b + c", readings, linked: [(0, 1, 1.0)]).uncertainty == 1e-9
+}

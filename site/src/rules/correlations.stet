@@ -43,12 +43,16 @@ pub fn Correlations.combine(self, effects: [F64]) -> F64 {
 
   if effects.all(effect => effect == 0.0) { return 0.0 }
 
-  // In units of the largest effect, the squares can neither overflow nor vanish.
-  largest = effects.map(effect => effect.abs()).max() else panic("there are effects")
-  parts = effects.map(effect => effect / largest)
-  alone = math.dot(parts, parts)
-  together = @pairs.sum(pair => pair.term(parts))
-  largest * max(settled(alone + together, alone), 0.0).sqrt()
+  // Each column of `mixing` is an independent cause of error. Its effects cancel before they're
+  // squared, so a small error isn't lost beside two large ones that cancel.
+  var total = 0.0
+  for cause in 0..effects.size {
+    var net = 0.0
+    for i in cause..effects.size { net = settled(net + @mixing[i][cause] * effects[i], net) }
+    total = total.hypot(net)
+  }
+
+  total
 }
 
 // What the pair adds to the variance, which may be negative.
