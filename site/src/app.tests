@@ -1,4 +1,7 @@
 import test_tabs { css, open_tab }
+import ./sheet/examples { Example }
+import ./sheet/sharing
+import ./sheet/sheet { Entry, Sheet }
 
 with test_tabs
 
@@ -65,4 +68,27 @@ test "the formula is printed as it was understood" {
   tab.type("Formula", "m / d * h^3")
   expect tab.texts(css(".fraction > *")) == ["m", "d"] and tab.texts(css(".exponent")) == ["3"]
   expect tab.texts(css(".printed .tint-1")) == tab.texts(css(".measurement .tint-1"))
+}
+
+test "the deepest and the widest formulas that are allowed can be drawn" {
+  set_time_limit(120s)
+  tab = open_tab("/")
+  for text in [
+    "-".repeat(398) + "m",
+    "m" + "/1".repeat(199),
+    "(".repeat(199) + "m" + ")".repeat(199),
+  ] {
+    tab.visit("/#{sharing.encode(Sheet { ..Example.density.sheet(), formula: text })}")
+    expect tab.texts(css(".answer")) == ["(24.310 ± 0.050) g/cm³"]
+  }
+
+  names = List.filled_by(40, i => "x{i}")
+  entries = Map.of(names, name => (name, Entry { value: "1", uncertainty: "1" }))
+  tab.visit("/#{sharing.encode(Sheet { formula: names.join(" + "), entries })}")
+  expect tab.texts(css(".answer")) == ["40.0 ± 6.3"] and tab.count(css(".caveat")) == 0
+}
+
+test "random use never breaks the page" {
+  set_time_limit(120s)
+  open_tab("/").run_random_steps(60)
 }

@@ -99,5 +99,5 @@ pub fn scaled(amount: F64, rate: F64) -> F64 {
 
 // Returns zero for what's only left over from rounding numbers as large as `scale`.
 pub fn settled(remainder: F64, scale: F64) -> F64 {
-  if remainder.abs() < scale.abs() * 8.0 * F64.epsilon() { 0.0 } else { remainder }
+  if remainder.abs() < 8.0 * F64.epsilon() * scale.abs() { 0.0 } else { remainder }
 }

@@ -6,6 +6,9 @@ import ./tree { Expression, Formula, Operator }
 // Everything that walks a formula is recursive, so its size is limited to what the stack can hold.
 const max_tokens = 400
 
+// The simulation's work grows as the square of this, and a shared link mustn't freeze the page.
+const max_measurements = 40
+
 // The part of the text that's at fault is from byte `start` up to `end`, and may be empty.
 pub data Mistake { message: Text, start: Size, end: Size }
 
@@ -33,7 +36,7 @@ pub fn measurement_names(text: Str) -> List<Text> {
   var parser = Parser { text, tokens: tokens.split(text) }, found = Names()
   _ = parser.result_name()
   for token in parser.tokens[parser.at..] {
-    if token.kind is :name(name) { _ = found.enter(name) }
+    if token.kind is :name(name) and found.list.size < max_measurements { _ = found.enter(name) }
   }
 
   found.list
@@ -77,6 +80,7 @@ fn Parser.product(edit self) -> Expression fails Mistake {
 
 fn Parser.signed(edit self) -> Expression fails Mistake {
   if @eat(:operator(:subtract)) { return :negate(@signed()) }
+  if @eat(:operator(:add)) { return @signed() }
   base = @atom()
   if @eat(:operator(:power)) { return :binary(:power, base, @signed()) }
   some(:superscript(exponent)) = @next() else return base
@@ -111,7 +115,12 @@ fn Parser.measurement(edit self, name: Str) -> Expression {
     fail @mistake("There's no function called {name}. To multiply, put * before the bracket.")
   }
 
-  :measurement(@names.enter(name))
+  position = @names.enter(name)
+  if position >= max_measurements {
+    fail @mistake("A formula can have {max_measurements} measurements at most.")
+  }
+
+  :measurement(position)
 }
 
 fn Parser.rest_of_brackets(edit self) -> Expression fails Mistake {

@@ -15,6 +15,7 @@ test "signs bind as they do in algebra" {
 
 test "things side by side are multiplied" {
   expect parse("2π r² h") == parse("2 * pi * r^2 * h")
+  expect parse("4πr²") == parse("4 * pi * r^+2")
   expect parse("m(a + b) sin(x)") == parse("m * (a + b) * sin(x)")
   expect parse("1/2 * m v^2") == parse("((1 / 2) * m) * v^2")
 }
@@ -39,6 +40,12 @@ test "a mistake is pointed out and explained" {
   expect complaint("sqr(x)").starts_with("[sqr] There's no function called sqr.")
   expect complaint("a / 2b").starts_with("[b] Is this above the line or below it?")
   expect complaint("(".repeat(400) + "x") == "[x] This formula is too long."
+}
+
+test "there's a limit to how many measurements get a row" {
+  text = List.filled_by(41, i => "x{i}").join(" + ")
+  expect complaint(text) == "[x40] A formula can have 40 measurements at most."
+  expect measurement_names(text).size == 40
 }
 
 expect measurement_names("ρ = m / (V + m *") == ["m", "V"]

@@ -37,6 +37,7 @@ pub fn split(text: Str) -> List<Token> {
 fn read_kind(edit input: scan.Scanner, first: Char) -> Kind {
   if first is '0'..='9' | '.' { return read_number(edit input) }
   if lowered(first) is not none { return read_superscript(edit input) }
+  if input.eat("π") { return :pi }
   if unicode.is_letter(first) { return read_word(edit input) }
   if input.eat("**") { return :operator(:power) }
   _ = input.eat("{first}")
@@ -70,7 +71,7 @@ fn read_superscript(edit input: scan.Scanner) -> Kind {
 }
 
 fn read_word(edit input: scan.Scanner) -> Kind {
-  word = input.eat_chars_while(c => unicode.is_letter(c) or c is '0'..='9' | '_')
+  word = input.eat_chars_while(c => (unicode.is_letter(c) and c != 'π') or c is '0'..='9' | '_')
   if Function.from_name(word) is some(function) { return :function(function) }
   name = standard_spelling(word)
   if name == "π" { :pi } else { :name(name) }

@@ -32,7 +32,7 @@ pub fn Budget.new(take model: Model) -> Budget fails Breakdown {
     sensitivities.size,
     i => effect_of(sensitivities[i], model.measurements[i].uncertainty),
   )
-  if effects.find_where(effect => not effect.is_finite()) is some(i) {
+  if effects.find_where(effect => effect.is_nan() or effect.abs() > largest_result) is some(i) {
     if sensitivities[i].is_finite() { fail Breakdown.too_large }
     fail Breakdown.no_slope(model.measurements[i].name)
   }

@@ -53,6 +53,7 @@ test "a formula with no value or no slope is refused" {
   expect budget_of("1 / x", [(0.0, 1.0)]) fails Breakdown.no_value
   expect budget_of("ln(x)", [(-1.0, 1.0)]) fails Breakdown.no_value
   expect budget_of("y + sqrt(x)", [(1.0, 1.0), (0.0, 1.0)]) fails Breakdown.no_slope("x")
+  expect budget_of("x - y", [(0.0, 1e308), (2.0, 0.0)]) fails Breakdown.too_large
   expect budget_of("x y", [(1e200, 1.0), (1.0, 1e200)]) fails Breakdown.too_large
 }
 

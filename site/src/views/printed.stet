@@ -2,9 +2,16 @@
 import ../formula/typeset { Piece }
 import ./symbol { Symbol }
 
+// Views that nest much deeper than this overflow the browser's stack.
+const deepest = 30
+
 // A screen reader would lose the fractions, and has the formula's field to read instead.
 pub view Printed(piece: Piece) {
-  <div class="printed" aria-hidden="true"><span class="whole"><Part piece={piece}/></span></div>
+  if piece.depth() > deepest {
+    <p class="note">"This formula has too many levels to print here."</p>
+  } else {
+    <div class="printed" aria-hidden="true"><span class="whole"><Part piece={piece}/></span></div>
+  }
 }
 
 view Part(piece: Piece) {

@@ -1,0 +1,35 @@
+import ../charts/bar
+import ../charts/descent
+import ../charts/histogram
+import ../charts/sections
+import ../rules/curvature
+import ../rules/target
+import ./caveat { caveat_for }
+import ./outcome { work_out }
+import ./sheet { Entry, Link }
+
+test "numbers at the limits of floats are refused, or can be drawn and written up" {
+  set_time_limit(120s)
+  formula = each("x - y", "y / x", "x^y", "tan(x) exp(y)")
+  var typed = Sheet { formula, links: [Link { first: "x", second: "y", coefficient: "1" }] }
+  typed.entries["x"] = Entry {
+    value: each("0", "5e-324", "-1", "1e299"),
+    uncertainty: each("0", "5e-324", "1", "1e299", "1e308"),
+  }
+
+  typed.entries["y"] = Entry { value: "2", uncertainty: each("0", "1") }
+  :ready(budget) = work_out(typed) else return
+
+  simulation = curvature.simulate(budget)
+  goal = budget.uncertainty / 3.0
+  verdicts = [target.solve(budget, 0, goal), target.solve(budget, 1, goal)]
+  var points = descent.lay_out(budget, goal, verdicts).lines.flat_map(line => line.points)
+  points += sections.lay_out(budget).flat_map(section => section.tangent)
+  if histogram.lay_out(budget, simulation) is some(chart) { points += chart.bell }
+  expect points.all(point => -100.0 <= point.y <= 200.0)
+  expect bar.sources(budget).all(source => 0.0 <= source.width <= 1.0)
+
+  warning = caveat_for(budget, simulation, "")
+  expect as_prose(typed, budget, warning).contains("Warning") == (simulation.finding != :holds)
+  expect as_latex(typed, budget, warning).contains("Warning") == (simulation.finding != :holds)
+}
