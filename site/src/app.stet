@@ -48,7 +48,9 @@ view Findings(budget: Budget) {
 
   <ResultPanel budget={budget} simulation={@simulation}/>
   <BudgetPanel budget={budget}/>
-  if budget.uncertainty > 0.0 { <TargetPanel budget={budget}/> }
+  if budget.uncertainty > 0.0 {
+    <TargetPanel budget={budget} is_curved={@simulation.finding != :holds}/>
+  }
   <CurvaturePanel budget={budget} simulation={@simulation}/>
   <WriteUpPanel budget={budget} simulation={@simulation}/>
 }

@@ -59,7 +59,11 @@ test "angles can be switched to degrees, where the formula has any" {
   tab.type("Value of a", "30")
   tab.type("Uncertainty of a", "1")
   expect tab.texts(css(".answer")) == ["−0.99 ± 0.15"]
+  tab.type("Unit of a", "deg")
+  expect tab.texts(css(".problem"))
+    == ["The unit of a suggests that your angles aren't in radians."]
   tab.click("degrees")
+  expect tab.count(css(".problem")) == 0
   expect tab.texts(css(".answer")) == ["0.500 ± 0.015"]
 }
 

@@ -28,6 +28,17 @@ pub fn Sheet.result_name(self) -> Text? {
 
 pub fn Sheet.entry(self, name: Str) -> Entry { @entries.get(name) else Entry {} }
 
+// Units are only labels, so an angle that's labeled in the other unit would silently be misread.
+pub fn Sheet.mislabeled_angle(self) -> Text? {
+  @names().first_where(name => {
+    unit = @entry(name).unit.trim().lower_ascii()
+    match @angles {
+      :radians => unit is "°" | "deg" | "degree" | "degrees"
+      :degrees => unit is "rad" | "radian" | "radians"
+    }
+  })
+}
+
 pub fn Link.title(self) -> Text { "{@first} with {@second}" }
 
 fn Link.joins(self, a: Str, b: Str) -> Bool {

@@ -68,6 +68,9 @@ view AngleChoice() {
       }
     </div>
   </div>
+  if state.current.mislabeled_angle() is some(name) {
+    <Problem message="The unit of {name} suggests that your angles aren't in {state.current.angles.name}."/>
+  }
 }
 
 view Help() {

@@ -8,7 +8,7 @@ import ./descent_chart { DescentChart }
 import ./field { Field, Problem }
 import ./symbol { Name, Names }
 
-pub view TargetPanel(budget: Budget) {
+pub view TargetPanel(budget: Budget, is_curved: Bool) {
   live typed = state.current.target
   live problem = fields.problem(() => fields.spread(@typed, budget.value))
   live goal: F64? = some(fields.spread(@typed, budget.value)) catch _ { none }
@@ -48,6 +48,12 @@ pub view TargetPanel(budget: Budget) {
         </ul>
       }
     </div>
+    if not budget.model.correlations.pairs.is_empty() {
+      <p class="note">"This supposes that a better measurement would keep its correlations."</p>
+    }
+    if is_curved {
+      <p class="rough">"These figures are rough, since they treat a curved formula as straight."</p>
+    }
   </section>
 }
 
