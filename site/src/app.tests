@@ -96,3 +96,22 @@ test "random use never breaks the page" {
   set_time_limit(120s)
   open_tab("/").run_random_steps(60)
 }
+
+test "retyping a number doesn't lose the place that the page was scrolled to" {
+  tab = open_tab("/")
+  tab.scroll_by(css("html"), 0, 700)
+  before = tab.bounding_box(css(".descent")).y
+  tab.type("Uncertainty of m", "")
+  tab.type("Uncertainty of m", "0.04")
+  expect before < 400.0 and tab.bounding_box(css(".descent")).y == before
+}
+
+test "every example fits a phone" {
+  tab = open_tab("/")
+  tab.resize(360, 740)
+  for example in Example.all {
+    tab.click("Open")
+    tab.click(example.title)
+    expect not tab.overflows_horizontally(css("html"))
+  }
+}

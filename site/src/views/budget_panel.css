@@ -13,15 +13,19 @@
 
 .tag {
   position: relative;
+  display: flex;
+  gap: 0.3em;
+  align-items: baseline;
   padding: 0.1rem 0.45rem;
   border-radius: 1rem;
   max-width: 92cqw;
   overflow: hidden;
   background: var(--paper);
   font-size: 0.82rem;
-  text-overflow: ellipsis;
   white-space: nowrap;
 }
+
+.tag > span { min-width: 0; overflow-x: clip; text-overflow: ellipsis }
 
 @container (width < 3.4rem) { .tag { display: none } }
 @media (prefers-reduced-motion: no-preference) { .segment { transition: width 0.2s } }

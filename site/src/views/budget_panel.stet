@@ -66,7 +66,7 @@ view Segment(budget: Budget, source: Source) {
   <div class="segment" style.width="{(100.0 * source.width).round_to(2)}%">
     <Paint source={source}/>
     <span class="tag">
-      <SourceName budget={budget} source={source}/>" {whole_percent(source.share)}"
+      <span><SourceName budget={budget} source={source}/></span>{whole_percent(source.share)}
     </span>
   </div>
 }

@@ -10,6 +10,8 @@ polyline { fill: none; vector-effect: non-scaling-stroke; stroke-linejoin: round
 .histogram { height: 9.5rem; border-bottom: 1px solid var(--muted-foreground) }
 rect { fill: var(--simulated) }
 
+.range { display: flex; flex-direction: column; min-width: 0 }
+.range p { align-self: center; min-width: 9.5rem }
 .span { height: 0.55rem; margin-bottom: 0.15rem }
 .simulated .span { border: solid var(--simulated); border-width: 0 3px 3px }
 .approximate .span { border: 1.5px solid; border-top: 0; border-bottom-style: dashed }

@@ -61,12 +61,13 @@ view Bars(chart: Histogram) {
 }
 
 view Range(span: Span, children: view(), ...div) {
-  <div ...>
-    <div
-      class="span"
-      style.margin-left="{span.left}%"
-      style.margin-right="{100.0 - span.right}%"
-    ></div>
+  <div
+    class="range"
+    style.margin-left="{span.left}%"
+    style.margin-right="{100.0 - span.right}%"
+    ...
+  >
+    <div class="span"></div>
     <p class="note">children()</p>
   </div>
 }
