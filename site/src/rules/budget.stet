@@ -40,9 +40,11 @@ pub fn Budget.new(take model: Model) -> Budget fails Breakdown {
   uncertainty = model.correlations.combine(effects)
   if max(center.value.abs(), uncertainty) > largest_result { fail Breakdown.too_large }
 
-  // Floats make 0.1 x + 0.2 x - 0.3 x a little more than the zero that it is.
-  is_residue =
-    uncertainty == 0.0 and center.noise.is_finite() and center.value.abs() <= center.noise
+  // Floats make 0.1 x + 0.2 x - 0.3 x a little more than the zero that it is. A value that small
+  // is only kept if its uncertainty is fine enough to show it.
+  is_residue = center.noise.is_finite()
+    and center.value.abs() <= center.noise
+    and (uncertainty == 0.0 or center.noise < uncertainty * 1e-6)
   value = if is_residue { 0.0 } else { center.value }
   Budget { model, value, uncertainty, sensitivities, effects }
 }

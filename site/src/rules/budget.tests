@@ -18,6 +18,7 @@ test "a measurement minus itself is exactly certain" (value: F64, uncertainty: F
 test "one measurement used twice isn't two that look alike" {
   expect budget_of("x + x", [(5.0, 1.0)]).uncertainty == 2.0
   expect budget_of("x + y", [(5.0, 1.0), (5.0, 1.0)]).uncertainty == 2.0.sqrt()
+  expect budget_of("a + b - c", [(0.1, 0.01), (0.2, 0.01), (0.3, 0.01)]).value == 0.0
   expect budget_of("0.1 x + 0.2 x - 0.3 x", [(1.0, 1.0)]).value == 0.0
 }
 
