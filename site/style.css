@@ -61,6 +61,7 @@ main { display: grid; grid-template-columns: minmax(0, 1fr); gap: 1rem; align-it
 .inputs { gap: 1.6rem }
 
 .note { color: var(--muted-foreground); font-size: 0.82rem }
+.rough { color: var(--caution) }
 .problem { color: var(--bad); font-size: 0.82rem }
 
 @media screen and (width >= 62rem) {

@@ -45,11 +45,12 @@ view Page() {
 
 view Findings(budget: Budget) {
   live simulation = curvature.simulate(budget)
+  live is_curved = @simulation.finding != :holds
 
   <ResultPanel budget={budget} simulation={@simulation}/>
-  <BudgetPanel budget={budget}/>
+  <BudgetPanel budget={budget} is_curved={@is_curved}/>
   if budget.uncertainty > 0.0 {
-    <TargetPanel budget={budget} is_curved={@simulation.finding != :holds}/>
+    <TargetPanel budget={budget} is_curved={@is_curved}/>
   }
   <CurvaturePanel budget={budget} simulation={@simulation}/>
   <WriteUpPanel budget={budget} simulation={@simulation}/>

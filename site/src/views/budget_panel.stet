@@ -3,15 +3,17 @@ import icons { Icon }
 import extra/data_table
 import ../charts/bar { Source }
 import ../rules/budget { Budget }
+import ../rules/curvature { most_bent }
 import ../rules/rounding { brief, percent, plus_or_minus, whole_percent }
 import ../state
 import ./symbol { Name, Names, tint }
 
-pub view BudgetPanel(budget: Budget) {
+pub view BudgetPanel(budget: Budget, is_curved: Bool) {
   live sources = bar.sources(budget)
 
   <section class="panel">
     <h2>"Where the uncertainty comes from"</h2>
+    if is_curved { <BlindSpot budget={budget}/> }
     if budget.uncertainty == 0.0 {
       <p>"Nothing contributes: each measurement is exact, cancels out or has no slope here."</p>
     } else {
@@ -24,6 +26,17 @@ pub view BudgetPanel(budget: Budget) {
       "measurement's uncertainty, it gives the effect. Effects add as squares, which make the variance."
     </p>
   </section>
+}
+
+// At the top of a curve a measurement has no share, and may still cause most of the spread.
+view BlindSpot(budget: Budget) {
+  <p class="rough">
+    "This leaves out the formula's curve"
+    if most_bent(budget) is some(position) {
+      ", so " <Name budget={budget} position={position}/> " may matter more than it seems to here"
+    }
+    "."
+  </p>
 }
 
 view Advice(budget: Budget) {

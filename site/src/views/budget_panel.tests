@@ -50,3 +50,12 @@ test "with no uncertainty there's no bar and no advice" {
   tab.type("Formula", "2 pi")
   expect tab.is_visible("The formula has no measurements.")
 }
+
+test "a measurement that has no share, but bends the formula, is pointed out" {
+  tab = open_tab("/")
+  tab.type("Formula", "d + cos(x)")
+  tab.type("Value of x", "0")
+  tab.type("Uncertainty of x", "0.5")
+  expect tab.texts(css(".rough"))[0]
+    == "This leaves out the formula's curve, so x may matter more than it seems to here."
+}

@@ -19,7 +19,7 @@ test "the warning comes and goes with the curve" {
   // The true range is from exp(1 - 0.784) to exp(1 + 0.784).
   expect tab.texts(css(".caveat"))
     == ["The formula curves too much for a plus-or-minus. The simulated 95% range is 1.2 to 6.0."]
-  expect tab.count(css(".details")) == 0 and tab.count(css(".rough")) == 1
+  expect tab.count(css(".details")) == 0 and tab.count(css(".rough")) == 2
   tab.type("Formula", "2 x")
   expect tab.count(css(".caveat")) == 0 and tab.is_visible("95% range")
 }

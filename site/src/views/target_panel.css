@@ -10,4 +10,3 @@
 li { --symbol-size: 1.4rem; display: grid; grid-column: 1 / -1; grid-template-columns: subgrid; align-items: center; margin: 0; padding-block: 0.55rem; overflow-wrap: anywhere }
 li + li { border-top: 1px solid var(--border) }
 .reachable { color: var(--good) }
-.rough { color: var(--caution); font-size: 0.82rem }
