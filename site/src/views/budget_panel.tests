@@ -59,3 +59,10 @@ test "a measurement that has no share, but bends the formula, is pointed out" {
   expect tab.texts(css(".rough"))[0]
     == "This leaves out the formula's curve, so x may matter more than it seems to here."
 }
+
+test "each segment has the colors of its measurements" {
+  tab = open_tab("/")
+  expect tab.texts(css(".segment:has(.paint.tint-0) var")) == ["m"]
+  expect tab.texts(css(".segment:has(.paint.tint-2) var")) == ["h"]
+  expect tab.texts(css(".segment:has(.paint.tint-1 .stripes.tint-2) var")) == ["d", "h"]
+}

@@ -1,4 +1,4 @@
-import test_tabs { open_tab }
+import test_tabs { css, open_tab }
 
 with test_tabs
 
@@ -39,4 +39,14 @@ test "a warning is copied along with the result" {
   expect (tab.copied() else "").contains(
     "for a plus-or-minus. The simulated 95% range is 165 to 341 pc."
   )
+}
+
+test "what's copied is rounded as the result is" {
+  tab = open_tab("/")
+  tab.click("1 figure")
+  for (format, answer) in [("In words", "(2.70 ± 0.02)"), ("LaTeX", `(2.70 \pm 0.02)`)] {
+    tab.click(format)
+    tab.click(css("[role=tabpanel] button"))
+    expect (tab.copied() else "").contains(answer)
+  }
 }
