@@ -1,4 +1,5 @@
 import ./helpers { budget_of }
+import ./plain { experiments }
 
 test "a density's budget agrees with one worked out by hand" {
   // The relative uncertainties are 3% and 4%, which make 5%.
@@ -65,4 +66,29 @@ expect budget_of("x", [(1e-200, 1e-201)]).uncertainty == 1e-201
 test "a small error survives beside two large ones that cancel" {
   readings = [(1.0, 1.0), (1.0, 1.0), (1.0, 1e-9)]
   expect budget_of("a - b + c", readings, linked: [(0, 1, 1.0)]).uncertainty == 1e-9
+}
+
+test "a sensitivity is the sum of the slopes for each use of its measurement" (seed: u64) {
+  for experiment in experiments(seed) {
+    for position, sensitivity in experiment.budget().sensitivities {
+      slopes = experiment.sketch.slopes(position, experiment.values, 1.0)
+      expect sensitivity.is_near(slopes.sum(), 1e-14 * slopes.sum(slope => slope.abs()))
+    }
+  }
+}
+
+test "the uncertainty is the textbook's, as it is and with one measurement changed" (seed: u64) {
+  for experiment in experiments(seed) {
+    (budget, sensitivities) = (experiment.budget(), experiment.sensitivities())
+    variance = experiment.variance(sensitivities, experiment.uncertainties)
+    expect budget.uncertainty.powi(2).is_near(variance, experiment.tolerance())
+
+    for position in 0..sensitivities.size {
+      var changed = copy experiment.uncertainties
+      changed[position] *= 0.3
+      expect budget.uncertainty_if(position, changed[position])
+        .powi(2)
+        .is_near(experiment.variance(sensitivities, changed), experiment.tolerance())
+    }
+  }
 }

@@ -3,9 +3,13 @@ import ./budget { Budget }
 import ./correlations { Correlations, Pair }
 import ./model { Measurement, Model }
 
+// A thorough run damages a test's formula, which can add a name. The page asks for its numbers.
+pub type WrongNumberOfReadings {}
+
 // `readings` has a value and an uncertainty for each name, in the order that the names appear.
 pub fn budget_of(text: Str, readings: [(F64, F64)], linked: [(Int, Int, F64)] = []) -> Budget {
   formula = parse(text)
+  if formula.names.list.size != readings.size { fail WrongNumberOfReadings {} }
   measurements = List.filled_by(readings.size, i => {
     Measurement { name: formula.names.list[i], value: readings[i].0, uncertainty: readings[i].1 }
   })
