@@ -9,8 +9,9 @@ pub table Angles | in_radians: F64 {
 }
 
 // `slope` is how fast the value changes while each measurement changes at its own slope. `noise` is
-// about how far the computer's own rounding may have moved the value.
-pub data Traced { value: F64, slope: F64 = 0.0, noise: F64 = 0.0 }
+// about how far the computer's own rounding may have moved the value. `gross` is how large the slope
+// would be if its parts didn't offset each other, which is what its own rounding depends on.
+pub data Traced { value: F64, slope: F64 = 0.0, noise: F64 = 0.0, gross: F64 = 0.0 }
 
 pub fn Traced.is_finite(self) -> Bool { @value.is_finite() and @slope.is_finite() }
 
@@ -56,13 +57,17 @@ fn combine(operator: Operator, left: Traced, right: Traced) -> Traced {
   }
 
   (by_left, by_right) = (chain(value, left, left_rate), chain(value, right, right_rate))
-  slope = settled(by_left.slope + by_right.slope, by_left.slope)
-  Traced { value, slope, noise: by_left.noise + by_right.noise }
+  (noise, gross) = (by_left.noise + by_right.noise, max(by_left.gross, by_right.gross))
+  slope = settled(by_left.slope + by_right.slope, gross)
+
+  // Parts that have canceled are forgotten, so that they can't swallow a small slope that follows.
+  Traced { value, slope, noise, gross: if slope == 0.0 { 0.0 } else { gross } }
 }
 
 fn chain(value: F64, inside: Traced, rate: F64) -> Traced {
   noise = scaled(inside.noise, rate.abs()) + value.abs() * F64.epsilon()
-  Traced { value, slope: scaled(inside.slope, rate), noise }
+  gross = scaled(max(inside.gross, inside.slope.abs()), rate.abs())
+  Traced { value, slope: scaled(inside.slope, rate), noise, gross }
 }
 
 // `unit` is the size in radians of the unit that angles are in.

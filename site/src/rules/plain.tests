@@ -118,10 +118,13 @@ pub fn experiments(seed: u64) -> List<Experiment> {
   List.filled_by(20, _ => any_experiment(edit rng))
 }
 
-// What the page makes of it. The first term lists every name, to give each its own position.
-pub fn Experiment.budget(self) -> Budget {
+// What the page makes of it.
+pub fn Experiment.budget(self) -> Budget { @budget_for(@sketch.typed()) }
+
+// The first term lists every name, to give each its own position.
+pub fn Experiment.budget_for(self, formula: Str) -> Budget {
   readings = List.filled_by(names.size, i => (@values[i], @uncertainties[i]))
-  budget_of("0 {names.join(" ")} + {@sketch.typed()}", readings, linked: @linked)
+  budget_of("0 {names.join(" ")} + ({formula})", readings, linked: @linked)
 }
 
 pub fn Experiment.sensitivities(self) -> List<F64> {
