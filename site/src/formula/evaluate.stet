@@ -9,11 +9,28 @@ pub table Angles | in_radians: F64 {
 }
 
 // `slope` is how fast the value changes while each measurement changes at its own slope. `noise` is
-// about how far the computer's own rounding may have moved the value. `gross` is how large the slope
-// would be if its parts didn't offset each other, which is what its own rounding depends on.
+// about how far the computer's own rounding may have moved the value. `gross` is how large the
+// slope would be if its parts didn't offset each other, which is what its own rounding depends on.
 pub data Traced { value: F64, slope: F64 = 0.0, noise: F64 = 0.0, gross: F64 = 0.0 }
 
 pub fn Traced.is_finite(self) -> Bool { @value.is_finite() and @slope.is_finite() }
+
+pub spec fn Traced.is_zero_or_undefined(self) -> Bool {
+  (@value == 0.0 or @value.is_nan()) and (@slope == 0.0 or @slope.is_nan())
+}
+
+pub spec fn Traced.has_whole_slope(self, slope: Int) -> Bool {
+  -400 <= slope <= 400
+    and @slope == F64(slope)
+    and 0.0 <= @gross <= 400.0
+    and (slope != 0 or @gross == 0.0)
+}
+
+pub spec fn moves_only(position: Size, inputs: [Traced]) -> Bool {
+  every i, input in inputs {
+    input.has_whole_slope(if i == position { 1 } else { 0 })
+  }
+}
 
 pub fn evaluate(expression: Expression, inputs: [Traced], angles: Angles) -> Traced {
   // Every use of a measurement is the same measurement.
@@ -22,6 +39,25 @@ pub fn evaluate(expression: Expression, inputs: [Traced], angles: Angles) -> Tra
   // Anything that's subtracted from itself leaves exactly zero, whichever measurements change.
   claim if expression is :binary(:subtract, left, right) and identical(left, right) {
     if evaluate(left, inputs, angles).is_finite() { result.value == 0.0 and result.slope == 0.0 }
+  }
+
+  // Where that's infinite or undefined, so is the difference. It's never some other number.
+  claim if expression.is_minus_itself() { result.is_zero_or_undefined() }
+
+  // There's no slope unless a measurement that's used has one.
+  claim if every position in expression.uses() {
+    position >= inputs.size or inputs[position].slope == 0.0
+  } {
+    result.slope == 0.0
+  }
+
+  // Uses that are added and subtracted are counted exactly, in any order, and whatever is between.
+  claim every position in 0..inputs.size {
+    if moves_only(position, inputs)
+        and expression.uses().size <= 400
+        and expression.net_uses(position) is some(net) {
+      result.has_whole_slope(net)
+    }
   }
 
   match expression {
@@ -47,6 +83,17 @@ fn combine(operator: Operator, left: Traced, right: Traced) -> Traced {
     result.value == 0.0 and result.slope == 0.0
   }
 
+  claim if operator == :subtract and identical(left, right) { result.is_zero_or_undefined() }
+  claim if left.slope == 0.0 and right.slope == 0.0 { result.has_whole_slope(0) }
+  claim every m in -400..=400 {
+    every n in -400..=400 {
+      if left.has_whole_slope(m) and right.has_whole_slope(n) and m.abs() + n.abs() <= 400 {
+        (if operator == :add { result.has_whole_slope(m + n) })
+          and (if operator == :subtract { result.has_whole_slope(m - n) })
+      }
+    }
+  }
+
   (a, b) = (left.value, right.value)
   (value, left_rate, right_rate) = match operator {
     :add => (a + b, 1.0, 1.0)
@@ -56,7 +103,20 @@ fn combine(operator: Operator, left: Traced, right: Traced) -> Traced {
     :power => (a.pow(b), scaled(b, a.pow(b - 1.0)), scaled(a.pow(b), a.ln()))
   }
 
-  (by_left, by_right) = (chain(value, left, left_rate), chain(value, right, right_rate))
+  add_slopes(value, chain(value, left, left_rate), chain(value, right, right_rate))
+}
+
+fn add_slopes(value: F64, by_left: Traced, by_right: Traced) -> Traced {
+  claim every m in -400..=400 {
+    every n in -400..=400 {
+      if by_left.has_whole_slope(m) and by_right.has_whole_slope(n) and -400 <= m + n <= 400 {
+        result.has_whole_slope(m + n)
+      }
+    }
+  } by {
+    whole_numbers_add_exactly(by_left.slope, by_right.slope, m, n)
+  }
+
   (noise, gross) = (by_left.noise + by_right.noise, max(by_left.gross, by_right.gross))
   slope = settled(by_left.slope + by_right.slope, gross)
 
@@ -65,6 +125,16 @@ fn combine(operator: Operator, left: Traced, right: Traced) -> Traced {
 }
 
 fn chain(value: F64, inside: Traced, rate: F64) -> Traced {
+  claim if inside.has_whole_slope(0) { result.has_whole_slope(0) }
+  claim every n in -400..=400 {
+    if inside.has_whole_slope(n) {
+      (if rate == 1.0 { result.has_whole_slope(n) })
+        and (if rate == -1.0 { result.has_whole_slope(-n) })
+    }
+  } by {
+    whole_numbers_negate_exactly(inside.slope, n)
+  }
+
   noise = scaled(inside.noise, rate.abs()) + value.abs() * F64.epsilon()
   gross = scaled(max(inside.gross, inside.slope.abs()), rate.abs())
   Traced { value, slope: scaled(inside.slope, rate), noise, gross }
@@ -105,4 +175,23 @@ pub fn scaled(amount: F64, rate: F64) -> F64 {
 // Returns zero for what's only left over from rounding numbers as large as `scale`.
 pub fn settled(remainder: F64, scale: F64) -> F64 {
   if remainder.abs() < 8.0 * F64.epsilon() * scale.abs() { 0.0 } else { remainder }
+}
+
+proof fn whole_numbers_add_exactly(a: F64, b: F64, m: Int, n: Int) {
+  require -400 <= m <= 400, -400 <= n <= 400, a == F64(m), b == F64(n)
+  claim a + b == F64(m + n)
+  claim if m + n == 0 { a + b == 0.0 } else { (a + b).abs() >= 1.0 }
+
+  prove F64(m) + F64(n) == F64(m + n)
+  prove m == 0 or identical(a, F64(m))
+  prove n == 0 or identical(b, F64(n))
+  prove a + b == F64(m) + F64(n)
+}
+
+proof fn whole_numbers_negate_exactly(a: F64, n: Int) {
+  require -400 <= n <= 400, a == F64(n)
+  claim a * -1.0 == F64(-n)
+
+  prove F64(n) * -1.0 == F64(-n)
+  prove n == 0 or identical(a, F64(n))
 }

@@ -19,9 +19,21 @@ pub type Breakdown = no_value | no_slope(name: Text) | too_large
 const largest_result = 1e300
 
 pub fn Budget.new(take model: Model) -> Budget fails Breakdown {
+  // Each measurement has one sensitivity, which is the model's.
+  claim if succeeds {
+    identical(result.model, old model)
+      and result.sensitivities.size == result.model.measurements.size
+      and every i, slope in result.sensitivities { identical(slope, result.model.sensitivity(i)) }
+  }
+
   // When every measurement cancels, the uncertainty is exactly zero, whatever their own are.
   claim if succeeds and every slope in result.sensitivities { slope == 0.0 } {
     result.uncertainty == 0.0
+  }
+
+  // Anything that's subtracted from itself is exactly 0 ± 0, if it has an answer at all.
+  claim if succeeds and model.expression.is_minus_itself() {
+    result.value == 0.0 and result.uncertainty == 0.0
   }
 
   center = model.result()

@@ -28,7 +28,25 @@ pub fn Model.result(self) -> Traced { @result_at(@measurements.map(_ => 0.0)) }
 
 // How fast the result changes with one measurement, counting every place where that's used.
 pub fn Model.sensitivity(self, position: Size) -> F64 {
+  // It's the slope at the measured values, when that measurement moves and no other does.
+  claim identical(
+    result,
+    evaluate(@expression, moving_only(position, @measurements), @angles).slope,
+  )
+
+  // So x + x counts twice, and x + y - x doesn't count at all. No formula has over 400 uses.
+  claim if @expression.uses().size <= 400 and @expression.net_uses(position) is some(net) {
+    result == F64(net)
+  }
+
+  claim if @expression.is_minus_itself() { result == 0.0 or result.is_nan() }
+
   var inputs = @measurements.map(measurement => Traced { value: measurement.value })
   inputs[position].slope = 1.0
   evaluate(@expression, inputs, @angles).slope
+}
+
+spec fn moving_only(position: Size, measurements: [Measurement]) -> [Traced] {
+  range_list(0, measurements.size)
+    .map(i => Traced { value: measurements[i].value, slope: if i == position { 1.0 } else { 0.0 } })
 }
