@@ -19,6 +19,12 @@ pub fn Names.enter(edit self, name: Str) -> Size {
   @list.size - 1
 }
 
+// Whether `positions` are where the names in `typed` are listed, one for one.
+pub spec fn Names.spell(self, positions: [Size], typed: [Text]) -> Bool {
+  positions.size == typed.size
+    and every i, position in positions { position < @list.size and @list[position] == typed[i] }
+}
+
 pub table Greek | letter: Str | capital: Str? {
   alpha         | "α"         | none
   beta          | "β"         | none

@@ -1,6 +1,6 @@
 // Reads a formula by recursive descent, and explains what it can't read.
 import ./names { Names }
-import ./tokens { Kind, Token }
+import ./tokens { Kind, Token, names_in }
 import ./tree { Expression, Formula, Operator }
 
 // Everything that walks a formula is recursive, so its size is limited to what the stack can hold.
@@ -13,21 +13,42 @@ const max_measurements = 40
 pub data Mistake { message: Text, start: Size, end: Size }
 
 type Parser { text: Str, tokens: List<Token>, at: Size = 0, names: Names = Names() }
+  claim @at <= @tokens.size
 
 pub fn parse(text: Str) -> Formula fails Mistake {
+  spec all = tokens.split(text)
+  spec typed = names_in(right_side(all))
+
+  // Each name that's typed becomes one use of the measurement that has that name.
+  claim if succeeds {
+    result.names.spell(result.expression.uses(), typed) and typed.size <= 400
+  }
+
+  // So two uses are the same measurement just when they have the same name.
+  claim if succeeds {
+    every i, first in result.expression.uses() {
+      every j, second in result.expression.uses() { (first == second) == (typed[i] == typed[j]) }
+    }
+  }
+
   var parser = Parser { text, tokens: tokens.split(text) }
   if parser.tokens.get(max_tokens) is some(extra) {
     fail Mistake { message: "This formula is too long.", start: extra.start, end: text.size }
   }
 
-  result = parser.result_name()
+  result_name = parser.result_name()
   expression = parser.sum()
   if parser.next() is not none { fail parser.unexpected() }
-  if result is some(name) and parser.names.list.has(name) {
+  if result_name is some(name) and parser.names.list.has(name) {
     fail parser.mistake_at(0, "{name} is the result, so it can't be a measurement too.")
   }
 
-  Formula { result, expression, names: parser.names }
+  Formula { result: result_name, expression, names: parser.names }
+}
+
+// What follows the result's name and its equals sign, if there are any.
+pub spec fn right_side(all: [Token]) -> [Token] {
+  if all.size >= 2 and all[0].kind is :name(_) and all[1].kind is :equals { all[2..] } else { all }
 }
 
 // Lists the measurements even of a formula that has a mistake, so that their fields needn't vanish
@@ -53,9 +74,22 @@ fn Parser.result_name(edit self) -> Text? {
   name
 }
 
+// Whether `expression` uses just the names that have been passed since `before`. No name that was
+// known by then has moved.
+spec fn Parser.has_read(self, before: Parser, expression: Expression) -> Bool {
+  identical(@tokens, before.tokens)
+    and before.at <= @at
+    and before.names.list.is_prefix_of(@names.list)
+    and @names.spell(expression.uses(), names_in(@tokens[before.at..@at]))
+}
+
 fn Parser.sum(edit self) -> Expression fails Mistake {
+  claim if succeeds { @has_read(old self, result) }
+
   var total = @product()
   while @eat_operator([:add, :subtract]) is some(operator) {
+    invariant @has_read(old self, total)
+
     total = :binary(operator, total, @product())
   }
 
@@ -63,8 +97,12 @@ fn Parser.sum(edit self) -> Expression fails Mistake {
 }
 
 fn Parser.product(edit self) -> Expression fails Mistake {
+  claim if succeeds { @has_read(old self, result) }
+
   var total = @signed(), last = Operator.multiply
   loop {
+    invariant @has_read(old self, total)
+
     if @eat_operator([:multiply, :divide]) is some(operator) {
       last = operator
     } else if @next() is not some(:name(_) | :pi | :function(_) | :open) {
@@ -79,6 +117,8 @@ fn Parser.product(edit self) -> Expression fails Mistake {
 }
 
 fn Parser.signed(edit self) -> Expression fails Mistake {
+  claim if succeeds { @has_read(old self, result) }
+
   if @eat(:operator(:subtract)) { return :negate(@signed()) }
   if @eat(:operator(:add)) { return @signed() }
   base = @atom()
@@ -89,6 +129,8 @@ fn Parser.signed(edit self) -> Expression fails Mistake {
 }
 
 fn Parser.atom(edit self) -> Expression fails Mistake {
+  claim if succeeds { @has_read(old self, result) }
+
   if @eat(:open) { return @rest_of_brackets() }
   if @next() is some(:function(function)) {
     @at += 1
@@ -124,6 +166,8 @@ fn Parser.measurement(edit self, name: Str) -> Expression {
 }
 
 fn Parser.rest_of_brackets(edit self) -> Expression fails Mistake {
+  claim if succeeds { @has_read(old self, result) }
+
   opening = @at - 1
   inside = @sum()
   if @next() is none { fail @mistake_at(opening, "This bracket is never closed.") }

@@ -94,3 +94,10 @@ pub fn lowered(raised: Char) -> Char? {
   position = try ['⁰', '¹', '²', '³', '⁴', '⁵', '⁶', '⁷', '⁸', '⁹', '⁻'].find(raised)
   Char("0123456789-"[position])
 }
+
+// Every name that was typed, in order, and as often as it was.
+pub spec fn names_in(tokens: [Token]) -> [Text] {
+  claim result.size <= tokens.size
+
+  tokens.flat_map(token => if token.kind is :name(name) { [name] } else { [] })
+}
