@@ -22,6 +22,8 @@ pub fn parse(text: Str) -> Formula fails Mistake {
   // Each name that's typed becomes one use of the measurement that has that name.
   claim if succeeds {
     result.names.spell(result.expression.uses(), typed) and typed.size <= 400
+  } by {
+    tokens.no_more_names_than_tokens(right_side(all))
   }
 
   // So two uses are the same measurement just when they have the same name.
@@ -29,6 +31,11 @@ pub fn parse(text: Str) -> Formula fails Mistake {
     every i, first in result.expression.uses() {
       every j, second in result.expression.uses() { (first == second) == (typed[i] == typed[j]) }
     }
+  }
+
+  // And x - x is read as one thing that's subtracted from itself.
+  claim if succeeds and is_name_minus_itself(right_side(all)) {
+    result.expression.is_minus_itself()
   }
 
   var parser = Parser { text, tokens: tokens.split(text) }
@@ -49,6 +56,14 @@ pub fn parse(text: Str) -> Formula fails Mistake {
 // What follows the result's name and its equals sign, if there are any.
 pub spec fn right_side(all: [Token]) -> [Token] {
   if all.size >= 2 and all[0].kind is :name(_) and all[1].kind is :equals { all[2..] } else { all }
+}
+
+pub spec fn is_name_minus_itself(typed: [Token]) -> Bool {
+  typed.size == 3
+    and typed[0].kind is :name(first)
+    and typed[1].kind is :operator(:subtract)
+    and typed[2].kind is :name(second)
+    and first == second
 }
 
 // Lists the measurements even of a formula that has a mistake, so that their fields needn't vanish
@@ -83,12 +98,26 @@ spec fn Parser.has_read(self, before: Parser, expression: Expression) -> Bool {
     and @names.spell(expression.uses(), names_in(@tokens[before.at..@at]))
 }
 
+// Whether the next token is a name that's followed by a minus sign, or by nothing.
+spec fn Parser.is_at_lone_name(self) -> Bool {
+  @tokens.get(@at)?.kind is some(:name(_))
+    and @tokens.get(@at + 1)?.kind is none | some(:operator(:subtract))
+}
+
 fn Parser.sum(edit self) -> Expression fails Mistake {
   claim if succeeds { @has_read(old self, result) }
+  spec is_difference = is_name_minus_itself((old @tokens)[old @at..])
+  claim if succeeds and is_difference {
+    result is :binary(:subtract, :measurement(_), :measurement(_))
+  }
 
   var total = @product()
   while @eat_operator([:add, :subtract]) is some(operator) {
     invariant @has_read(old self, total)
+    invariant if is_difference {
+      (@at == old @at + 1 and total is :measurement(_))
+        or (@at == old @at + 3 and total is :binary(:subtract, :measurement(_), :measurement(_)))
+    }
 
     total = :binary(operator, total, @product())
   }
@@ -98,10 +127,14 @@ fn Parser.sum(edit self) -> Expression fails Mistake {
 
 fn Parser.product(edit self) -> Expression fails Mistake {
   claim if succeeds { @has_read(old self, result) }
+  claim if succeeds and (old self).is_at_lone_name() {
+    result is :measurement(_) and @at == old @at + 1
+  }
 
   var total = @signed(), last = Operator.multiply
   loop {
     invariant @has_read(old self, total)
+    invariant if (old self).is_at_lone_name() { total is :measurement(_) and @at == old @at + 1 }
 
     if @eat_operator([:multiply, :divide]) is some(operator) {
       last = operator
@@ -118,6 +151,9 @@ fn Parser.product(edit self) -> Expression fails Mistake {
 
 fn Parser.signed(edit self) -> Expression fails Mistake {
   claim if succeeds { @has_read(old self, result) }
+  claim if succeeds and (old self).is_at_lone_name() {
+    result is :measurement(_) and @at == old @at + 1
+  }
 
   if @eat(:operator(:subtract)) { return :negate(@signed()) }
   if @eat(:operator(:add)) { return @signed() }
@@ -130,6 +166,9 @@ fn Parser.signed(edit self) -> Expression fails Mistake {
 
 fn Parser.atom(edit self) -> Expression fails Mistake {
   claim if succeeds { @has_read(old self, result) }
+  claim if succeeds and (old self).is_at_lone_name() {
+    result is :measurement(_) and @at == old @at + 1
+  }
 
   if @eat(:open) { return @rest_of_brackets() }
   if @next() is some(:function(function)) {

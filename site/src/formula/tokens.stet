@@ -97,7 +97,11 @@ pub fn lowered(raised: Char) -> Char? {
 
 // Every name that was typed, in order, and as often as it was.
 pub spec fn names_in(tokens: [Token]) -> [Text] {
-  claim result.size <= tokens.size
-
   tokens.flat_map(token => if token.kind is :name(name) { [name] } else { [] })
+}
+
+pub proof fn no_more_names_than_tokens(tokens: [Token]) {
+  claim names_in(tokens).size <= tokens.size
+
+  if tokens.size > 0 { no_more_names_than_tokens(tokens[1..]) }
 }

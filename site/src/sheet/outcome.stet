@@ -1,5 +1,6 @@
 // Turns a sheet into its budget, or says what's in the way.
-import ../formula/parse { parse }
+import ../formula/parse { is_name_minus_itself, parse, right_side }
+import ../formula/tokens
 import ../rules/budget { Breakdown, Budget }
 import ../rules/correlations { Correlations, Pair }
 import ../rules/model { Measurement, Model }
@@ -19,6 +20,20 @@ pub type Obstacle =
 pub type Outcome = ready(Budget) | blocked(Obstacle)
 
 pub fn work_out(sheet: Sheet) -> Outcome {
+  // The budget is of the formula that was typed, and has one measurement for each of its names.
+  claim if result is :ready(budget) {
+    parse(sheet.formula) returns formula
+      and identical(budget.model.expression, formula.expression)
+      and budget.model.measurements.size == formula.names.list.size
+      and every i, name in formula.names.list { budget.model.measurements[i].name == name }
+  }
+
+  // Whatever else is on the sheet, the only answer that x - x can have is 0 ± 0.
+  claim if result is :ready(budget)
+      and is_name_minus_itself(right_side(tokens.split(sheet.formula))) {
+    budget.value == 0.0 and budget.uncertainty == 0.0
+  }
+
   model = read_model(sheet) catch obstacle { return :blocked(obstacle) }
   budget = Budget(model) catch breakdown { return :blocked(:breakdown(breakdown)) }
   :ready(budget)
@@ -53,6 +68,8 @@ fn read_model(sheet: Sheet) -> Model fails Obstacle {
 }
 
 fn read_measurement(sheet: Sheet, name: Str) -> Measurement fails Obstacle {
+  claim if succeeds { result.name == name }
+
   entry = sheet.entry(name)
   value = fields.number(entry.value) catch _ { fail Obstacle.value(name) }
   uncertainty = fields.uncertainty(entry) catch _ { fail Obstacle.uncertainty(name) }

@@ -1,5 +1,5 @@
 import ./examples { Example }
-import ./sheet { Link }
+import ./sheet { Entry, Link }
 
 fn ready(sheet: Sheet) -> Budget {
   :ready(budget) = work_out(sheet) else panic("the sheet is blocked")
@@ -39,4 +39,14 @@ test "whatever is missing is named, and nothing is assumed in its place" {
   sheet.formula = "m /"
   expect work_out(sheet) == :blocked(:bad_formula)
   expect work_out(Sheet {}) == :blocked(:no_formula)
+}
+
+test "a name minus itself is accepted, and written as 0 ± 0" (value: F64, uncertainty: F64) {
+  if not value.is_finite() or not uncertainty.is_finite() { return }
+  for formula in ["x - x", "gap = x−x", "rho_w - ρ_w", "mu - \u{b5}", "(2 - mass) - (2 - mass)"] {
+    var sheet = Sheet { formula }
+    [name] = sheet.names() else panic("{formula} should have one measurement")
+    sheet.entries[name] = Entry { value: "{value}", uncertainty: "{uncertainty.abs()}" }
+    expect summary(sheet) == "0 ± 0"
+  }
 }
