@@ -1,7 +1,7 @@
 // Solves for how precise one measurement has to be for the result to reach a target uncertainty.
 //
-// With all else held, the variance is a parabola in the fraction of its uncertainty that the
-// measurement keeps. The parabola proposes an answer, and the budget itself confirms it.
+// With all else held, the variance is a parabola in the measurement's uncertainty.
+// The parabola proposes an answer, and the budget itself confirms it.
 import ./budget { Budget }
 import ./rounding { round_down }
 
@@ -12,6 +12,9 @@ pub type Verdict =
 
 // An uncertainty that's only past its target by the rounding of floats has met it.
 const slack = 1e-12
+
+// No float is nearer to a perfect measurement.
+const finest = 5e-324
 
 fn meets(uncertainty: F64, target: F64) -> Bool { uncertainty <= target * (1.0 + slack) }
 
@@ -28,16 +31,13 @@ pub fn solve(budget: Budget, position: Size, target: F64) -> Verdict {
 
   if meets(budget.uncertainty, target) { return :already_met }
   current = budget.model.measurements[position].uncertainty
-  if budget.effects[position] == 0.0 { return :unreachable(budget.uncertainty) }
-
   parabola = Parabola(budget, position)
-  if parabola.largest_fraction(target) is some(fraction) {
-    // Where errors cancel, too little is as bad as too much, so two figures may not be enough.
-    for figures in 2..=15 {
-      needed = round_down(fraction * current * (1.0 + slack), figures)
-      if 0.0 < needed < current and meets(budget.uncertainty_if(position, needed), target) {
-        return :reachable(needed)
-      }
+  needs_perfection = parabola.best == 0.0 and meets(target, parabola.if_perfect)
+  if needs_perfection or not meets(parabola.floor, target) { return :unreachable(parabola.floor) }
+
+  for needed in parabola.proposals(target) {
+    if 0.0 < needed < current and meets(budget.uncertainty_if(position, needed), target) {
+      return :reachable(needed)
     }
   }
 
@@ -50,9 +50,9 @@ pub fn common_fraction(budget: Budget, target: F64) -> F64 {
   round_down(target / budget.uncertainty * (1.0 + slack), 2)
 }
 
-// The variance is least at the fraction `vertex`. `best` is the nearest to that from 0 to 1, and
-// `floor` is the result's uncertainty there.
-type Parabola { effect: F64, vertex: F64, best: F64, floor: F64 }
+// The variance is least when the measurement's uncertainty is `vertex`. `best` is the nearest to
+// that from zero to what it is now, and `floor` is the result's uncertainty there.
+type Parabola { sensitivity: F64, vertex: F64, best: F64, floor: F64, if_perfect: F64 }
 
 fn Parabola.new(budget: Budget, position: Size) -> Parabola {
   var shared = 0.0
@@ -61,18 +61,38 @@ fn Parabola.new(budget: Budget, position: Size) -> Parabola {
     if pair.second == position { shared += pair.coefficient * budget.effects[pair.first] }
   }
 
-  effect = budget.effects[position]
-  vertex = -shared / effect
-  best = vertex.clamp(0.0, 1.0)
-  floor = budget.uncertainty_if(position, best * budget.model.measurements[position].uncertainty)
-  Parabola { effect, vertex, best, floor }
+  sensitivity = budget.sensitivities[position]
+  vertex = -shared / sensitivity
+  best = if vertex > 0.0 {
+    min(vertex, budget.model.measurements[position].uncertainty)
+  } else {
+    0.0
+  }
+
+  // Where the parabola is flat, the rounding of floats can leave an end a little below the vertex.
+  if_perfect = budget.uncertainty_if(position, 0.0)
+  floor = budget.uncertainty_if(position, best)
+    .min_ignoring_nan(if_perfect)
+    .min_ignoring_nan(budget.uncertainty)
+  Parabola { sensitivity, vertex, best, floor, if_perfect }
 }
 
-fn Parabola.largest_fraction(self, target: F64) -> F64? {
-  needs_perfection = @best == 0.0 and meets(target, @floor)
-  if needs_perfection or not meets(@floor, target) { return none }
+// The uncertainties that may reach a target that isn't below the floor, with the handiest first.
+fn Parabola.proposals(self, target: F64) -> List<F64> {
+  // Nothing is squared here, so a tiny target doesn't vanish.
+  room = max(target - @floor, 0.0).sqrt() * (target + @floor).sqrt() / @sensitivity
+  largest = @vertex + (@best - @vertex).hypot(room)
 
-  room = max((target - @floor) / @effect * ((target + @floor) / @effect), 0.0)
-  fraction = @vertex + ((@best - @vertex).powi(2) + room).sqrt()
-  if fraction.is_finite() { min(fraction, 1.0) } else { none }
+  var found = List<F64>()
+
+  // An answer that should be round may come out on either side of that.
+  for nudged in [largest * (1.0 + slack), largest * 0.999999] {
+    if not nudged.is_finite() { continue }
+
+    // Where errors cancel, too little is as bad as too much, so two figures may not be enough.
+    for figures in 2..=15 { found.push(round_down(nudged, figures)) }
+  }
+
+  // If the target is too narrow for all of those, the lowest point still meets it.
+  found + [@best, finest]
 }

@@ -1,4 +1,5 @@
 import ./helpers { budget_of, correlations_of }
+import ./plain { Experiment, experiments }
 
 fn three_four_five() -> Budget { budget_of("a + b", [(1.0, 0.3), (1.0, 0.4)]) }
 
@@ -64,4 +65,74 @@ test "the verdict agrees with a search" (
       expect floor.is_near(tried.map(((_, total)) => total).min() else 0.0, b / 499.0)
     }
   }
+}
+
+test "a target that's a hair from being met, or is very small, can still be reached" {
+  // Floats put this uncertainty a few parts in 10¹² above 0.0001.
+  nearly = budget_of("a - b", [(1.0, 3.0), (1.0, 2.9999)], linked: [(0, 1, 1.0)])
+  expect solve(nearly, 0, 0.0001) == :reachable(2.9999)
+
+  thirds = budget_of("3 a - b", [(1.0, 3.0), (1.0, 1.0)], linked: [(0, 1, 1.0)])
+  expect solve(thirds, 0, each(0.0, 1e-13)) == :reachable(1.0 / 3.0)
+  expect solve(budget_of("x", [(1.0, each(1.0, 1e200))]), 0, 1e-200) == :reachable(1e-200)
+}
+
+// The textbook's variance, if one measurement had another uncertainty.
+fn variance_if(experiment: Experiment, slopes: [F64], position: Size, uncertainty: F64) -> F64 {
+  var uncertainties = copy experiment.uncertainties
+  uncertainties[position] = uncertainty
+  experiment.variance(slopes, uncertainties)
+}
+
+// Closes in on the least by thirds, and knows nothing of where a parabola turns.
+fn least_variance(experiment: Experiment, slopes: [F64], position: Size) -> F64 {
+  var low = 0.0, high = experiment.uncertainties[position]
+  for _ in 0..80 {
+    third = (high - low) / 3.0
+    lower = variance_if(experiment, slopes, position, low + third)
+    upper = variance_if(experiment, slopes, position, high - third)
+    if lower < upper { high -= third } else { low += third }
+  }
+
+  max(variance_if(experiment, slopes, position, low), 0.0)
+}
+
+test "every verdict on every measurement agrees with a search of the textbook's" (seed: u64) {
+  for experiment in experiments(seed)[..5] {
+    (budget, slopes) = (experiment.budget(), experiment.sensitivities())
+    tolerance = experiment.tolerance()
+    now = experiment.variance(slopes, experiment.uncertainties)
+    for position, present in experiment.uncertainties {
+      least = least_variance(experiment, slopes, position)
+
+      // Most of the targets are close to where one verdict gives way to another.
+      between =
+        [-0.01, 0.0, 1e-6, 0.01, 0.3, 0.999999, 1.0, 1.01].map(part => least + part * (now - least))
+      for wanted in between + [0.0, 0.5 * least, 0.5 * now] {
+        match solve(budget, position, max(wanted, 0.0).sqrt()) {
+          :already_met => expect now <= max(wanted, 0.0) + tolerance
+          :unreachable(floor) => {
+            expect least >= wanted - tolerance
+            expect floor.powi(2).is_near(least, tolerance)
+          }
+          :reachable(needed) => {
+            expect 0.0 < needed < present and now >= wanted - tolerance
+            expect variance_if(experiment, slopes, position, needed) <= max(wanted, 0.0) + tolerance
+
+            // Rounding down to two figures asks for at most a tenth more than it must.
+            looser = min(1.11 * needed, present)
+            expect variance_if(experiment, slopes, position, looser) >= wanted - tolerance
+          }
+        }
+      }
+    }
+  }
+}
+
+test "a verdict doesn't depend on the size of the units" (power: i8) {
+  (a, b) = (F64.from_decimal(3, 2 * Int(power)), F64.from_decimal(4, 2 * Int(power)))
+  budget = budget_of("a + b", [(1.0, a), (1.0, b)])
+  target = F64.from_decimal(35, 2 * Int(power) - 1)
+  expect solve(budget, 0, target) == :unreachable(b)
+  expect solve(budget, 1, target) == :reachable(F64.from_decimal(18, 2 * Int(power) - 1))
 }
