@@ -12,6 +12,30 @@ pub type Budget {
   pub readonly sensitivities: List<F64>,
   pub readonly effects: List<F64>,
 }
+  claim @sensitivities.size == @model.measurements.size
+  claim identical(@effects, effects_for(@sensitivities, @model.uncertainties()))
+  claim if @model.correlations.combine(@effects) returns combined {
+    identical(@uncertainty, combined)
+  }
+
+// What's exact or has no sensitivity has no effect, even if the other factor is undefined.
+spec fn effects_for(slopes: [F64], uncertainties: [F64]) -> [F64] {
+  range_list(0, min(slopes.size, uncertainties.size))
+    .map(i => if slopes[i] == 0.0 or uncertainties[i] == 0.0 {
+      0.0
+    } else {
+      uncertainties[i] * slopes[i]
+    })
+}
+
+// The result's uncertainty, worked out afresh as if these had been typed for the measurements.
+pub spec fn Budget.redone_with(self, uncertainties: [F64]) -> F64 {
+  @model.correlations.combine(effects_for(@sensitivities, uncertainties))
+}
+
+pub spec fn Budget.redone_with_one(self, position: Size, uncertainty: F64) -> F64 {
+  @redone_with(@model.uncertainties().with_item_at(position, uncertainty))
+}
 
 pub type Breakdown = no_value | no_slope(name: Text) | too_large
 
@@ -26,6 +50,10 @@ pub fn Budget.new(take model: Model) -> Budget fails Breakdown {
       and every i, slope in result.sensitivities { identical(slope, result.model.sensitivity(i)) }
   }
 
+  claim if succeeds {
+    identical(result.uncertainty, result.redone_with(result.model.uncertainties()))
+  }
+
   // When every measurement cancels, the uncertainty is exactly zero, whatever their own are.
   claim if succeeds and every slope in result.sensitivities { slope == 0.0 } {
     result.uncertainty == 0.0
@@ -38,6 +66,7 @@ pub fn Budget.new(take model: Model) -> Budget fails Breakdown {
 
   center = model.result()
   if not center.value.is_finite() { fail Breakdown.no_value }
+  prove if model.expression.is_minus_itself() { center.value == 0.0 }  // It isn't undefined.
 
   sensitivities = List.filled_by(model.measurements.size, i => model.sensitivity(i))
   effects = List.filled_by(
@@ -47,6 +76,11 @@ pub fn Budget.new(take model: Model) -> Budget fails Breakdown {
   if effects.find_where(effect => effect.is_nan() or effect.abs() > largest_result) is some(i) {
     if sensitivities[i].is_finite() { fail Breakdown.too_large }
     fail Breakdown.no_slope(model.measurements[i].name)
+  }
+
+  // An undefined slope was just refused, unless its measurement is exact.
+  prove if model.expression.is_minus_itself() {
+    every effect in effects { effect == 0.0 }
   }
 
   uncertainty = model.correlations.combine(effects)
@@ -62,6 +96,8 @@ pub fn Budget.new(take model: Model) -> Budget fails Breakdown {
 }
 
 fn effect_of(sensitivity: F64, uncertainty: F64) -> F64 {
+  claim if sensitivity == 0.0 or sensitivity.is_nan() { result == 0.0 or result.is_nan() }
+
   if sensitivity == 0.0 { 0.0 } else { scaled(uncertainty, sensitivity) }
 }
 
@@ -76,8 +112,14 @@ pub fn Budget.share_of_pair(self, pair: Pair) -> F64 {
 
 // The result's uncertainty if one measurement had another, and all else stayed the same.
 pub fn Budget.uncertainty_if(self, position: Size, uncertainty: F64) -> F64 {
+  claim identical(result, @redone_with_one(position, uncertainty))
+
   var effects = copy @effects
   effects[position] = effect_of(@sensitivities[position], uncertainty)
+  prove identical(
+    effects,
+    effects_for(@sensitivities, @model.uncertainties().with_item_at(position, uncertainty)),
+  )
   @model.correlations.combine(effects)
 }
 

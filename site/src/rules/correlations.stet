@@ -7,6 +7,7 @@ pub data Pair { first: Size, second: Size, coefficient: F64 }
 
 // `mixing` is the Cholesky factor of the correlation matrix, which only a possible matrix has.
 pub type Correlations { pub readonly pairs: List<Pair>, mixing: List<List<F64>> }
+  claim every row in @mixing { row.size == @mixing.size }
 
 const rounding_error = 1e-12
 
@@ -31,6 +32,9 @@ pub fn Correlations.new(count: Size, take pairs: List<Pair>) -> Correlations? {
 
   Correlations { pairs, mixing }
 }
+
+// How many measurements these are for.
+pub fn Correlations.count(self) -> Size { @mixing.size }
 
 // Turns independent standard errors into ones that have these correlations.
 pub fn Correlations.mix(self, independent: [F64]) -> List<F64> {

@@ -11,6 +11,10 @@ pub data Model {
   angles: Angles,
   measurements: List<Measurement>,
   correlations: Correlations,
+} where correlations.count() == measurements.size
+
+pub spec fn Model.uncertainties(self) -> [F64] {
+  @measurements.map(measurement => measurement.uncertainty)
 }
 
 // The result if each measurement were off by so many of its own uncertainties.

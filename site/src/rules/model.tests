@@ -1,6 +1,6 @@
 import random
 import ./curvature
-import ./helpers { budget_of }
+import ./helpers { budget_of, correlations_of }
 import ./plain { any_experiment, any_sketch }
 
 // Each of these is constant, whatever E and F are.
@@ -49,7 +49,9 @@ fn any_part(edit rng: random.Rng) -> Text {
 fn lost_to_rounding(model: Model, position: Size) -> F64 {
   var uses = List<Size>()
   expression = with_uses_apart(model.expression, edit uses)
-  apart = Model { ..model, expression, measurements: uses.map(used => model.measurements[used]) }
+  measurements = uses.map(used => model.measurements[used])
+  correlations = correlations_of(uses.size, []) else panic("there's nothing to contradict")
+  apart = Model { ..model, expression, measurements, correlations }
 
   var slopes = List<F64>()
   for i, used in uses {

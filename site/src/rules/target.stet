@@ -3,6 +3,7 @@
 // With all else held, the variance is a parabola in the measurement's uncertainty.
 // The parabola proposes an answer, and the budget itself confirms it.
 import ./budget { Budget }
+import ./correlations { Pair }
 import ./rounding { round_down }
 
 pub type Verdict =
@@ -19,6 +20,8 @@ const finest = 5e-324
 fn meets(uncertainty: F64, target: F64) -> Bool { uncertainty <= target * (1.0 + slack) }
 
 pub fn solve(budget: Budget, position: Size, target: F64) -> Verdict {
+  require position < budget.effects.size
+
   spec present = budget.model.measurements[position].uncertainty
   spec allowed = target * (1.0 + 1e-12)
   claim (result is :already_met) == (budget.uncertainty <= allowed)
@@ -26,8 +29,24 @@ pub fn solve(budget: Budget, position: Size, target: F64) -> Verdict {
   // Nobody is sent back to the bench in vain: what's asked for is an improvement, isn't perfection,
   // and does reach the target. So where no improvement does, the verdict can only be unreachable.
   claim if result is :reachable(needed) {
-    0.0 < needed < present and budget.uncertainty_if(position, needed) <= allowed
+    0.0 < needed < present and budget.redone_with_one(position, needed) <= allowed
   }
+
+  // Nor is anyone told to give up in vain. A parabola is lowest where it turns or at an end, so a
+  // target is reachable if it's met at the turn, or with room to spare by a near-perfect
+  // measurement.
+  spec turn = turning_point(budget, position)
+  spec at_turn = budget.redone_with_one(position, turn)
+  spec if_perfect = budget.redone_with_one(position, 0.0)
+  claim if 0.0 < turn < present and at_turn <= allowed { result is not :unreachable(_) }
+  claim if 5e-324 < present
+      and if_perfect <= allowed
+      and if_perfect * (1.0 + 1e-12) < target
+      and budget.redone_with_one(position, 5e-324) <= allowed {
+    result is not :unreachable(_)
+  }
+
+  claim if result is :unreachable(floor) { is_floor(floor, budget, position) }
 
   if meets(budget.uncertainty, target) { return :already_met }
   current = budget.model.measurements[position].uncertainty
@@ -44,6 +63,40 @@ pub fn solve(budget: Budget, position: Size, target: F64) -> Verdict {
   :unreachable(parabola.floor)
 }
 
+// Whether `floor` is the least of the result's uncertainties as things are, with a perfect
+// measurement, and at any turn between those. None of them is below it, and one is at it.
+spec fn is_floor(floor: F64, budget: Budget, position: Size) -> Bool {
+  measurement = budget.model.measurements.get(position) else return false
+  turn = turning_point(budget, position)
+  is_between = 0.0 < turn < measurement.uncertainty
+  if_perfect = budget.redone_with_one(position, 0.0)
+  if budget.uncertainty < floor or if_perfect < floor { return false }
+  if is_between and budget.redone_with_one(position, turn) < floor { return false }
+  identical(floor, budget.uncertainty)
+    or identical(floor, if_perfect)
+    or (is_between and identical(floor, budget.redone_with_one(position, turn)))
+}
+
+// The uncertainty at which a measurement's effect just offsets those that are correlated with it.
+spec fn turning_point(budget: Budget, position: Size) -> F64 {
+  -correlated_effect(budget.model.correlations.pairs, budget.effects, position)
+    / (budget.sensitivities.get(position) else 0.0)
+}
+
+spec fn correlated_effect(pairs: [Pair], effects: [F64], position: Size) -> F64 {
+  pair = pairs.last() else return 0.0
+  var total = correlated_effect(pairs[..pairs.size - 1], effects, position)
+  if pair.first == position and effects.get(pair.second) is some(effect) {
+    total += pair.coefficient * effect
+  }
+
+  if pair.second == position and effects.get(pair.first) is some(effect) {
+    total += pair.coefficient * effect
+  }
+
+  total
+}
+
 // The fraction that every uncertainty would have to shrink to, if they all shrank together.
 pub fn common_fraction(budget: Budget, target: F64) -> F64 {
   if meets(budget.uncertainty, target) { return 1.0 }
@@ -55,30 +108,42 @@ pub fn common_fraction(budget: Budget, target: F64) -> F64 {
 type Parabola { sensitivity: F64, vertex: F64, best: F64, floor: F64, if_perfect: F64 }
 
 fn Parabola.new(budget: Budget, position: Size) -> Parabola {
+  spec present = budget.model.measurements[position].uncertainty
+  spec turn = turning_point(budget, position)
+  claim if 0.0 < turn < present { identical(result.best, turn) }
+  claim identical(result.if_perfect, budget.redone_with_one(position, 0.0))
+  claim is_floor(result.floor, budget, position)
+
+  pairs = budget.model.correlations.pairs
   var shared = 0.0
-  for pair in budget.model.correlations.pairs {
+  for at, pair in pairs {
+    invariant identical(shared, correlated_effect(pairs[..at], budget.effects, position))
+
     if pair.first == position { shared += pair.coefficient * budget.effects[pair.second] }
     if pair.second == position { shared += pair.coefficient * budget.effects[pair.first] }
   }
 
   sensitivity = budget.sensitivities[position]
   vertex = -shared / sensitivity
-  best = if vertex > 0.0 {
-    min(vertex, budget.model.measurements[position].uncertainty)
-  } else {
-    0.0
-  }
+  current = budget.model.measurements[position].uncertainty
+  best = if vertex > 0.0 { min(vertex, current) } else { 0.0 }
 
   // Where the parabola is flat, the rounding of floats can leave an end a little below the vertex.
   if_perfect = budget.uncertainty_if(position, 0.0)
-  floor = budget.uncertainty_if(position, best)
-    .min_ignoring_nan(if_perfect)
-    .min_ignoring_nan(budget.uncertainty)
+  var floor = if_perfect.min_ignoring_nan(budget.uncertainty)
+  if 0.0 < vertex < current {
+    floor = floor.min_ignoring_nan(budget.uncertainty_if(position, vertex))
+  }
+
   Parabola { sensitivity, vertex, best, floor, if_perfect }
 }
 
 // The uncertainties that may reach a target that isn't below the floor, with the handiest first.
 fn Parabola.proposals(self, target: F64) -> List<F64> {
+  claim result.size >= 2
+    and identical(result[result.size - 2], @best)
+    and identical(result[result.size - 1], finest)
+
   // Nothing is squared here, so a tiny target doesn't vanish.
   room = max(target - @floor, 0.0).sqrt() * (target + @floor).sqrt() / @sensitivity
   largest = @vertex + (@best - @vertex).hypot(room)
