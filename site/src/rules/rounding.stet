@@ -87,9 +87,22 @@ pub fn range(low: F64, high: F64) -> Text {
 
 // Drops all but the first figures, as a limit that mustn't be passed is rounded.
 pub fn round_down(number: F64, figures: Figures) -> F64 {
-  var digits = digits_of(number)
-  while digits.first_place() - digits.place >= figures { digits = digits.without_last() }
-  digits.to_float()
+  digits_of(number).cut_to(figures).to_float()
+}
+
+// Rounds an amount to three figures, or to as many more as it takes to stay from `low` to `high`.
+pub fn round_within(amount: F64, low: F64, high: F64) -> F64 {
+  claim if low <= amount <= high { low <= result <= high }
+
+  for figures in 3..=15 {
+    below = digits_of(amount).cut_to(figures)
+    for digits in [shortest(amount, figures), below, Digits { ..below, units: below.units + 1 }] {
+      rounded = digits.to_float()
+      if low <= rounded <= high { return rounded }
+    }
+  }
+
+  amount
 }
 
 // How many figures `brief` would write.
@@ -128,6 +141,12 @@ fn digits_of(number: F64) -> Digits {
 fn Digits.first_place(self) -> Int { @place + "{@units.abs()}".size - 1 }
 fn Digits.without_last(self) -> Digits { Digits { units: @units / 10, place: @place + 1 } }
 fn Digits.to_float(self) -> F64 { F64.from_decimal(@units, @place) }
+
+fn Digits.cut_to(self, figures: Figures) -> Digits {
+  var digits = self
+  while digits.first_place() - digits.place >= figures { digits = digits.without_last() }
+  digits
+}
 
 // A half rounds away from zero. A number that already ends sooner is left as it is.
 fn Digits.rounded_at(self, place: Int) -> Digits {

@@ -1,3 +1,5 @@
+import ../formula/tokens { lowered }
+
 fn reported(value: F64, uncertainty: F64, figures: Figures) -> Text {
   report(value, uncertainty, figures).with_unit("")
 }
@@ -74,4 +76,15 @@ test "both numbers are within half a last place" (
   expect read_back(shown.uncertainty, shown.power).is_near(uncertainty, half)
   significant = shown.uncertainty.replace(".", "").to_int() else 0
   expect significant > 0 and "{significant}".size == figures
+}
+
+test "17 figures write a number just as it is" (units: Int, power: i8) {
+  number = F64.from_decimal(units, power)
+  (front, raised) = brief(number, figures: 17).cut_text(" × 10")
+  var exponent = ""
+  for c in (raised else "⁰").chars {
+    exponent.push_char(lowered(c) else panic("{c} isn't raised"))
+  }
+
+  expect read_back(front, exponent.to_int() else panic("{exponent} isn't a power")) == number
 }

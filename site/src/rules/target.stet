@@ -4,7 +4,7 @@
 // The parabola proposes an answer, and the budget itself confirms it.
 import ./budget { Budget }
 import ./correlations { Pair }
-import ./rounding { round_down }
+import ./rounding { round_down, round_within }
 
 pub type Verdict =
   | already_met
@@ -95,6 +95,31 @@ spec fn correlated_effect(pairs: [Pair], effects: [F64], position: Size) -> F64 
   }
 
   total
+}
+
+// The figure for "The result can't get below…".
+pub fn floor_to_show(floor: F64, target: F64) -> F64 {
+  // It's never rounded up to something that can be beaten, or down by more than a hundredth.
+  claim if floor >= 0.0 { result >= 0.99 * floor }
+  claim if floor >= 0.0 { result <= floor * (1.0 + 1e-12) }
+
+  // Nor is it rounded down so far that an unreachable target seems to be within reach.
+  claim if 0.0 <= target <= floor { result >= target }
+
+  round_within(floor, min((0.99 * floor).max_ignoring_nan(target), floor), floor * (1.0 + slack))
+}
+
+// The target, rounded in the direction that keeps what's said of it true.
+pub fn target_to_show(target: F64, can_be_met: Bool) -> F64 {
+  claim if 0.0 <= target <= F64.max_value() {
+    if can_be_met { result >= target * (1.0 - 1e-12) } else { result <= target * (1.0 + 1e-12) }
+  }
+
+  if can_be_met {
+    round_within(target, target * (1.0 - slack), F64.max_value())
+  } else {
+    round_within(target, 0.0, min(target * (1.0 + slack), F64.max_value()))
+  }
 }
 
 // The fraction that every uncertainty would have to shrink to, if they all shrank together.

@@ -136,3 +136,23 @@ test "a verdict doesn't depend on the size of the units" (power: i8) {
   expect solve(budget, 0, target) == :unreachable(b)
   expect solve(budget, 1, target) == :reachable(F64.from_decimal(18, 2 * Int(power) - 1))
 }
+
+test "a floor is rounded down, but not below the target" {
+  expect floor_to_show(0.019157, 0.01) == 0.0191 and floor_to_show(0.4006, 0.3) == 0.4
+  expect floor_to_show(0.40067, 0.4005) == 0.4006
+  expect floor_to_show(3.0 * 0.7, each(1.0, 2.1)) == 2.1 and floor_to_show(0.0, 0.0) == 0.0
+}
+
+test "a target is rounded up if it can be met, and down if it can't" {
+  expect target_to_show(0.4004, true) == 0.401 and target_to_show(0.4006, false) == 0.4
+  expect target_to_show(0.1 + 0.2, true) == 0.3 and target_to_show(3.0 * 0.7, false) == 2.1
+}
+
+test "any floor or target is shown close to what it is, and on the safe side" (number: F64) {
+  amount = number.abs()
+  if not amount.is_finite() { return }
+  expect amount * (1.0 - 1e-12) <= target_to_show(amount, true) <= 1.01 * amount
+  for shown in [target_to_show(amount, false), floor_to_show(amount, 0.0)] {
+    expect shown.is_finite() and 0.99 * amount <= shown <= amount * (1.0 + 1e-12)
+  }
+}

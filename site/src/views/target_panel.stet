@@ -1,7 +1,7 @@
 import ../charts/descent
 import ../rules/budget { Budget }
 import ../rules/rounding { brief, percent, with_unit }
-import ../rules/target { Verdict, solve }
+import ../rules/target { Verdict, floor_to_show, solve, target_to_show }
 import ../sheet/fields
 import ../state
 import ./descent_chart { DescentChart }
@@ -37,12 +37,12 @@ pub view TargetPanel(budget: Budget, is_curved: Bool) {
     }
     <div class="plan">
       <DescentChart budget={budget} chart={descent.lay_out(budget, @goal, @verdicts)}/>
-      if @verdicts.any(verdict => verdict != :already_met) {
+      if @goal is some(goal) and @verdicts.any(verdict => verdict != :already_met) {
         <ul class="verdicts">
           for position, verdict in @verdicts key position {
             <li>
               <Name budget={budget} position={position}/>
-              <Prospect budget={budget} position={position} verdict={verdict}/>
+              <Prospect budget={budget} position={position} goal={goal} verdict={verdict}/>
             </li>
           }
         </ul>
@@ -58,8 +58,9 @@ pub view TargetPanel(budget: Budget, is_curved: Bool) {
 }
 
 view Summary(budget: Budget, goal: F64, verdicts: [Verdict]) {
-  wanted = with_unit("±{brief(goal)}", state.unit)
   able = List.filled_by(verdicts.size, i => Size(i)).filter(i => verdicts[i] is :reachable(_))
+  can_be_met = verdicts.any(verdict => verdict is not :unreachable(_))
+  wanted = in_full(target_to_show(goal, can_be_met), state.unit)
 
   <p class="summary">
     if verdicts.has(:already_met) {
@@ -75,16 +76,14 @@ view Summary(budget: Budget, goal: F64, verdicts: [Verdict]) {
   </p>
 }
 
-view Prospect(budget: Budget, position: Size, verdict: Verdict) {
+view Prospect(budget: Budget, position: Size, goal: F64, verdict: Verdict) {
   measurement = budget.model.measurements.get(position) else return
 
   match verdict {
     :already_met => {}
     :reachable(needed) => {
       <div>
-        <strong class="reachable">
-          "Needs {with_unit("±{brief(needed, figures: 17)}", measurement.unit)}"
-        </strong>
+        <strong class="reachable">"Needs {in_full(needed, measurement.unit)}"</strong>
         <p class="note">
           "That's {percent(needed / measurement.uncertainty)} of its uncertainty now."
         </p>
@@ -93,8 +92,13 @@ view Prospect(budget: Budget, position: Size, verdict: Verdict) {
     :unreachable(floor) => {
       <div>
         <strong>"Unreachable"</strong>
-        <p class="note">"The result can't get below {with_unit("±{brief(floor)}", state.unit)}."</p>
+        <p class="note">
+          "The result can't get below {in_full(floor_to_show(floor, goal), state.unit)}."
+        </p>
       </div>
     }
   }
 }
+
+// The rules have rounded each amount in its safe direction, so it mustn't be rounded again.
+fn in_full(amount: F64, unit: Str) -> Text { with_unit("±{brief(amount, figures: 17)}", unit) }

@@ -42,3 +42,19 @@ test "a blank or mistyped target gets no verdicts" {
   tab.type("Target ±", "")
   expect tab.count(css(".verdicts, .problem")) == 0 and tab.count(css(".descent polyline")) == 3
 }
+
+test "a floor or a target isn't rounded past what can be reached" {
+  tab = open_tab("/")
+  tab.type("Formula", "m + d")
+  tab.type("Unit of the result", "")
+  tab.type("Uncertainty of m", "0.5")
+  tab.type("Uncertainty of d", "0.4006")
+  tab.type("Target ±", "0.4005")
+  expect tab.texts(css(".summary strong"))
+    == ["±0.4 is unreachable by improving any one measurement."]
+  expect tab.texts(css(".verdicts .note"))
+    == ["The result can't get below ±0.4006.", "The result can't get below ±0.5."]
+  tab.type("Uncertainty of d", "0.4002")
+  tab.type("Target ±", "0.4004")
+  expect tab.texts(css(".summary")) == ["You can reach ±0.401 by improving m alone."]
+}
