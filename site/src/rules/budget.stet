@@ -123,6 +123,19 @@ pub fn Budget.uncertainty_if(self, position: Size, uncertainty: F64) -> F64 {
   @model.correlations.combine(effects)
 }
 
+// The result's uncertainty if every measurement kept only this fraction of its own.
+pub fn Budget.uncertainty_if_scaled(self, fraction: F64) -> F64 {
+  spec smaller = @model.uncertainties().map(present => fraction * present)
+  claim identical(result, @redone_with(smaller))
+
+  effects = List.filled_by(
+    @effects.size,
+    i => effect_of(@sensitivities[i], fraction * @model.measurements[i].uncertainty),
+  )
+  prove identical(effects, effects_for(@sensitivities, smaller))
+  @model.correlations.combine(effects)
+}
+
 pub fn Budget.uncertainty_if_halved(self, position: Size) -> F64 {
   @uncertainty_if(position, @model.measurements[position].uncertainty / 2.0)
 }

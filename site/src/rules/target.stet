@@ -17,6 +17,9 @@ const slack = 1e-12
 // No float is nearer to a perfect measurement.
 const finest = 5e-324
 
+// Floats may put an answer that should be round on either side of that, so both sides are tried.
+const nudges = [1.0 + slack, 0.999999]
+
 fn meets(uncertainty: F64, target: F64) -> Bool { uncertainty <= target * (1.0 + slack) }
 
 pub fn solve(budget: Budget, position: Size, target: F64) -> Verdict {
@@ -122,10 +125,26 @@ pub fn target_to_show(target: F64, can_be_met: Bool) -> F64 {
   }
 }
 
-// The fraction that every uncertainty would have to shrink to, if they all shrank together.
-pub fn common_fraction(budget: Budget, target: F64) -> F64 {
-  if meets(budget.uncertainty, target) { return 1.0 }
-  round_down(target / budget.uncertainty * (1.0 + slack), 2)
+// The fraction that every uncertainty would have to shrink to, if they all shrank together. It has
+// two figures. There's none for a target that's already met, or that needs them all to be perfect.
+pub fn common_fraction(budget: Budget, target: F64) -> F64? {
+  // It does get there, and it asks for little more than it must.
+  claim if result is some(fraction) {
+    0.0 < fraction < 1.0
+      and budget.redone_with(budget.model.uncertainties().map(present => fraction * present))
+        <= target * (1.0 + 1e-12)
+      and fraction >= 0.89 * (target / budget.uncertainty)
+  }
+
+  if meets(budget.uncertainty, target) { return none }
+  exact = target / budget.uncertainty
+  for nudge in nudges {
+    fraction = round_down(exact * nudge, 2)
+    is_close = 0.0 < fraction < 1.0 and fraction >= 0.89 * exact
+    if is_close and meets(budget.uncertainty_if_scaled(fraction), target) { return fraction }
+  }
+
+  none
 }
 
 // The variance is least when the measurement's uncertainty is `vertex`. `best` is the nearest to
@@ -174,9 +193,8 @@ fn Parabola.proposals(self, target: F64) -> List<F64> {
   largest = @vertex + (@best - @vertex).hypot(room)
 
   var found = List<F64>()
-
-  // An answer that should be round may come out on either side of that.
-  for nudged in [largest * (1.0 + slack), largest * 0.999999] {
+  for nudge in nudges {
+    nudged = largest * nudge
     if not nudged.is_finite() { continue }
 
     // Where errors cancel, too little is as bad as too much, so two figures may not be enough.

@@ -156,3 +156,30 @@ test "any floor or target is shown close to what it is, and on the safe side" (n
     expect shown.is_finite() and 0.99 * amount <= shown <= amount * (1.0 + 1e-12)
   }
 }
+
+test "every uncertainty can shrink together, unless there's no need or it takes perfection" {
+  expect common_fraction(three_four_five(), 0.1) == 0.2
+  expect common_fraction(three_four_five(), 0.1049) == 0.2
+  expect common_fraction(three_four_five(), 0.4999) == 0.99
+  expect common_fraction(three_four_five(), each(0.0, 0.5, 0.6)) is none
+}
+
+type Thousandths = Int where 1 <= it <= 999
+
+test "retyping every uncertainty at the percentage that's shown gets there" (
+  seed: u64,
+  part: Thousandths,
+) {
+  for experiment in experiments(seed)[..5] {
+    budget = experiment.budget()
+    if budget.uncertainty == 0.0 { continue }
+    target = budget.uncertainty * F64(part) / 1000.0
+    fraction = common_fraction(budget, target) else panic("any target above zero has a fraction")
+    shown = rounding.percent(fraction).replace("%", "").to_float() else panic("it isn't a number")
+
+    uncertainties = experiment.uncertainties.map(present => present * shown / 100.0)
+    after = experiment.variance(experiment.sensitivities(), uncertainties)
+    tolerance = experiment.tolerance() * fraction * fraction
+    expect (0.9 * target).powi(2) - tolerance <= after <= target.powi(2) + tolerance
+  }
+}

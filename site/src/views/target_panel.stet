@@ -69,8 +69,8 @@ view Summary(budget: Budget, goal: F64, verdicts: [Verdict]) {
       "You can reach {wanted} by improving " <Names budget={budget} positions={able}/> " alone."
     } else {
       <strong>"{wanted} is unreachable by improving any one measurement."</strong>
-      if goal > 0.0 {
-        " You'd get there if every uncertainty fell to {percent(target.common_fraction(budget, goal))} of what it is."
+      if target.common_fraction(budget, goal) is some(fraction) {
+        " You'd get there if every uncertainty fell to {percent(fraction)} of what it is."
       }
     }
   </p>
