@@ -1,6 +1,8 @@
 // Rounds numbers for reporting. This works on decimal digits, so 2.675 rounds up as it does on
 // paper, although the nearest float is a little less.
 
+part proofs/rounding
+
 pub type Figures = Int where 1 <= it <= 17
 
 // A result as it's reported: (value ± uncertainty) × 10^power.
@@ -16,24 +18,83 @@ spec fn decimal_places(number: Str) -> Int {
   if number.bytes.find('.') is some(point) { number.size - point - 1 } else { 0 }
 }
 
+// What a written number counts in its last place, so "−2.70" has -270.
+spec fn units_in(number: Str) -> Int {
+  size = value_of_digits(number.bytes.filter(c => '0' <= c <= '9'), 10)
+  if number.starts_with("−") { -size } else { size }
+}
+
+// Rounds off a whole number's last digits. Dropping fewer than none adds zeros.
+spec fn rounded(units: Int, dropped: Int) -> Int {
+  if dropped <= 0 { return units * 10.power(-dropped) }
+  unit = 10.power(dropped)
+  size = (2 * units.abs() + unit) / (2 * unit)
+  if units < 0 { -size } else { size }
+}
+
+// That moves a number by at most half of its new last place, and by a half only away from zero.
+pub proof fn rounds_to_the_nearest(units: Int, dropped: Int) {
+  require dropped > 0
+
+  spec unit = Int(10).power(dropped)
+  spec moved = rounded(units, dropped) * unit - units
+  claim if units < 0 { -unit <= 2 * moved < unit } else { -unit < 2 * moved <= unit }
+}
+
 // The number `units` × 10^`place`.
 type Digits { units: Int, place: Int }
 
 // Rounds the uncertainty to `figures` significant figures, and the value to the same place.
 pub fn report(value: F64, uncertainty: F64, figures: Figures) -> Reported {
-  // An exact result has nothing to say where it ends, so it gets as many figures as a calculator.
-  place = if uncertainty == 0.0 {
-    shortest(value, 10).place
-  } else {
-    last_place(uncertainty, figures)
+  spec exact_value = digits_of(value)
+  spec exact_spread = digits_of(uncertainty)
+  spec last = result.power - decimal_places(result.value)
+
+  // Each number that's written is the true one, rounded at the place where they end.
+  claim units_in(result.uncertainty) == exact_spread.units_at(last)
+  claim if exact_spread.units != 0 { units_in(result.value) == exact_value.units_at(last) }
+
+  // There the uncertainty has just the figures that were asked for. One place on, it has too many.
+  claim if exact_spread.units != 0 {
+    10.power(figures - 1) <= units_in(result.uncertainty).abs() < 10.power(figures)
+      and exact_spread.units_at(last - 1).abs() >= 10.power(figures)
   }
 
-  (middle, spread) = (digits_of(value).rounded_at(place), digits_of(uncertainty).rounded_at(place))
+  // A real uncertainty is never shown as zero, and an exact result is never given one.
+  claim (units_in(result.uncertainty) == 0) == (exact_spread.units == 0)
+
+  // An exact result has nothing to say where it ends, so it gets as many figures as a calculator.
+  spec tenth = exact_value.first_place() - 9
+  claim if exact_spread.units == 0 {
+    rounded(units_in(result.value), tenth - last) == exact_value.units_at(tenth)
+  }
+
+  // What has canceled is written as zero, plus or minus zero.
+  claim if value == 0.0 and uncertainty == 0.0 {
+    units_in(result.value) == 0 and units_in(result.uncertainty) == 0
+  }
+
+  is_exact = digits_of(uncertainty).units == 0
+  (middle, place) = if is_exact {
+    digits = shortest(value, 10)
+    (digits, digits.place)
+  } else {
+    end = digits_of(uncertainty).last_place(figures)
+    (digits_of(value).rounded_at(end), end)
+  }
+
+  spread = digits_of(uncertainty).rounded_at(place)
   first = max(middle.first_place(), spread.first_place())
 
   // 12300 ± 400 wouldn't show which of its zeros were measured, so it gets a power of ten.
-  power = if (place > 0 and uncertainty != 0.0) or first < -3 or first > 9 { first } else { 0 }
+  power = if (place > 0 and not is_exact) or first < -3 or first > 9 { first } else { 0 }
   decimals = Size(max(power - place, 0))
+  prove if is_exact {
+    rounded(middle.units_at(power - decimals), tenth - (power - decimals)) == middle.units_at(tenth)
+  } by {
+    end_zeros_round_away(middle.units, place - (power - decimals), tenth - place)
+  }
+
   Reported {
     value: middle.written(power, decimals),
     uncertainty: spread.written(power, decimals),
@@ -97,8 +158,8 @@ pub fn round_within(amount: F64, low: F64, high: F64) -> F64 {
   for figures in 3..=15 {
     below = digits_of(amount).cut_to(figures)
     for digits in [shortest(amount, figures), below, Digits { ..below, units: below.units + 1 }] {
-      rounded = digits.to_float()
-      if low <= rounded <= high { return rounded }
+      near = digits.to_float()
+      if low <= near <= high { return near }
     }
   }
 
@@ -121,24 +182,60 @@ fn times_ten_to(power: Int) -> Text {
 }
 
 // Rounding can carry into a new first figure, as 0.0996 does into 0.10, and the last moves with it.
-fn last_place(number: F64, figures: Figures) -> Int {
-  shortest(number, figures).first_place() - figures + 1
+fn Digits.last_place(self, figures: Figures) -> Int {
+  require 0 < @units.abs() < 100_000_000_000_000_000
+  claim 10.power(figures - 1) <= @units_at(result).abs() < 10.power(figures)
+  claim @units_at(result - 1).abs() >= 10.power(figures)
+
+  place = @first_place() - figures + 1
+  proof rounding_keeps_figures(@units, figures)
+  proof rounding_keeps_figures(@units, figures + 1)
+  if @rounded_at(place).units.abs() < 10.pow(figures) { return place }
+  proof a_carry_rounds_again(@units, place - @place, 10.power(figures - 1))
+  place + 1
 }
 
 fn shortest(number: F64, figures: Figures) -> Digits {
+  spec last = digits_of(number).first_place() - figures + 1
+  claim result.place >= last and result.units_at(last) == digits_of(number).units_at(last)
+  claim if digits_of(number).units == 0 { result.units == 0 }
+
   exact = digits_of(number)
   var digits = exact.rounded_at(exact.first_place() - figures + 1)
+  prove if exact.units != 0 { digits.units != 0 } by {
+    rounding_keeps_figures(exact.units, figures)
+  }
+
   if digits.units == 0 { return exact }
-  while digits.units % 10 == 0 { digits = digits.without_last() }
+  while digits.units % 10 == 0 {
+    invariant digits.place >= last and digits.units_at(last) == exact.units_at(last)
+
+    digits = digits.without_last()
+  }
+
   digits
 }
 
 fn digits_of(number: F64) -> Digits {
+  claim number.decimal_digits() == some((result.units, result.place))
+  claim if number == 0.0 { result.units == 0 }
+
   (units, place) = number.decimal_digits() else panic("only a finite number can be rounded")
   Digits { units, place }
 }
 
-fn Digits.first_place(self) -> Int { @place + "{@units.abs()}".size - 1 }
+spec fn Digits.units_at(self, place: Int) -> Int { rounded(@units, place - @place) }
+
+fn Digits.first_place(self) -> Int {
+  claim if @units != 0 {
+    10.power(result - @place) <= @units.abs() < 10.power(result - @place + 1)
+  } by {
+    digits_count_powers(@units.abs())
+  }
+
+  @place + "{@units.abs()}".size - 1
+}
+
 fn Digits.without_last(self) -> Digits { Digits { units: @units / 10, place: @place + 1 } }
 fn Digits.to_float(self) -> F64 { F64.from_decimal(@units, @place) }
 
@@ -150,6 +247,10 @@ fn Digits.cut_to(self, figures: Figures) -> Digits {
 
 // A half rounds away from zero. A number that already ends sooner is left as it is.
 fn Digits.rounded_at(self, place: Int) -> Digits {
+  require @units.abs() < 100_000_000_000_000_000
+  claim result.place >= place and result.units_at(place) == @units_at(place)
+  claim if place > @place { result.place == place } else { result.units == @units }
+
   dropped = place - @place
   if @units == 0 or dropped > 18 { return Digits { units: 0, place } }
   if dropped <= 0 { return self }
@@ -161,10 +262,35 @@ fn Digits.rounded_at(self, place: Int) -> Digits {
 // Writes the number as a multiple of 10^`power`, with zeros to fill out its decimals.
 fn Digits.written(self, power: Int, decimals: Size) -> Text {
   claim decimal_places(result) == decimals
+  claim if power - decimals <= @place { units_in(result) == @units_at(power - decimals) }
 
   figures = if @units == 0 { "" } else { "{@units.abs()}" + "0".repeat(@place - power + decimals) }
   padded = "0".repeat(max(decimals + 1 - figures.size, 0)) + figures
-  signed = if @units < 0 { "−" + padded } else { padded }
-  point = signed.size - decimals
-  if decimals == 0 { signed } else { signed[..point] + "." + signed[point..] }
+  proof zeros_after_multiply(decimal(@units.abs()), max(@place - power + decimals, 0))
+  proof zeros_before_add_nothing(max(decimals + 1 - figures.size, 0), figures)
+  prove every c in padded.bytes { '0' <= c <= '9' }
+  prove if @units != 0 {
+    figures.bytes == decimal(@units.abs()) + repeated_byte('0', max(@place - power + decimals, 0))
+  }
+
+  prove padded.bytes == repeated_byte('0', max(decimals + 1 - figures.size, 0)) + figures.bytes
+  proof decimal_back(@units.abs())
+  prove if power - decimals <= @place {
+    value_of_digits(padded, 10) == @units.abs() * 10.power(@place - power + decimals)
+  }
+
+  with_sign_and_point(padded, @units < 0, decimals)
+}
+
+fn with_sign_and_point(padded: Str, is_negative: Bool, decimals: Size) -> Text {
+  proved require decimals < padded.size and every c in padded.bytes { '0' <= c <= '9' }
+  claim decimal_places(result) == decimals
+  claim result.bytes.filter(c => '0' <= c <= '9') == padded.bytes
+  claim result.starts_with("−") == is_negative
+
+  sign = if is_negative { "−" } else { "" }
+  point = padded.size - decimals
+  prove padded.bytes[..point].filter(c => '0' <= c <= '9') == padded.bytes[..point]
+  prove padded.bytes[point..].filter(c => '0' <= c <= '9') == padded.bytes[point..]
+  if decimals == 0 { sign + padded } else { sign + padded[..point] + "." + padded[point..] }
 }

@@ -88,3 +88,18 @@ test "17 figures write a number just as it is" (units: Int, power: i8) {
 
   expect read_back(front, exponent.to_int() else panic("{exponent} isn't a power")) == number
 }
+
+test "a half rounds away from zero, in both numbers, whether the figure before is odd or even" {
+  expect reported(1.25, 0.25, 1) == "1.3 ± 0.3" and reported(-1.25, 0.25, 1) == "−1.3 ± 0.3"
+  expect reported(1.35, 0.35, 1) == "1.4 ± 0.4" and reported(-0.05, 0.1, 1) == "−0.1 ± 0.1"
+  expect reported(1.2499999, 0.2499999, 1) == "1.2 ± 0.2"
+}
+
+// The claims start from a float's digits, and can't see that only zero's are zero.
+test "no float but zero is shown as no uncertainty" (value: F64, bits: u64, figures: Figures) {
+  for uncertainty in [F64.from_bits(bits).abs(), 5e-324, F64.max_value()] {
+    if not value.is_finite() or not uncertainty.is_finite() { continue }
+    shown = report(value, uncertainty, figures).uncertainty
+    expect shown.bytes.any(c => c is '1'..='9') == (uncertainty != 0.0)
+  }
+}
