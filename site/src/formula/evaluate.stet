@@ -193,5 +193,4 @@ proof fn whole_numbers_negate_exactly(a: F64, n: Int) {
   claim a * -1.0 == F64(-n)
 
   prove F64(n) * -1.0 == F64(-n)
-  prove n == 0 or identical(a, F64(n))
 }

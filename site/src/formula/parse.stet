@@ -113,6 +113,7 @@ fn Parser.sum(edit self) -> Expression fails Mistake {
 
   var total = @product()
   while @eat_operator([:add, :subtract]) is some(operator) {
+    // The terms so far use the names so far.
     invariant @has_read(old self, total)
     invariant if is_difference {
       (@at == old @at + 1 and total is :measurement(_))
@@ -134,6 +135,8 @@ fn Parser.product(edit self) -> Expression fails Mistake {
   var total = @signed(), last = Operator.multiply
   loop {
     invariant @has_read(old self, total)
+
+    // Nothing multiplies a lone name, so the loop ends at once.
     invariant if (old self).is_at_lone_name() { total is :measurement(_) and @at == old @at + 1 }
 
     if @eat_operator([:multiply, :divide]) is some(operator) {

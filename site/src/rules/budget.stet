@@ -116,10 +116,6 @@ pub fn Budget.uncertainty_if(self, position: Size, uncertainty: F64) -> F64 {
 
   var effects = copy @effects
   effects[position] = effect_of(@sensitivities[position], uncertainty)
-  prove identical(
-    effects,
-    effects_for(@sensitivities, @model.uncertainties().with_item_at(position, uncertainty)),
-  )
   @model.correlations.combine(effects)
 }
 

@@ -274,10 +274,6 @@ fn Digits.written(self, power: Int, decimals: Size) -> Text {
   }
 
   prove padded.bytes == repeated_byte('0', max(decimals + 1 - figures.size, 0)) + figures.bytes
-  proof decimal_back(@units.abs())
-  prove if power - decimals <= @place {
-    value_of_digits(padded, 10) == @units.abs() * 10.power(@place - power + decimals)
-  }
 
   with_sign_and_point(padded, @units < 0, decimals)
 }
@@ -290,7 +286,5 @@ fn with_sign_and_point(padded: Str, is_negative: Bool, decimals: Size) -> Text {
 
   sign = if is_negative { "−" } else { "" }
   point = padded.size - decimals
-  prove padded.bytes[..point].filter(c => '0' <= c <= '9') == padded.bytes[..point]
-  prove padded.bytes[point..].filter(c => '0' <= c <= '9') == padded.bytes[point..]
   if decimals == 0 { sign + padded } else { sign + padded[..point] + "." + padded[point..] }
 }

@@ -22,10 +22,8 @@ proof fn rounding_keeps_figures(units: Int, figures: Int) {
   digits_count_powers(units.abs())
   if size <= figures {
     power_of_sum(10, size - 1, figures - size)
-    power_of_sum(10, size, figures - size)
   } else {
     power_of_sum(10, figures - 1, size - figures)
-    power_of_sum(10, figures, size - figures)
   }
 }
 
@@ -35,7 +33,6 @@ proof fn a_carry_rounds_again(units: Int, dropped: Int, tenth: Int) {
   claim rounded(units, dropped + 1).abs() == tenth
 
   rounds_to_the_nearest(units, dropped)
-  prove 10.power(dropped + 1) == 10 * 10.power(dropped)
 }
 
 // Zeros at the end make no difference, if only zeros are dropped.
