@@ -1,8 +1,10 @@
 import ./parse { parse }
 
-// The first measurement is at `x` and moving, and a second one stays at 0.7.
+// The first measurement is at `x` and moving, and any others stay at 0.7.
 fn at(text: Str, x: F64, angles: Angles = :radians) -> Traced {
-  evaluate(parse(text).expression, [Traced { value: x, slope: 1.0 }, Traced { value: 0.7 }], angles)
+  formula = parse(text)
+  others = List.filled(formula.names.list.size, Traced { value: 0.7 })
+  evaluate(formula.expression, [Traced { value: x, slope: 1.0 }] + others, angles)
 }
 
 fn has_the_slope_of_a_small_step(text: Str, x: F64, angles: Angles) -> Bool {
