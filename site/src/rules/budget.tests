@@ -92,3 +92,9 @@ test "the uncertainty is the textbook's, as it is and with one measurement chang
     }
   }
 }
+
+test "a balance's scale error cancels from a ratio of weighings" {
+  readings = [(52.481, 0.52481), (50.127, 0.50127), (2.5, 0.025)]
+  budget = budget_of("(a - b) / c", readings, linked: [(0, 1, 1.0), (0, 2, 1.0), (1, 2, 1.0)])
+  expect budget.uncertainty == 0.0
+}
