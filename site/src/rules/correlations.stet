@@ -51,8 +51,14 @@ pub fn Correlations.combine(self, effects: [F64]) -> F64 {
   // squared, so a small error isn't lost beside two large ones that cancel.
   var total = 0.0
   for cause in 0..effects.size {
-    var net = 0.0
-    for i in cause..effects.size { net = settled(net + @mixing[i][cause] * effects[i], net) }
+    var net = 0.0, gross = 0.0
+    for i in cause..effects.size {
+      net = settled(net + @mixing[i][cause] * effects[i], gross)
+
+      // The sum carries the rounding of the largest that it has been since it last canceled.
+      gross = if net == 0.0 { 0.0 } else { max(gross, net.abs()) }
+    }
+
     total = total.hypot(net)
   }
 
