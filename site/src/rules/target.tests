@@ -22,6 +22,13 @@ test "a target that needs a perfect measurement is unreachable" {
   expect solve(budget_of("x", [(1.0, 0.1)]), 0, 0.0) == :unreachable(0.0)
 }
 
+test "correlations that offset each other don't put perfection within reach" {
+  // 0.6 × 0.3 is 0.45 × 0.4, so the variance is 0.25 plus that of a.
+  readings = [(1.0, 1.0), (1.0, 0.3), (1.0, 0.4)]
+  budget = budget_of("a + b + c", readings, linked: [(0, 1, 0.6), (0, 2, -0.45)])
+  expect solve(budget, 0, 0.5) is :unreachable(_)
+}
+
 test "a measurement that's exact, or that cancels, can't help" {
   expect solve(budget_of("a + b", [(1.0, 0.0), (1.0, 0.4)]), 0, 0.3) == :unreachable(0.4)
   expect solve(budget_of("a - a + b", [(1.0, 9.0), (1.0, 0.4)]), 0, 0.3) == :unreachable(0.4)
