@@ -49,6 +49,13 @@ pub fn solve(budget: Budget, position: Size, target: F64) -> Verdict {
     result is not :unreachable(_)
   }
 
+  // A target that a perfect measurement would only just meet is out of reach, unless the turn does
+  // better. Any offer would be perfection by another name.
+  spec turn_is_better = 0.0 < turn < present and at_turn * (1.0 + 1e-12) < if_perfect
+  claim if 0.0 <= if_perfect and target <= if_perfect * (1.0 + 1e-12) and not turn_is_better {
+    result is not :reachable(_)
+  }
+
   claim if result is :unreachable(floor) { is_floor(floor, budget, position) }
 
   if meets(budget.uncertainty, target) { return :already_met }
