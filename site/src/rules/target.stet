@@ -35,13 +35,22 @@ pub fn solve(budget: Budget, position: Size, target: F64) -> Verdict {
     0.0 < needed < present and budget.redone_with_one(position, needed) <= allowed
   }
 
-  // Nor is anyone told to give up in vain. A parabola is lowest where it turns or at an end, so a
-  // target is reachable if it's met at the turn, or with room to spare by a near-perfect
-  // measurement.
+  // A target that a perfect measurement would only just meet is out of reach, unless the parabola
+  // does better where it turns. Any offer would be perfection by another name.
   spec turn = turning_point(budget, position)
   spec at_turn = budget.redone_with_one(position, turn)
   spec if_perfect = budget.redone_with_one(position, 0.0)
-  claim if 0.0 < turn < present and at_turn <= allowed { result is not :unreachable(_) }
+  spec takes_perfection = target <= if_perfect * (1.0 + 1e-12)
+    and not (0.0 < turn < present and at_turn < if_perfect * (1.0 - 1e-12))
+  claim if 0.0 <= if_perfect and takes_perfection { result is not :reachable(_) }
+
+  // Nor is anyone told to give up in vain. A parabola is lowest where it turns or at an end, so any
+  // other target is reachable if it's met at the turn, or with room to spare by a near-perfect
+  // measurement.
+  claim if 0.0 < turn < present and at_turn <= allowed and not takes_perfection {
+    result is not :unreachable(_)
+  }
+
   claim if 5e-324 < present
       and if_perfect <= allowed
       and if_perfect * (1.0 + 1e-12) < target
@@ -49,20 +58,15 @@ pub fn solve(budget: Budget, position: Size, target: F64) -> Verdict {
     result is not :unreachable(_)
   }
 
-  // A target that a perfect measurement would only just meet is out of reach, unless the turn does
-  // better. Any offer would be perfection by another name.
-  spec turn_is_better = 0.0 < turn < present and at_turn * (1.0 + 1e-12) < if_perfect
-  claim if 0.0 <= if_perfect and target <= if_perfect * (1.0 + 1e-12) and not turn_is_better {
-    result is not :reachable(_)
-  }
-
   claim if result is :unreachable(floor) { is_floor(floor, budget, position) }
 
   if meets(budget.uncertainty, target) { return :already_met }
   current = budget.model.measurements[position].uncertainty
   parabola = Parabola(budget, position)
-  needs_perfection = parabola.best == 0.0 and meets(target, parabola.if_perfect)
+  perfect_is_best = parabola.floor >= parabola.if_perfect * (1.0 - slack)
+  needs_perfection = perfect_is_best and meets(target, parabola.if_perfect)
   if needs_perfection or not meets(parabola.floor, target) { return :unreachable(parabola.floor) }
+  proof slack_only_lowers(if_perfect)
 
   for needed in parabola.proposals(target) {
     if 0.0 < needed < current and meets(budget.uncertainty_if(position, needed), target) {
@@ -210,4 +214,8 @@ fn Parabola.proposals(self, target: F64) -> List<F64> {
 
   // If the target is too narrow for all of those, the lowest point still meets it.
   found + [@best, finest]
+}
+
+proof fn slack_only_lowers(amount: F64) {
+  claim if 0.0 <= amount { amount >= amount * (1.0 - 1e-12) }
 }
