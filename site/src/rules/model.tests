@@ -105,3 +105,12 @@ test "what only nearly cancels, or follows what does, keeps its uncertainty" {
   expect budget_of("1e20 x - 1e20 x + x", [(5.0, 0.1)]).uncertainty == 0.1
   expect budget_of("9e16 (m + 1) - 9e16 m + 2 m", [(5.0, 0.1)]).uncertainty == 0.2
 }
+
+test "a negative number's power cancels as a positive one's does" {
+  budget = budget_of("x^-1 * x - 1", [(-49.0, 0.1)])
+  expect budget.value == 0.0 and curvature.simulate(budget).finding == :holds
+}
+
+test "typed numbers that cancel on paper leave nothing" {
+  expect budget_of("a - b - c", [(52.481, 0.01), (52.127, 0.01), (0.354, 0.01)]).value == 0.0
+}
