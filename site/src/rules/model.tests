@@ -114,3 +114,29 @@ test "a negative number's power cancels as a positive one's does" {
 test "typed numbers that cancel on paper leave nothing" {
   expect budget_of("a - b - c", [(52.481, 0.01), (52.127, 0.01), (0.354, 0.01)]).value == 0.0
 }
+
+// Each of these is zero for any signs, given that c is a - b.
+const zeros: List<Text> = [
+  "a - b - c",
+  "a^2 - b^2 - c (a + b)",
+  "a^-1 - b^-1 + c / (a b)",
+  "(a - b)^(1 + 2) - c^3",
+  "(a - b)^-2 c^2 - 1",
+  "sqrt(a - a) + b + c - a",
+  "acos(a / a) + b + c - a",
+  "cbrt(a - b) - cbrt(c)",
+  "sin(a) - sin(b + c)",
+]
+
+test "whatever is zero on paper is zero, for typed numbers of any sign and size" (seed: u64) {
+  var rng = random.new(seed)
+  for formula in zeros {
+    // None of the three is zero, since b is odd and c is even.
+    b = 2 * rng.below(1_000_000) - 999_999
+    c = 2 * (1 + rng.below(10.pow(rng.below(7)))) * [-1, 1][rng.below(2)]
+    values = [b + c, b, c].map(thousandths => F64.from_decimal(thousandths, -3))
+    uncertainty = [0.0, 0.001][rng.below(2)]
+    expect budget_of(formula, values.map(value => (value, uncertainty))).value == 0.0
+    expect budget_of(values.map(value => "({value})").join(" - "), []).value == 0.0
+  }
+}
