@@ -61,8 +61,8 @@ pub fn evaluate(expression: Expression, inputs: [Traced], angles: Angles) -> Tra
   }
 
   match expression {
-    :number(value) => Traced { value }
-    :pi => Traced { value: math.pi }
+    :number(value) => Traced { value, noise: typed_noise(value) }
+    :pi => Traced { value: math.pi, noise: typed_noise(math.pi) }
     :measurement(position) => inputs[position]
     :negate(inside) => {
       x = evaluate(inside, inputs, angles)
@@ -135,9 +135,21 @@ fn chain(value: F64, inside: Traced, rate: F64) -> Traced {
     whole_numbers_negate_exactly(inside.slope, n)
   }
 
-  noise = scaled(inside.noise, rate.abs()) + value.abs() * F64.epsilon()
+  // A rate that isn't finite, as for the exponent of a negative number, says nothing about noise.
+  carried = if rate.is_finite() { scaled(rate.abs(), inside.noise) } else { 0.0 }
+  noise = carried + value.abs() * F64.epsilon()
   gross = scaled(max(inside.gross, inside.slope.abs()), rate.abs())
   Traced { value, slope: scaled(inside.slope, rate), noise, gross }
+}
+
+// How far a float may be from the number that was typed for it. A small whole number is held
+// exactly.
+pub fn typed_noise(value: F64) -> F64 {
+  if value == value.round() and value.abs() < 1e12 {
+    0.0
+  } else {
+    value.abs() * F64.epsilon() / 2.0
+  }
 }
 
 // `unit` is the size in radians of the unit that angles are in.

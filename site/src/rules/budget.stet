@@ -1,14 +1,16 @@
 // The uncertainty budget: the result, its uncertainty, and where that comes from.
-import ../formula/evaluate { scaled }
+import ../formula/evaluate { scaled, typed_noise }
 import ./correlations { Pair }
 import ./model { Model }
 
 // Each list has an item for each measurement. An effect is how far the result moves when the
-// measurement is too high by its uncertainty.
+// measurement is too high by its uncertainty. `noise` is about how far floats may have moved the
+// value.
 pub type Budget {
   pub readonly model: Model,
   pub readonly value: F64,
   pub readonly uncertainty: F64,
+  pub readonly noise: F64,
   pub readonly sensitivities: List<F64>,
   pub readonly effects: List<F64>,
 }
@@ -88,11 +90,24 @@ pub fn Budget.new(take model: Model) -> Budget fails Breakdown {
 
   // Floats make 0.1 x + 0.2 x - 0.3 x a little more than the zero that it is. A value that small
   // is only kept if its uncertainty is fine enough to show it.
-  is_residue = center.noise.is_finite()
-    and center.value.abs() <= center.noise
-    and (uncertainty == 0.0 or center.noise < uncertainty * 1e-6)
+  noise = center.noise + noise_of_values(model, sensitivities)
+  is_residue = noise.is_finite()
+    and center.value.abs() <= noise
+    and (uncertainty == 0.0 or noise < uncertainty * 1e-6)
   value = if is_residue { 0.0 } else { center.value }
-  Budget { model, value, uncertainty, sensitivities, effects }
+  Budget { model, value, uncertainty, noise, sensitivities, effects }
+}
+
+// A value is only rounded to a float once, so that error cancels wherever its measurement does.
+fn noise_of_values(model: Model, sensitivities: [F64]) -> F64 {
+  var noise = 0.0
+  for i, slope in sensitivities {
+    if slope.is_finite() {
+      noise += slope.abs() * typed_noise(model.measurements[i].value)
+    }
+  }
+
+  noise
 }
 
 fn effect_of(sensitivity: F64, uncertainty: F64) -> F64 {

@@ -79,9 +79,6 @@ fn deviation(budget: Budget, errors: [F64]) -> F64? {
 
   // A difference that the rounding of floats can explain isn't a curve.
   straight = if budget.uncertainty == 0.0 { 0.0 } else { math.dot(budget.effects, errors) }
-  if result.noise.is_finite() and actual.is_near(straight, 2.0 * result.noise) {
-    straight
-  } else {
-    actual
-  }
+  noise = 2.0 * result.noise + budget.noise
+  if noise.is_finite() and actual.is_near(straight, noise) { straight } else { actual }
 }

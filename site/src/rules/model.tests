@@ -115,6 +115,8 @@ test "typed numbers that cancel on paper leave nothing" {
   expect budget_of("a - b - c", [(52.481, 0.01), (52.127, 0.01), (0.354, 0.01)]).value == 0.0
 }
 
+expect budget_of("x - x + y", [(6.02e23, 1e21), (5.0, 0.0)]).value == 5.0
+
 // Each of these is zero for any signs, given that c is a - b.
 const zeros: List<Text> = [
   "a - b - c",
@@ -136,7 +138,8 @@ test "whatever is zero on paper is zero, for typed numbers of any sign and size"
     c = 2 * (1 + rng.below(10.pow(rng.below(7)))) * [-1, 1][rng.below(2)]
     values = [b + c, b, c].map(thousandths => F64.from_decimal(thousandths, -3))
     uncertainty = [0.0, 0.001][rng.below(2)]
-    expect budget_of(formula, values.map(value => (value, uncertainty))).value == 0.0
+    budget = budget_of(formula, values.map(value => (value, uncertainty)))
+    expect budget.value == 0.0 and curvature.deviation_along(budget, 0, 0.0) == 0.0
     expect budget_of(values.map(value => "({value})").join(" - "), []).value == 0.0
   }
 }
