@@ -39,3 +39,19 @@ test "a formula that fails near the value, or at it, says so" {
   tab.type("Value of x", "-1")
   expect tab.has_text(css(".obstacle"), "no answer at these values")
 }
+
+test "a result that floats can't work out to its uncertainty says so" {
+  // This is the energy of a kilogram at 10 m/s, which is 50.0 ± 1.0.
+  tab = open_with("299792458^2 (1 / sqrt(1 - (x / 299792458)^2) - 1)", "10", "0.1")
+  expect tab.texts(css(".caveat strong")) == ["The last figures of this result may be wrong."]
+  expect tab.count(css(".judgment")) == 0
+  tab.type("Value of x", "10000")
+  expect tab.count(css(".caveat")) == 0 and tab.count(css(".judgment")) == 1
+}
+
+test "a zero that floats can't vouch for says what it may hide" {
+  tab = open_with("(1e17 + 5) x - 1e17 x", "1", "0.1")
+  expect tab.has_text(css(".findings"), "This is zero as far as")
+  tab.type("Formula", "x - x")
+  expect not tab.has_text(css(".findings"), "This is zero as far as")
+}
