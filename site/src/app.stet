@@ -52,6 +52,10 @@ view Findings(budget: Budget) {
   if budget.uncertainty > 0.0 {
     <TargetPanel budget={budget} is_curved={@is_curved}/>
   }
-  <CurvaturePanel budget={budget} simulation={@simulation}/>
+
+  // A simulation that's lost in the rounding of floats can't vouch for anything.
+  if @is_curved or not budget.is_blurred() {
+    <CurvaturePanel budget={budget} simulation={@simulation}/>
+  }
   <WriteUpPanel budget={budget} simulation={@simulation}/>
 }

@@ -142,15 +142,8 @@ fn chain(value: F64, inside: Traced, rate: F64) -> Traced {
   Traced { value, slope: scaled(inside.slope, rate), noise, gross }
 }
 
-// How far a float may be from the number that was typed for it. A small whole number is held
-// exactly.
-pub fn typed_noise(value: F64) -> F64 {
-  if value == value.round() and value.abs() < 1e12 {
-    0.0
-  } else {
-    value.abs() * F64.epsilon() / 2.0
-  }
-}
+// How far a float may be from the number that was typed for it.
+pub fn typed_noise(value: F64) -> F64 { value.abs() * F64.epsilon() / 2.0 }
 
 // `unit` is the size in radians of the unit that angles are in.
 fn value_and_rate(function: Function, x: F64, unit: F64) -> (F64, F64) {

@@ -116,6 +116,16 @@ fn effect_of(sensitivity: F64, uncertainty: F64) -> F64 {
   if sensitivity == 0.0 { 0.0 } else { scaled(uncertainty, sensitivity) }
 }
 
+// Whether floats may have moved the value by a tenth of its uncertainty, or within the ten figures
+// that an exact result is given. Zero has no figures to lose.
+pub fn Budget.is_blurred(self) -> Bool {
+  if @uncertainty > 0.0 { return @noise > 0.1 * @uncertainty }
+  @value != 0.0 and @noise > 1e-10 * @value.abs()
+}
+
+// The most that a value of zero may stand for. It was within its noise of both zero and the truth.
+pub fn Budget.most_hidden(self) -> F64 { 2.0 * @noise }
+
 // A measurement's fraction of the variance. These and the pairs' shares add up to 1.
 pub fn Budget.share(self, position: Size) -> F64 {
   if @uncertainty == 0.0 { 0.0 } else { (@effects[position] / @uncertainty).powi(2) }

@@ -1,4 +1,4 @@
-// Puts a simulation's finding into words.
+// Puts into words any reason not to trust a result.
 import ../rules/budget { Budget }
 import ../rules/curvature { Simulation, coverage }
 import ../rules/rounding { percent, range, with_unit }
@@ -6,10 +6,14 @@ import ../rules/rounding { percent, range, with_unit }
 pub data Caveat { headline: Text, detail: Text }
 
 pub fn caveat_for(budget: Budget, simulation: Simulation, unit: Str) -> Caveat? {
-  claim (result is none) == (simulation.finding == :holds)
+  claim (result is none) == (simulation.finding == :holds and not budget.is_blurred())
 
   simulated = "The simulated 95% range is {simulated_range(budget, simulation, unit)}."
   match simulation.finding {
+    :holds if budget.is_blurred() => Caveat {
+      headline: "The last figures of this result may be wrong.",
+      detail: "It needs more than the 16 figures that the arithmetic keeps. Look for a small difference between large numbers.",
+    }
     :holds => none
     :curves => Caveat {
       headline: "The formula curves too much for a plus-or-minus.",

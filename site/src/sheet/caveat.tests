@@ -27,7 +27,7 @@ test "a result is as right as it looks, or else it gets a warning" (seed: u64) {
       expect is_warned or budget.value.is_near(truth, 0.1 * budget.uncertainty)
       expect not is_warned or zeros > 6
     } else if budget.value == 0.0 {
-      expect truth <= budget.noise
+      expect truth <= budget.most_hidden()
     } else {
       expect is_warned or budget.value.is_near(truth, 1e-10 * truth)
     }

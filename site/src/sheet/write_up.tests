@@ -30,6 +30,7 @@ test "numbers at the limits of floats are refused, or can be drawn and written u
   expect bar.sources(budget).all(source => 0.0 <= source.width <= 1.0)
 
   warning = caveat_for(budget, simulation, "")
-  expect as_prose(typed, budget, warning).contains("Warning") == (simulation.finding != :holds)
-  expect as_latex(typed, budget, warning).contains("Warning") == (simulation.finding != :holds)
+  is_doubtful = simulation.finding != :holds or budget.is_blurred()
+  expect as_prose(typed, budget, warning).contains("Warning") == is_doubtful
+  expect as_latex(typed, budget, warning).contains("Warning") == is_doubtful
 }

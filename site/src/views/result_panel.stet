@@ -1,7 +1,7 @@
 import icons { Icon }
 import ../rules/budget { Budget }
 import ../rules/curvature { Simulation }
-import ../rules/rounding { percent, report }
+import ../rules/rounding { brief, percent, report, with_unit }
 import ../sheet/caveat { approximate_range, caveat_for }
 import ../sheet/outcome { Obstacle }
 import ../state
@@ -31,6 +31,11 @@ pub view ResultPanel(budget: Budget, simulation: Simulation) {
       </p>
     } else if budget.uncertainty > 0.0 {
       <Details budget={budget}/>
+    } else if budget.value == 0.0 and budget.most_hidden() > 0.0 {
+      <p class="note">
+        "This is zero as far as arithmetic to 16 figures can tell. It could miss anything below about "
+        "{with_unit(brief(budget.most_hidden(), figures: 1), state.unit)}."
+      </p>
     }
   </section>
 }

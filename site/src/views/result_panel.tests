@@ -45,7 +45,7 @@ test "a result that floats can't work out to its uncertainty says so" {
   tab = open_with("299792458^2 (1 / sqrt(1 - (x / 299792458)^2) - 1)", "10", "0.1")
   expect tab.texts(css(".caveat strong")) == ["The last figures of this result may be wrong."]
   expect tab.count(css(".judgment")) == 0
-  tab.type("Value of x", "10000")
+  tab.type("Value of x", "100000")
   expect tab.count(css(".caveat")) == 0 and tab.count(css(".judgment")) == 1
 }
 
