@@ -55,3 +55,9 @@ test "a zero that floats can't vouch for says what it may hide" {
   tab.type("Formula", "x - x")
   expect not tab.has_text(css(".findings"), "This is zero as far as")
 }
+
+test "a half that's worked out rounds as it does on paper" {
+  tab = open_with("3 x", "1.15", "0.15")
+  tab.click("1 figure")
+  expect tab.texts(css(".answer")) == ["3.5 ± 0.5"]
+}
