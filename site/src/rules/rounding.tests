@@ -1,3 +1,4 @@
+import random
 import ../formula/tokens { lowered }
 
 fn reported(value: F64, uncertainty: F64, figures: Figures) -> Text {
@@ -94,6 +95,22 @@ test "a half rounds away from zero, in both numbers, whether the figure before i
   expect reported(1.35, 0.35, 1) == "1.4 ± 0.4" and reported(-0.05, 0.1, 1) == "−0.1 ± 0.1"
   expect reported(1.2499999, 0.2499999, 1) == "1.2 ± 0.2"
 }
+
+test "a sum or a multiple is reported as if its answer had been typed" (seed: u64) {
+  var rng = random.new(seed)
+  (a, b) = (rng.below(200_000) - 100_000, rng.below(100_000))
+  (spread, times) = (5 + 5 * rng.below(200), 1 + rng.below(9))
+  value = F64(times) * (thousandths(a) - thousandths(b))
+  uncertainty = F64(times) * thousandths(spread)
+  for figures in 1..=2 {
+    expect reported(value, uncertainty, figures)
+      == reported(thousandths(times * (a - b)), thousandths(times * spread), figures)
+  }
+
+  expect plus_or_minus(1e4 * uncertainty, "") == plus_or_minus(F64(10 * times * spread), "")
+}
+
+fn thousandths(count: Int) -> F64 { F64.from_decimal(count, -3) }
 
 // The claims start from a float's digits, and can't see that only zero's are zero.
 test "no float but zero is shown as no uncertainty" (value: F64, bits: u64, figures: Figures) {
