@@ -46,8 +46,8 @@ type Digits { units: Int, place: Int }
 
 // Rounds the uncertainty to `figures` significant figures, and the value to the same place.
 pub fn report(value: F64, uncertainty: F64, figures: Figures) -> Reported {
-  spec exact_value = digits_of(value)
-  spec exact_spread = digits_of(uncertainty)
+  spec exact_value = digits_of(tidied(value, uncertainty))
+  spec exact_spread = digits_of(tidied(uncertainty, uncertainty))
   spec last = result.power - decimal_places(result.value)
 
   // Each number that's written is the true one, rounded at the place where they end.
@@ -74,16 +74,17 @@ pub fn report(value: F64, uncertainty: F64, figures: Figures) -> Reported {
     units_in(result.value) == 0 and units_in(result.uncertainty) == 0
   }
 
-  is_exact = digits_of(uncertainty).units == 0
+  (tidy_value, tidy_spread) = (tidied(value, uncertainty), tidied(uncertainty, uncertainty))
+  is_exact = digits_of(tidy_spread).units == 0
   (middle, place) = if is_exact {
-    digits = shortest(value, 10)
+    digits = shortest(tidy_value, 10)
     (digits, digits.place)
   } else {
-    end = digits_of(uncertainty).last_place(figures)
-    (digits_of(value).rounded_at(end), end)
+    end = digits_of(tidy_spread).last_place(figures)
+    (digits_of(tidy_value).rounded_at(end), end)
   }
 
-  spread = digits_of(uncertainty).rounded_at(place)
+  spread = digits_of(tidy_spread).rounded_at(place)
   first = max(middle.first_place(), spread.first_place())
 
   // 12300 ± 400 wouldn't show which of its zeros were measured, so it gets a power of ten.
@@ -100,6 +101,21 @@ pub fn report(value: F64, uncertainty: F64, figures: Figures) -> Reported {
     uncertainty: spread.written(power, decimals),
     power,
   }
+}
+
+// Floats make 3 × 1.15 a little less than 3.45, which would then round the wrong way.
+fn tidied(number: F64, uncertainty: F64) -> F64 {
+  claim identical(result, number)
+    or number - 1e-9 * uncertainty <= result <= number + 1e-9 * uncertainty
+  claim (result == 0.0) == (number == 0.0)
+
+  (low, high) = (number - 1e-9 * uncertainty, number + 1e-9 * uncertainty)
+  for figures in 1..=15 {
+    near = shortest(number, figures).to_float()
+    if low <= near <= high and near.is_finite() and near != 0.0 { return near }
+  }
+
+  number
 }
 
 pub fn Reported.with_unit(self, unit: Str) -> Text {
@@ -124,7 +140,7 @@ pub fn plus_or_minus(uncertainty: F64, unit: Str, figures: Figures = 2) -> Text 
   shown = report(0.0, uncertainty, figures)
   is_plain = 0 < shown.power <= 5
   number = if is_plain {
-    brief(uncertainty, figures: figures)
+    brief(tidied(uncertainty, uncertainty), figures: figures)
   } else {
     shown.uncertainty + times_ten_to(shown.power)
   }
