@@ -34,3 +34,15 @@ test "numbers at the limits of floats are refused, or can be drawn and written u
   expect as_prose(typed, budget, warning).contains("Warning") == is_doubtful
   expect as_latex(typed, budget, warning).contains("Warning") == is_doubtful
 }
+
+fn prose_for(typed: Sheet) -> Text {
+  :ready(budget) = work_out(typed) else panic("the sheet is blocked")
+  as_prose(typed, budget, none)
+}
+
+test "a write-up quotes the measurements that gave its result" {
+  var typed = Sheet { formula: "a - b" }
+  typed.entries["a"] = Entry { value: "1.44", uncertainty: "0.10" }
+  typed.entries["b"] = Entry { value: "1.35", uncertainty: "0.10" }
+  expect prose_for(typed).cut_text("This assumes ").1 == "a = 1.44 ± 0.10; b = 1.35 ± 0.10."
+}
