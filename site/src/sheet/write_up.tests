@@ -2,9 +2,11 @@ import ../charts/bar
 import ../charts/descent
 import ../charts/histogram
 import ../charts/sections
+import ../formula/tokens { lowered }
 import ../rules/curvature
 import ../rules/target
 import ./caveat { caveat_for }
+import ./fields
 import ./outcome { work_out }
 import ./sheet { Entry, Link }
 
@@ -45,4 +47,27 @@ test "a write-up quotes the measurements that gave its result" {
   typed.entries["a"] = Entry { value: "1.44", uncertainty: "0.10" }
   typed.entries["b"] = Entry { value: "1.35", uncertainty: "0.10" }
   expect prose_for(typed).cut_text("This assumes ").1 == "a = 1.44 ± 0.10; b = 1.35 ± 0.10."
+}
+
+test "any measurement can be read back from its write-up, with both numbers ending together" (
+  units: (i32, u16, u16),
+  powers: (i8, i8),
+) {
+  value = F64.from_decimal(Int(units.0) * 65_536 + units.1, powers.0)
+  uncertainty = F64.from_decimal(units.2, powers.1)
+  var typed = Sheet { formula: "x" }
+  typed.entries["x"] = Entry { value: "{value}", uncertainty: "{uncertainty}" }
+
+  prose = prose_for(typed)
+  quoted = prose[..prose.size - 1].cut_text("x = ").1 else panic("x isn't quoted")
+  (pair, raised) = quoted.cut_text(" × 10")
+  var exponent = ""
+  for c in (raised else "⁰").chars {
+    exponent.push_char(lowered(c) else panic("{c} isn't raised"))
+  }
+
+  bare = pair.replace("(", "").replace(")", "")
+  numbers = bare.split_text(" ± ").list()
+  expect numbers.map(number => fields.number("{number}e{exponent}")) == [value, uncertainty]
+  expect numbers[0].cut('.').1?.size == numbers[1].cut('.').1?.size
 }
