@@ -88,7 +88,7 @@ pub fn report(value: F64, uncertainty: F64, figures: Figures) -> Reported {
   first = max(middle.first_place(), spread.first_place())
 
   // 12300 ± 400 wouldn't show which of its zeros were measured, so it gets a power of ten.
-  power = if (place > 0 and not is_exact) or first < -3 or first > 9 { first } else { 0 }
+  power = if (place > 0 and not is_exact) or needs_a_power(first) { first } else { 0 }
   decimals = Size(max(power - place, 0))
   prove if is_exact {
     rounded(middle.units_at(power - decimals), tenth - (power - decimals)) == middle.units_at(tenth)
@@ -117,6 +117,24 @@ fn tidied(number: F64, uncertainty: F64) -> F64 {
 
   number
 }
+
+// Writes a measurement with all of its figures, so that a reader can repeat the calculation. An
+// uncertainty keeps 15, since one that's worked out from a percentage has no more.
+pub fn quote(value: F64, uncertainty: F64) -> Reported {
+  (middle, spread) = (shortest(value, 17), shortest(uncertainty, 15))
+  not_zero = [middle, spread].filter(digits => digits.units != 0)
+  first = not_zero.map(digits => digits.first_place()).max() else 0
+  last = not_zero.map(digits => digits.place).min() else 0
+  power = if needs_a_power(first) { first } else { 0 }
+  decimals = Size(max(power - last, 0))
+  Reported {
+    value: middle.written(power, decimals),
+    uncertainty: spread.written(power, decimals),
+    power,
+  }
+}
+
+fn needs_a_power(first_place: Int) -> Bool { first_place < -3 or first_place > 9 }
 
 pub fn Reported.with_unit(self, unit: Str) -> Text {
   pair = "{@value} ± {@uncertainty}"
@@ -180,11 +198,6 @@ pub fn round_within(amount: F64, low: F64, high: F64) -> F64 {
   }
 
   amount
-}
-
-// How many figures `brief` would write.
-pub fn figures_in(number: F64, most: Figures) -> Figures {
-  "{shortest(number, most).units.abs()}".size
 }
 
 fn times_ten_to(power: Int) -> Text {

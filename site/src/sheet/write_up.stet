@@ -4,7 +4,7 @@ import ../formula/parse { parse, uses_angles }
 import ../formula/typeset { typeset }
 import ../rules/budget { Budget }
 import ../rules/model { Measurement }
-import ../rules/rounding { Reported, brief, report, whole_percent }
+import ../rules/rounding { Reported, brief, quote, report, whole_percent }
 import ./caveat { Caveat }
 import ./sheet { Sheet }
 
@@ -70,7 +70,4 @@ fn quantity(number: Reported, unit: Str) -> Text {
   enclosed + `\,` + upright(unit)
 }
 
-// An input keeps the figures that its uncertainty was given with, up to three.
-fn as_measured(input: Measurement) -> Reported {
-  report(input.value, input.uncertainty, rounding.figures_in(input.uncertainty, 3))
-}
+fn as_measured(input: Measurement) -> Reported { quote(input.value, input.uncertainty) }
