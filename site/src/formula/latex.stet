@@ -1,4 +1,6 @@
 // Writes formulas, names and units for LaTeX's math mode, with no package needed.
+import scan
+import unicode
 import ./names { Greek }
 import ./tokens { lowered }
 import ./tree { Function }
@@ -29,23 +31,46 @@ pub fn upright(text: Str) -> Text {
   `\mathrm` + group(text.split(' ').list().map(word => from_text(word)).join(`\,`))
 }
 
-// An exponent may be written as in s⁻² or as in s^-2.
+// An exponent may be written as in s⁻², s^-2, m^0.5 or Hz^(1/2).
 pub fn from_text(text: Str) -> Text {
-  var written = "", exponent = "", follows_caret = false
-  for c in text.chars {
-    follows_caret = c == '^' or (follows_caret and c is '0'..='9' | '-')
-    if follows_caret or lowered(c) is not none {
-      if c != '^' { exponent.push_char(lowered(c) else c) }
+  var input = scan.new(text), written = ""
+  while input.peek() is some(next) {
+    if input.eat("^") {
+      written += raised(read_exponent(edit input))
+    } else if lowered(next) is not none {
+      written += raised(input.eat_chars_while(c => lowered(c) is not none))
     } else {
-      written += raised(replace(edit exponent, "")) + character("{c}")
+      _ = input.eat("{next}")
+      written += character("{next}")
     }
   }
 
-  written + raised(exponent)
+  written
+}
+
+fn read_exponent(edit input: scan.Scanner) -> Text {
+  if input.eat("(") or input.eat("\{") {
+    inside = input.eat_chars_while(c => c is not ')' | '}')
+    _ = input.eat(")") or input.eat("}")
+    return inside
+  }
+
+  start = input.offset()
+  _ = input.eat("-") or input.eat("−") or input.eat("+")
+  if input.eat_chars_while(c => c.is_digit()) == "" {
+    _ = input.eat_chars_while(c => unicode.is_letter(c))
+  }
+
+  // The point of m^0.5 belongs to the exponent, but that of m^2.s multiplies.
+  var ahead = input
+  if ahead.eat(".") and ahead.eat_chars_while(c => c.is_digit()) != "" { input = ahead }
+  input.text_since(start)
 }
 
 fn raised(exponent: Str) -> Text {
-  if exponent == "" { "" } else { "^" + group(exponent) }
+  var written = ""
+  for c in exponent.chars { written += character("{lowered(c) else c}") }
+  if written == "" { "" } else { "^" + group(written) }
 }
 
 fn group(inside: Str) -> Text { "\{{inside}}" }
@@ -65,6 +90,7 @@ fn character(c: Str) -> Text {
     "°" => `{}^{\circ}`
     "\u{b5}" => `{\mu}`
     "\\" => `{\backslash}`
+    "^" => `{\wedge}`
     "%" | "&" | "#" | "$" | "_" | "\{" | "}" => "\\{c}"
     else => c
   }
