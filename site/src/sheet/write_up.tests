@@ -71,3 +71,16 @@ test "any measurement can be read back from its write-up, with both numbers endi
   expect numbers.map(number => fields.number("{number}e{exponent}")) == [value, uncertainty]
   expect numbers[0].cut('.').1?.size == numbers[1].cut('.').1?.size
 }
+
+// What LaTeX would run, for a curved formula whose units are all `unit`.
+fn latex_outside_comments(unit: Str) -> Text {
+  var typed = Sheet { formula: "1 / x", unit }
+  typed.entries["x"] = Entry { value: "1", uncertainty: "0.3", unit }
+  :ready(budget) = work_out(typed) else panic("the sheet is blocked")
+  curved = curvature.Simulation { deviations: [0.0], low: -0.4, high: 1.4, finding: :curves }
+  lines = as_latex(typed, budget, caveat_for(budget, curved, unit)).replace("\r", "\n").lines()
+  lines.filter(line => not line.starts_with("%")).join("\n")
+}
+
+// A field shows no line break, but a shared link can hold one.
+expect not latex_outside_comments("g\n\\input secrets").contains(`\input`)
