@@ -84,3 +84,11 @@ fn latex_outside_comments(unit: Str) -> Text {
 
 // A field shows no line break, but a shared link can hold one.
 expect not latex_outside_comments("g\n\\input secrets").contains(`\input`)
+
+test "no unit can become a command, or end a paragraph" (picks: List<u8>) {
+  // TeX reads ^^5c as a backslash.
+  pieces = [`\input`, "^^5c", "\n", "\r", "^(", "^\{", ")", "}", "%", " ", "g"]
+  running = latex_outside_comments(picks.map(pick => pieces[Int(pick) % pieces.size]).join(""))
+  expect not running.contains(`\input`) and not running.contains("^^")
+  expect running.lines().size == latex_outside_comments("g").lines().size
+}
