@@ -26,9 +26,12 @@ pub fn from_name(name: Str) -> Text {
   if subscript is some(below) { letters + "_" + group(upright(below)) } else { letters }
 }
 
-// For a unit, which keeps its spaces.
+// A line break would end the comment, and LaTeX would run the rest.
+pub fn comment(text: Str) -> Text { "% " + text.words().list().join(" ") }
+
+// For a unit, which keeps a space between its words.
 pub fn upright(text: Str) -> Text {
-  `\mathrm` + group(text.split(' ').list().map(word => from_text(word)).join(`\,`))
+  `\mathrm` + group(text.words().list().map(word => from_text(word)).join(`\,`))
 }
 
 // An exponent may be written as in s⁻², s^-2, m^0.5 or Hz^(1/2).

@@ -1,5 +1,5 @@
 // The calculation as text to paste into a thesis. Any warning about it goes along.
-import ../formula/latex { from_name, from_piece, from_text, upright }
+import ../formula/latex { comment, from_name, from_piece, from_text, upright }
 import ../formula/parse { parse, uses_angles }
 import ../formula/typeset { typeset }
 import ../rules/budget { Budget }
@@ -30,7 +30,10 @@ pub fn as_latex(sheet: Sheet, budget: Budget, caveat: Caveat?) -> Text {
   answer = quantity(report(budget.value, budget.uncertainty, sheet.figures), sheet.unit.trim())
 
   var lines = List<Text>()
-  if caveat is some(warning) { lines.push("% Warning: {warning.headline} {warning.detail}") }
+  if caveat is some(warning) {
+    lines.push(comment("Warning: {warning.headline} {warning.detail}"))
+  }
+
   lines.push("\\[ {from_piece(typeset(formula))} = {answer} \\]")
   lines += [
     "",
