@@ -22,3 +22,12 @@ test "readings that are all alike can't be used, and Cancel changes nothing" {
   tab.click("Cancel")
   expect tab.value("Value of h") == "3.16"
 }
+
+test "readings outlast a stray Escape" {
+  tab = open_tab("/")
+  tab.click("Average readings of d")
+  tab.type("Readings", "1.902 1.908")
+  tab.press("escape")
+  tab.click("Average readings of d")
+  expect tab.value("Readings") == "1.902 1.908"
+}
