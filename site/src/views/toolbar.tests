@@ -19,6 +19,21 @@ test "work outlasts a reload, a new sheet and a look at an example" {
   expect tab.texts(css(".answer")) == ["(6.320 ± 0.020) g/cm³"]
 }
 
+test "whatever is typed into any field is saved at once" {
+  set_time_limit(120s)
+  tab = open_tab("/")
+  for field in [
+    "Target ±", "Unit of the result", "Value of d", "Uncertainty of d", "Unit of d",
+    "Correlation of d with h", "Readings", "Formula",
+  ] {
+    for is_typing in [true, false] {
+      tab.reload()
+      if field == "Readings" { tab.click("Average readings of d") }
+      if is_typing { tab.type(field, "0.123") } else { expect tab.value(field) == "0.123" }
+    }
+  }
+}
+
 test "earlier work is only forgotten once that's confirmed" {
   tab = open_tab("/")
   tab.type("Formula", "2 h")
