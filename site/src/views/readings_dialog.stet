@@ -5,20 +5,28 @@ import ../state
 import ./symbol { Symbol }
 
 pub view ReadingsDialog(name: Str, position: Size, on.close) {
-  var text = state.current.entry(name).readings
+  var at_first = state.current.entry(name).readings
+  var last_typed: Text? = none
+  live text = state.current.entry(name).readings
   live averaged = average(@text)
+
+  fn keep(readings: Str) {
+    @last_typed = Text(readings)
+    state.set_entry(name, Entry { ..state.current.entry(name), readings })
+  }
+
+  // Only this takes the typing back, since Escape or a click outside may be a slip. It leaves alone
+  // whatever another tab has put there since.
+  fn cancel() {
+    if @last_typed == @text { keep(@at_first) }
+    on.close()
+  }
 
   fn use_average() {
     :found(_, mean) = @averaged else return
     (value, uncertainty) =
       (as_typed(mean.value, mean.power), as_typed(mean.uncertainty, mean.power))
-    state.set_entry(name, Entry {
-      ..state.current.entry(name),
-      value,
-      uncertainty,
-      readings: @text,
-    })
-
+    state.set_entry(name, Entry { ..state.current.entry(name), value, uncertainty })
     on.close()
   }
 
@@ -31,7 +39,8 @@ pub view ReadingsDialog(name: Str, position: Size, on.close) {
           aria-label="Readings"
           autofocus
           placeholder="1.902 1.908 1.904"
-          value={edit @text}
+          value={@text}
+          on.input={keep(value)}
         ></textarea>
       </label>
       <p class="average" role="status">
@@ -50,7 +59,7 @@ pub view ReadingsDialog(name: Str, position: Size, on.close) {
         "and is itself rough if there are only a few."
       </p>
       <footer>
-        <button type="button" on.click={on.close()}>"Cancel"</button>
+        <button type="button" on.click={cancel()}>"Cancel"</button>
         <button class="primary" disabled={@averaged is not :found(_, _)}>"Use the mean"</button>
       </footer>
     </form>

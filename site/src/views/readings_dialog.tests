@@ -31,3 +31,16 @@ test "readings outlast a stray Escape" {
   tab.click("Average readings of d")
   expect tab.value("Readings") == "1.902 1.908"
 }
+
+test "Cancel takes back this dialog's typing, but not another tab's" {
+  (one, other) = (open_tab("/"), open_tab("/"))
+  one.click("Average readings of d")
+  one.type("Readings", "1 2")
+  other.click("Average readings of d")
+  other.type("Readings", "1 2 3")
+  one.click("Cancel")
+  expect other.value("Readings") == "1 2 3"
+  other.click("Cancel")
+  one.click("Average readings of d")
+  expect one.value("Readings") == "1 2"
+}
