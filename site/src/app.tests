@@ -92,6 +92,21 @@ test "the deepest and the widest formulas that are allowed can be drawn" {
   expect tab.texts(css(".answer")) == ["40.0 ± 6.3"] and tab.count(css(".caveat")) == 0
 }
 
+// As many measurements as are allowed, with every pair of them correlated.
+fn crowded() -> Sheet {
+  names = List.filled_by(40, i => "x{i}")
+  entries = Map.of(names, name => (name, Entry { value: "1", uncertainty: "1" }))
+  bare = Sheet { formula: names.join(" + "), entries }
+  Sheet { ..bare, links: bare.missing_links() }
+}
+
+test "a link with a long formula and many correlations doesn't freeze the page" {
+  set_time_limit(60s)
+  var sent = crowded()
+  sent.formula += "+x1".repeat(50_000)
+  expect open_tab("/#{sharing.encode(sent)}").is_visible("This formula is too long.")
+}
+
 test "random use never breaks the page" {
   set_time_limit(120s)
   open_tab("/").run_random_steps(60)
