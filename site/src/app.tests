@@ -100,11 +100,21 @@ fn crowded() -> Sheet {
   Sheet { ..bare, links: bare.missing_links() }
 }
 
-test "a link with a long formula and many correlations doesn't freeze the page" {
+test "no long part of a link freezes the page, with every pair correlated or still to add" {
   set_time_limit(60s)
   var sent = crowded()
-  sent.formula += "+x1".repeat(50_000)
-  expect open_tab("/#{sharing.encode(sent)}").is_visible("This formula is too long.")
+  is_linked = each(true, false)
+  if not is_linked { sent.links.clear() }
+  long = "+x1".repeat(50_000)
+  match each("formula", "value", "target") {
+    "formula" => sent.formula += long
+    "value" => sent.entries["x0"].value = long
+    else => sent.target = long
+  }
+
+  tab = open_tab("/#{sharing.encode(sent)}")
+  if not is_linked { tab.click("Add a pair") }
+  expect tab.count(css(".ends")) == 780
 }
 
 test "random use never breaks the page" {
