@@ -7,6 +7,7 @@ import ./field { Field, Problem }
 import ./symbol { Symbol }
 
 pub view CorrelationsForm() {
+  live names = state.current.names()
   live links = state.current.active_links()
   live unlinked = state.current.missing_links()
 
@@ -18,12 +19,12 @@ pub view CorrelationsForm() {
         view label() { <Icon name={icons.plus}/>"Add a pair" }
         for link in @unlinked key (link.first, link.second) {
           <menus.MenuItem aria-label={link.title()} on.click={state.set_link(link)}>
-            <Ends link={link}/>
+            <Ends link={link} names={@names}/>
           </menus.MenuItem>
         }
       </menus.Menu>
     </header>
-    for link in @links key (link.first, link.second) { <LinkRow link={link}/> }
+    for link in @links key (link.first, link.second) { <LinkRow link={link} names={@names}/> }
     <p class="note">
       "Measurements that share an instrument often err together. At 1 they always err the same way, and at −1 "
       "opposite ways. A pair that isn't listed is independent."
@@ -31,14 +32,14 @@ pub view CorrelationsForm() {
   </section>
 }
 
-view LinkRow(link: Link) {
+view LinkRow(link: Link, names: [Text]) {
   live problem = fields.problem(() => fields.coefficient(link))
   live coefficient = fields.coefficient(link) catch _ { 0.0 }
 
   fn set(text: Str) { state.set_link(Link { ..link, coefficient: text }) }
 
   <div class="correlation">
-    <Ends link={link}/>
+    <Ends link={link} names={names}/>
     <input
       type="range"
       aria-label="Slider for {link.title()}"
@@ -65,9 +66,7 @@ view LinkRow(link: Link) {
   </div>
 }
 
-view Ends(link: Link) {
-  names = state.current.names()
-
+view Ends(link: Link, names: [Text]) {
   <span class="ends">
     <Symbol name={link.first} position={names.find(link.first)}/>
     " with "
