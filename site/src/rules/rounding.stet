@@ -109,6 +109,7 @@ fn tidied(number: F64, uncertainty: F64) -> F64 {
     or number - 1e-9 * uncertainty <= result <= number + 1e-9 * uncertainty
   claim (result == 0.0) == (number == 0.0)
 
+  if number == 0.0 { return number }
   (low, high) = (number - 1e-9 * uncertainty, number + 1e-9 * uncertainty)
   for figures in 1..=15 {
     near = shortest(number, figures).to_float()
