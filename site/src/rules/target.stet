@@ -129,10 +129,15 @@ pub fn target_to_show(target: F64, can_be_met: Bool) -> F64 {
     if can_be_met { result >= target * (1.0 - 1e-12) } else { result <= target * (1.0 + 1e-12) }
   }
 
+  // It's still the target that was asked about. "±0 is unreachable" would be true, and no use.
+  claim if 0.0 <= target <= F64.max_value() {
+    if can_be_met { result <= 1.01 * target } else { result >= 0.99 * target }
+  }
+
   if can_be_met {
-    round_within(target, target * (1.0 - slack), F64.max_value())
+    round_within(target, target * (1.0 - slack), min(1.01 * target, F64.max_value()))
   } else {
-    round_within(target, 0.0, min(target * (1.0 + slack), F64.max_value()))
+    round_within(target, 0.99 * target, min(target * (1.0 + slack), F64.max_value()))
   }
 }
 
