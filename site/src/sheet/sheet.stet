@@ -3,7 +3,7 @@ import ../formula/evaluate { Angles }
 import ../formula/parse { measurement_names, parse }
 import ../rules/rounding { Figures }
 
-// `readings` are those typed for averaging, kept so that more can be added. No result depends on them.
+// `readings` are kept so that more can be added to an average. No result depends on them.
 pub data Entry { value: Text = "", uncertainty: Text = "", unit: Text = "", readings: Text = "" }
 
 // A correlation between the measurements that have these names.
