@@ -140,3 +140,21 @@ test "every example fits a phone" {
     expect not tab.overflows_horizontally(css("html"))
   }
 }
+
+test "a percentage of a percentage is refused, with both amounts that it might mean" {
+  var humidity = Sheet { formula: "H" }
+  humidity.entries["H"] = Entry { value: "45", uncertainty: "2%", unit: "%RH" }
+  tab = open_tab("/#{sharing.encode(humidity)}")
+  for is_saved in [false, true] {
+    if is_saved { tab.reload() }
+    expect tab.texts(css(".answer")) == ["? ± ?"] and tab.value("Uncertainty of H") == "2%"
+    expect tab.texts(css(".measurement .problem"))
+      == ["The unit is a percentage too. Type 2 for percentage points, or 0.9 for 2% of the value."]
+  }
+
+  tab.type("Uncertainty of H", "2")
+  expect tab.texts(css(".answer")) == ["45.0 ± 2.0"]
+  tab.type("Uncertainty of H", "2%")
+  tab.type("Unit of H", "g")
+  expect tab.texts(css(".answer")) == ["45.00 ± 0.90"]
+}

@@ -1,4 +1,6 @@
 import test_tabs { css, open_tab }
+import ../sheet/sharing
+import ../sheet/sheet { Entry, Sheet }
 
 with test_tabs
 
@@ -57,4 +59,17 @@ test "a floor or a target isn't rounded past what can be reached" {
   tab.type("Uncertainty of d", "0.4002")
   tab.type("Target ±", "0.4004")
   expect tab.texts(css(".summary")) == ["You can reach ±0.401 by improving m alone."]
+}
+
+test "a target can't be a percentage of a result that is one" {
+  var sent = Sheet { formula: "y = 100 a / b", unit: "%", target: "1%" }
+  sent.entries["a"] = Entry { value: "4.5", uncertainty: "0.1", unit: "g" }
+  sent.entries["b"] = Entry { value: "10", uncertainty: "1%", unit: "g" }
+  tab = open_tab("/#{sharing.encode(sent)}")
+  expect tab.texts(css(".answer")) == ["y = (45.0 ± 1.1) %"] and tab.value("Target ±") == "1%"
+  expect tab.count(css(".summary, .verdicts")) == 0
+  expect tab.texts(css(".problem"))
+    == ["The unit is a percentage too. Type 1 for percentage points, or 0.45 for 1% of the value."]
+  tab.type("Target ±", "1")
+  expect tab.texts(css(".verdicts strong")) == ["Needs ±0.089 g", "Unreachable"]
 }
