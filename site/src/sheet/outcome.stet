@@ -34,6 +34,14 @@ pub fn work_out(sheet: Sheet) -> Outcome {
     budget.value == 0.0 and budget.uncertainty == 0.0
   }
 
+  // A percentage is never guessed at where the unit is itself a percentage.
+  claim if result is :ready(budget) {
+    every measurement in budget.model.measurements {
+      not (sheet.entry(measurement.name).unit.has('%')
+        and sheet.entry(measurement.name).uncertainty.trim().ends_with("%"))
+    }
+  }
+
   model = read_model(sheet) catch obstacle { return :blocked(obstacle) }
   budget = Budget(model) catch breakdown { return :blocked(:breakdown(breakdown)) }
   :ready(budget)

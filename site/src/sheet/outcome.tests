@@ -50,3 +50,18 @@ test "a name minus itself is accepted, and written as 0 ± 0" (value: F64, uncer
     expect summary(sheet) == "0 ± 0"
   }
 }
+
+test "a percentage, however it's written, is refused just where the unit has a % in it" {
+  (unit, is_percentage) =
+    each(("%", true), (" %RH", true), ("wt% ", true), ("mol %/h", true), ("", false), ("‰", false))
+  var sheet = Sheet { formula: "x", unit: each("", "%") }
+  sheet.entries["x"] = Entry { value: "50", uncertainty: each("4%", "± 4 % ", "0.4e1%"), unit }
+  if is_percentage {
+    expect work_out(sheet) == :blocked(:uncertainty("x"))
+  } else {
+    expect ready(sheet).uncertainty == 2.0
+  }
+
+  sheet.entries["x"].uncertainty = "4"
+  expect ready(sheet).uncertainty == 4.0
+}
