@@ -1,4 +1,5 @@
 // Reads the numbers that are typed into a sheet.
+import ../rules/rounding { round_within }
 import ./sheet { Entry, Link }
 
 pub type Complaint = blank | wrong(message: Text)
@@ -15,25 +16,42 @@ pub fn number(text: Str) -> F64 fails Complaint {
     else fail Complaint.wrong("Write a number, such as 2.5 or 3e-6.")
 }
 
-// Reads a plus-or-minus, which may be given as a percentage of `whole`.
-pub fn spread(text: Str, whole: F64) -> F64 fails Complaint {
+// Reads a plus-or-minus in `unit`, which may be given as a percentage of `whole`. While that's
+// unknown, any other will do to check how the plus-or-minus is written.
+pub fn spread(text: Str, whole: F64?, unit: Str) -> F64 fails Complaint {
+  claim if unit.has('%') and text.trim().ends_with("%") { fails }
+
   bare = text.trim().strip_prefix("±") else text.trim()
   amount = number(bare.strip_suffix("%") else bare)
   if amount < 0.0 { fail Complaint.wrong("An uncertainty can't be negative.") }
-  if not bare.ends_with("%") { return amount }
+  if not text.trim().ends_with("%") { return amount }
+  if unit.has('%') { fail Complaint.wrong(ask_for_an_amount(amount, whole)) }
 
   if whole == 0.0 {
     fail Complaint.wrong("A percentage of zero says nothing, so give an amount.")
   }
 
-  part = amount / 100.0 * whole.abs()
+  part = percentage_of(amount, whole else 1.0)
   if not part.is_finite() { fail Complaint.wrong("That's too large.") }
   part
 }
 
-// While the value can't be read, any other will do to check how the uncertainty is written.
+fn percentage_of(amount: F64, whole: F64) -> F64 { amount / 100.0 * whole.abs() }
+
+// The amounts are written as they can be typed, so a small one has no × 10⁻⁷.
+fn ask_for_an_amount(amount: F64, whole: F64?) -> Text {
+  points = "The unit is a percentage too. Type {amount} for percentage points"
+  match whole.map(value => percentage_of(amount, value)) {
+    some(part) if part > 0.0 and part.is_finite() => {
+      shown = round_within(part, 0.9999 * part, min(1.0001 * part, F64.max_value()))
+      "{points}, or {shown} for {amount}% of the value."
+    }
+    else => "{points}."
+  }
+}
+
 pub fn uncertainty(entry: Entry) -> F64 fails Complaint {
-  spread(entry.uncertainty, number(entry.value) catch _ { 1.0 })
+  spread(entry.uncertainty, some(number(entry.value)) catch _ { none }, entry.unit)
 }
 
 pub fn coefficient(link: Link) -> F64 fails Complaint {
@@ -53,6 +71,6 @@ pub fn problem(read_field: fn() -> F64 fails Complaint) -> Text? {
 
 expect number(" −1.5e3 ") == -1500.0
 expect number(each("1,5", "1 2", "NaN", "1e999", "2 g")) fails Complaint.wrong(_)
-expect spread("± 0.5", 9.0) == 0.5 and spread("25 %", -8.0) == 2.0
-expect spread(each("-1", "5%"), 0.0) fails Complaint.wrong(_)
-expect spread(" ", 1.0) fails Complaint.blank
+expect spread("± 0.5", 9.0, "%") == 0.5 and spread("25 %", -8.0, "g") == 2.0
+expect spread(each("-1", "5%"), 0.0, "") fails Complaint.wrong(_)
+expect spread(" ", 1.0, "") fails Complaint.blank

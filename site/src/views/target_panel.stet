@@ -10,8 +10,8 @@ import ./symbol { Name, Names }
 
 pub view TargetPanel(budget: Budget, is_curved: Bool) {
   live typed = state.current.target
-  live problem = fields.problem(() => fields.spread(@typed, budget.value))
-  live goal: F64? = some(fields.spread(@typed, budget.value)) catch _ { none }
+  live problem = fields.problem(() => fields.spread(@typed, budget.value, state.unit))
+  live goal: F64? = some(fields.spread(@typed, budget.value, state.unit)) catch _ { none }
   live verdicts: List<Verdict> =
     @goal.map(wanted => List.filled_by(budget.effects.size, i => solve(budget, i, wanted))) else []
 
