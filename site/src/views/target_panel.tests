@@ -1,6 +1,6 @@
 import test_tabs { css, open_tab }
 import ../sheet/sharing
-import ../sheet/sheet { Entry, Sheet }
+import ../sheet/sheet { Entry, Link, Sheet }
 
 with test_tabs
 
@@ -72,4 +72,33 @@ test "a target can't be a percentage of a result that is one" {
     == ["The unit is a percentage too. Type 1 for percentage points, or 0.45 for 1% of the value."]
   tab.type("Target ±", "1")
   expect tab.texts(css(".verdicts strong")) == ["Needs ±0.089 g", "Unreachable"]
+}
+
+test "where a finer measurement would miss the target, the offer is a range" {
+  tab = open_tab("/")
+  tab.click("Open")
+  tab.click("Weighing by difference")
+  expect tab.texts(css(".verdicts strong")) == ["Needs ±0.0017 to ±0.0053 g", "Unreachable"]
+  expect tab.is_visible(
+    "That's 21% to 66% of its uncertainty now. A finer measurement would cancel less of the shared error."
+  )
+  for (goal, offer) in [("0.0055", "Needs ±0.0076 g"), ("0.005", "Needs ±0.007 g")] {
+    tab.type("Target ±", goal)
+    expect tab.is_visible(offer) and not tab.has_text(css(".verdicts"), "A finer measurement")
+  }
+}
+
+test "a range whose ends coincide needs exactly that" {
+  var sent = Sheet { formula: "a - b", target: "0.1" }
+  sent.entries["a"] = Entry { value: "1", uncertainty: "0.5" }
+  sent.entries["b"] = Entry { value: "1", uncertainty: "0.3" }
+  sent.links = [Link { first: "a", second: "b", coefficient: "1" }]
+  tab = open_tab("/#{sharing.encode(sent)}")
+  expect tab.is_visible("Needs ±0.2 to ±0.4")
+  tab.type("Correlation of a with b", "0.6")
+  tab.type("Target ±", "0.24")
+  expect tab.is_visible("Needs exactly ±0.18")
+  expect tab.is_visible(
+    "That's 36% of its uncertainty now. A finer measurement would cancel less of the shared error."
+  )
 }
