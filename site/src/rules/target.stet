@@ -35,6 +35,9 @@ pub fn solve(budget: Budget, position: Size, target: F64) -> Verdict {
     0.0 < needed < present and budget.redone_with_one(position, needed) <= allowed
   }
 
+  // Nobody does better than she was asked to, and misses the target by it.
+  claim if result is :reachable(_) { budget.redone_with_one(position, 0.0) <= allowed }
+
   // A target that a perfect measurement would only just meet is out of reach, unless the parabola
   // does better where it turns. Any offer would be perfection by another name.
   spec turn = turning_point(budget, position)

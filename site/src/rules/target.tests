@@ -124,7 +124,12 @@ test "every verdict on every measurement agrees with a search of the textbook's"
           }
           :reachable(needed) => {
             expect 0.0 < needed < present and now >= wanted - tolerance
-            expect variance_if(experiment, slopes, position, needed) <= max(wanted, 0.0) + tolerance
+
+            // Any uncertainty within the offer reaches the target.
+            for part in [0.0, 0.001, 0.25, 0.5, 0.75, 0.999, 1.0] {
+              expect variance_if(experiment, slopes, position, part * needed)
+                <= max(wanted, 0.0) + tolerance
+            }
 
             // Rounding down to two figures asks for at most a tenth more than it must.
             looser = min(1.11 * needed, present)
