@@ -34,9 +34,9 @@ fn line(budget: Budget, position: Size, upright: Axis, verdict: Verdict?) -> Lin
     step => point_at(budget, position, upright, 1.0 - F64(step) / F64(steps)),
   )
   var line = Line { points, arrival: none, label_y: points[steps].y }
-  if verdict is some(:reachable(needed)) {
+  if verdict is some(:reachable(_, most)) {
     line.arrival =
-      point_at(budget, position, upright, needed / budget.model.measurements[position].uncertainty)
+      point_at(budget, position, upright, most / budget.model.measurements[position].uncertainty)
   }
 
   line

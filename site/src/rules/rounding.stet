@@ -186,6 +186,13 @@ pub fn round_down(number: F64, figures: Figures) -> F64 {
   digits_of(number).cut_to(figures).to_float()
 }
 
+// Rounds away from zero, as a limit that has to be reached is rounded.
+pub fn round_up(number: F64, figures: Figures) -> F64 {
+  cut = digits_of(number).cut_to(figures)
+  if cut.to_float() == number { return number }
+  Digits { ..cut, units: cut.units + cut.units.sign() }.to_float()
+}
+
 // Rounds an amount to three figures, or to as many more as it takes to stay from `low` to `high`.
 pub fn round_within(amount: F64, low: F64, high: F64) -> F64 {
   claim if low <= amount <= high { low <= result <= high }

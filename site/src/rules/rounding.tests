@@ -120,3 +120,8 @@ test "no float but zero is shown as no uncertainty" (value: F64, bits: u64, figu
     expect shown.bytes.any(c => c is '1'..='9') == (uncertainty != 0.0)
   }
 }
+
+test "a limit is rounded up only if it has more figures than were asked for" {
+  expect [0.0016972, 99.01, -1.01].map(limit => round_up(limit, 2)) == [0.0017, 100.0, -1.1]
+  expect [0.0, 0.2, 0.21].all(limit => round_up(limit, 2) == limit)
+}

@@ -4,11 +4,13 @@
 // The parabola proposes an answer, and the budget itself confirms it.
 import ./budget { Budget }
 import ./correlations { Pair }
-import ./rounding { round_down, round_within }
+import ./rounding { round_down, round_up, round_within }
 
+// An offer is the least and the most that the measurement's new uncertainty may be, rounded as
+// they're shown. The least is zero, unless a finer measurement would cancel too little.
 pub type Verdict =
   | already_met
-  | reachable(needed: F64)   // The measurement's new uncertainty, rounded as it's shown.
+  | reachable(least: F64, most: F64)
   | unreachable(floor: F64)  // The least that the result's uncertainty can be brought down to.
 
 // An uncertainty that's only past its target by the rounding of floats has met it.
@@ -31,21 +33,26 @@ pub fn solve(budget: Budget, position: Size, target: F64) -> Verdict {
 
   // Nobody is sent back to the bench in vain: what's asked for is an improvement, isn't perfection,
   // and does reach the target. So where no improvement does, the verdict can only be unreachable.
-  claim if result is :reachable(needed) {
-    0.0 < needed < present and budget.redone_with_one(position, needed) <= allowed
+  claim if result is :reachable(_, most) {
+    0.0 < most < present and budget.redone_with_one(position, most) <= allowed
   }
 
   // Nobody does better than she was asked to, and misses the target by it.
-  claim if result is :reachable(_) { budget.redone_with_one(position, 0.0) <= allowed }
+  claim if result is :reachable(least, most) {
+    0.0 <= least <= most and budget.redone_with_one(position, least) <= allowed
+  }
+
+  // Nor is she warned off a finer measurement that would do.
+  spec if_perfect = budget.redone_with_one(position, 0.0)
+  claim if result is :reachable(least, _) { (least == 0.0) == (if_perfect <= allowed) }
 
   // A target that a perfect measurement would only just meet is out of reach, unless the parabola
   // does better where it turns. Any offer would be perfection by another name.
   spec turn = turning_point(budget, position)
   spec at_turn = budget.redone_with_one(position, turn)
-  spec if_perfect = budget.redone_with_one(position, 0.0)
   spec takes_perfection = target <= if_perfect * (1.0 + 1e-12)
     and not (0.0 < turn < present and at_turn < if_perfect * (1.0 - 1e-12))
-  claim if 0.0 <= if_perfect and takes_perfection { result is not :reachable(_) }
+  claim if 0.0 <= if_perfect and takes_perfection { result is not :reachable(_, _) }
 
   // Nor is anyone told to give up in vain. A parabola is lowest where it turns or at an end, so any
   // other target is reachable if it's met at the turn, or with room to spare by a near-perfect
@@ -71,9 +78,20 @@ pub fn solve(budget: Budget, position: Size, target: F64) -> Verdict {
   if needs_perfection or not meets(parabola.floor, target) { return :unreachable(parabola.floor) }
   proof slack_only_lowers(if_perfect)
 
-  for needed in parabola.proposals(target) {
-    if 0.0 < needed < current and meets(budget.uncertainty_if(position, needed), target) {
-      return :reachable(needed)
+  can_be_too_fine = not meets(parabola.if_perfect, target)
+  if can_be_too_fine {
+    for (least, most) in parabola.ranges(target) {
+      if 0.0 < least < most < current
+          and meets(budget.uncertainty_if(position, least), target)
+          and meets(budget.uncertainty_if(position, most), target) {
+        return :reachable(least, most)
+      }
+    }
+  }
+
+  for most in parabola.proposals(target) {
+    if 0.0 < most < current and meets(budget.uncertainty_if(position, most), target) {
+      return :reachable(if can_be_too_fine { most } else { 0.0 }, most)
     }
   }
 
@@ -201,16 +219,36 @@ fn Parabola.new(budget: Budget, position: Size) -> Parabola {
   Parabola { sensitivity, vertex, best, floor, if_perfect }
 }
 
+// How far from the vertex the parabola crosses a target that isn't below the floor.
+fn Parabola.reach(self, target: F64) -> F64 {
+  // Nothing is squared here, so a tiny target doesn't vanish.
+  room = max(target - @floor, 0.0).sqrt() * (target + @floor).sqrt() / @sensitivity
+  (@best - @vertex).hypot(room)
+}
+
+// Both crossings, rounded inward, with the handiest first. A target that's at the floor has none.
+fn Parabola.ranges(self, target: F64) -> List<(F64, F64)> {
+  if meets(target, @floor) { return [] }
+
+  var found = List<(F64, F64)>()
+  for nudge in nudges {
+    reach = @reach(target) * nudge
+    if not (@vertex + reach).is_finite() { continue }
+    for figures in 2..=15 {
+      found.push((round_up(@vertex - reach, figures), round_down(@vertex + reach, figures)))
+    }
+  }
+
+  found
+}
+
 // The uncertainties that may reach a target that isn't below the floor, with the handiest first.
 fn Parabola.proposals(self, target: F64) -> List<F64> {
   claim result.size >= 2
     and identical(result[result.size - 2], @best)
     and identical(result[result.size - 1], finest)
 
-  // Nothing is squared here, so a tiny target doesn't vanish.
-  room = max(target - @floor, 0.0).sqrt() * (target + @floor).sqrt() / @sensitivity
-  largest = @vertex + (@best - @vertex).hypot(room)
-
+  largest = @vertex + @reach(target)
   var found = List<F64>()
   for nudge in nudges {
     nudged = largest * nudge

@@ -5,9 +5,9 @@ fn three_four_five() -> Budget { budget_of("a + b", [(1.0, 0.3), (1.0, 0.4)]) }
 
 test "a target is solved for, and the answer is rounded down" {
   // √(0.35² - 0.3²) is 0.1803, and √(0.49² - 0.3²) is 0.3874.
-  expect solve(three_four_five(), 1, 0.35) == :reachable(0.18)
-  expect solve(three_four_five(), 1, 0.49) == :reachable(0.38)
-  expect solve(budget_of("3 x", [(1.0, 0.7)]), 0, 0.3) == :reachable(0.1)
+  expect solve(three_four_five(), 1, 0.35) == :reachable(0.0, 0.18)
+  expect solve(three_four_five(), 1, 0.49) == :reachable(0.0, 0.38)
+  expect solve(budget_of("3 x", [(1.0, 0.7)]), 0, 0.3) == :reachable(0.0, 0.1)
 }
 
 expect solve(three_four_five(), 0, 0.5) == :already_met
@@ -36,9 +36,33 @@ test "a measurement that's exact, or that cancels, can't help" {
 
 test "where errors cancel, a target can be reached that a perfect measurement would miss" {
   budget = budget_of("a - b", [(1.0, 5.0), (1.0, 3.25)], linked: [(0, 1, 1.0)])
-  expect solve(budget, 0, 1.0) == :reachable(4.2)
-  expect solve(budget, 0, 0.015) == :reachable(3.26)
+  expect solve(budget, 0, 1.0) == :reachable(2.3, 4.2)
+  expect solve(budget, 0, 0.015) == :reachable(3.24, 3.26)
   expect solve(budget, 1, 1.0) == :unreachable(budget.uncertainty)
+}
+
+test "ends that are round on paper are offered as they are" {
+  for b in 2..50 {
+    budget = budget_of("a - b", [(1.0, 2.0), (1.0, F64(b) / 100.0)], linked: [(0, 1, 1.0)])
+    for target in 1..b {
+      expect solve(budget, 0, F64(target) / 100.0)
+        == :reachable(F64(b - target) / 100.0, F64(b + target) / 100.0)
+    }
+  }
+}
+
+test "a range gets the figures that it takes to keep its ends apart" {
+  budget = budget_of("a - b", [(1.0, 5.0), (1.0, 3.22)], linked: [(0, 1, 1.0)])
+  expect solve(budget, 0, 0.035) == :reachable(3.19, 3.25)
+}
+
+test "a target that's at the floor on paper needs exactly one uncertainty" (size: u16, power: i8) {
+  (tenths, rest) = each((6, 8), (8, 6), (10, 0))
+  [a, b, exact, floor] = [25, 10, tenths, rest].map(
+    times => F64.from_decimal(times * (Int(size) + 1), power)
+  ) else panic("there are four")
+  budget = budget_of("a - b", [(1.0, a), (1.0, b)], linked: [(0, 1, F64(tenths) / 10.0)])
+  expect solve(budget, 0, floor) == :reachable(exact, exact)
 }
 
 type Tenths = Int where -10 <= it <= 10
@@ -66,7 +90,11 @@ test "the verdict agrees with a search" (
   expect (verdict is :already_met) == (budget.uncertainty == 0.0)
   match verdict {
     :already_met => {}
-    :reachable(needed) => expect needed >= 0.9 * (loosest else 0.0)
+    :reachable(least, most) => {
+      tightest = tried.first_where(((_, total)) => total < target * 0.999999)?.0
+      expect most >= 0.9 * (loosest else 0.0) and least <= 1.1 * (tightest else b)
+      expect least < most or tightest == loosest
+    }
     :unreachable(floor) => {
       expect loosest is none
       expect floor.is_near(tried.map(((_, total)) => total).min() else 0.0, b / 499.0)
@@ -77,11 +105,12 @@ test "the verdict agrees with a search" (
 test "a target that's a hair from being met, or is very small, can still be reached" {
   // Floats put this uncertainty a few parts in 10¹² above 0.0001.
   nearly = budget_of("a - b", [(1.0, 3.0), (1.0, 2.9999)], linked: [(0, 1, 1.0)])
-  expect solve(nearly, 0, 0.0001) == :reachable(2.9999)
+  expect solve(nearly, 0, 0.0001) == :reachable(2.99981, 2.99999)
 
   thirds = budget_of("3 a - b", [(1.0, 3.0), (1.0, 1.0)], linked: [(0, 1, 1.0)])
-  expect solve(thirds, 0, each(0.0, 1e-13)) == :reachable(1.0 / 3.0)
-  expect solve(budget_of("x", [(1.0, each(1.0, 1e200))]), 0, 1e-200) == :reachable(1e-200)
+  expect solve(thirds, 0, 0.0) == :reachable(1.0 / 3.0, 1.0 / 3.0)
+  expect solve(thirds, 0, 1e-13) == :reachable(0.3333333333333, 0.33333333333336)
+  expect solve(budget_of("x", [(1.0, each(1.0, 1e200))]), 0, 1e-200) == :reachable(0.0, 1e-200)
 }
 
 // The textbook's variance, if one measurement had another uncertainty.
@@ -122,18 +151,22 @@ test "every verdict on every measurement agrees with a search of the textbook's"
             expect least >= wanted - tolerance
             expect floor.powi(2).is_near(least, tolerance)
           }
-          :reachable(needed) => {
+          :reachable(fine, needed) => {
             expect 0.0 < needed < present and now >= wanted - tolerance
 
             // Any uncertainty within the offer reaches the target.
             for part in [0.0, 0.001, 0.25, 0.5, 0.75, 0.999, 1.0] {
-              expect variance_if(experiment, slopes, position, part * needed)
+              expect variance_if(experiment, slopes, position, fine + part * (needed - fine))
                 <= max(wanted, 0.0) + tolerance
             }
 
             // Rounding down to two figures asks for at most a tenth more than it must.
             looser = min(1.11 * needed, present)
             expect variance_if(experiment, slopes, position, looser) >= wanted - tolerance
+
+            // So does rounding up.
+            expect fine == 0.0
+              or variance_if(experiment, slopes, position, fine / 1.1) >= wanted - tolerance
           }
         }
       }
@@ -146,7 +179,7 @@ test "a verdict doesn't depend on the size of the units" (power: i8) {
   budget = budget_of("a + b", [(1.0, a), (1.0, b)])
   target = F64.from_decimal(35, 2 * Int(power) - 1)
   expect solve(budget, 0, target) == :unreachable(b)
-  expect solve(budget, 1, target) == :reachable(F64.from_decimal(18, 2 * Int(power) - 1))
+  expect solve(budget, 1, target) == :reachable(0.0, F64.from_decimal(18, 2 * Int(power) - 1))
 }
 
 test "a floor is rounded down, but not below the target" {

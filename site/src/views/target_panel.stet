@@ -1,5 +1,6 @@
 import ../charts/descent
 import ../rules/budget { Budget }
+import ../rules/model { Measurement }
 import ../rules/rounding { brief, percent, with_unit }
 import ../rules/target { Verdict, floor_to_show, solve, target_to_show }
 import ../sheet/fields
@@ -58,7 +59,7 @@ pub view TargetPanel(budget: Budget, is_curved: Bool) {
 }
 
 view Summary(budget: Budget, goal: F64, verdicts: [Verdict]) {
-  able = List.filled_by(verdicts.size, i => Size(i)).filter(i => verdicts[i] is :reachable(_))
+  able = List.filled_by(verdicts.size, i => Size(i)).filter(i => verdicts[i] is :reachable(_, _))
   can_be_met = verdicts.any(verdict => verdict is not :unreachable(_))
   wanted = in_full(target_to_show(goal, can_be_met), state.unit)
 
@@ -81,14 +82,7 @@ view Prospect(budget: Budget, position: Size, goal: F64, verdict: Verdict) {
 
   match verdict {
     :already_met => {}
-    :reachable(needed) => {
-      <div>
-        <strong class="reachable">"Needs {in_full(needed, measurement.unit)}"</strong>
-        <p class="note">
-          "That's {percent(needed / measurement.uncertainty)} of its uncertainty now."
-        </p>
-      </div>
-    }
+    :reachable(least, most) => <Offer measurement={measurement} least={least} most={most}/>
     :unreachable(floor) => {
       <div>
         <strong>"Unreachable"</strong>
@@ -98,6 +92,31 @@ view Prospect(budget: Budget, position: Size, goal: F64, verdict: Verdict) {
       </div>
     }
   }
+}
+
+view Offer(measurement: Measurement, least: F64, most: F64) {
+  (amount, part) = (in_full(most, measurement.unit), percent(most / measurement.uncertainty))
+  (amounts, parts) = if least == 0.0 {
+    (amount, part)
+  } else if least == most {
+    ("exactly {amount}", part)
+  } else {
+    ("{in_full(least, "")} to {amount}", from_to(percent(least / measurement.uncertainty), part))
+  }
+
+  <div>
+    <strong class="reachable">"Needs {amounts}"</strong>
+    <p class="note">
+      "That's {parts} of its uncertainty now."
+      if least > 0.0 {
+        " A finer measurement would cancel less of the shared error."
+      }
+    </p>
+  </div>
+}
+
+fn from_to(low: Str, high: Str) -> Text {
+  if low == high { low } else { "{low} to {high}" }
 }
 
 // The rules have rounded each amount in its safe direction, so it mustn't be rounded again.
