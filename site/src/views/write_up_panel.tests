@@ -1,4 +1,6 @@
-import test_tabs { css, open_tab }
+import test_tabs { BrowserTab, css, open_tab }
+import ../sheet/sharing
+import ../sheet/sheet { Entry, Sheet }
 
 with test_tabs
 
@@ -49,4 +51,47 @@ test "what's copied is rounded as the result is" {
     tab.click(css("[role=tabpanel] button"))
     expect (tab.copied() else "").contains(answer)
   }
+}
+
+fn open_with(formula: Str, value: Str, uncertainty: Str, unit: Str = "") -> BrowserTab {
+  var sent = Sheet { formula, unit }
+  sent.entries["x"] = Entry { value, uncertainty }
+  open_tab("/#{sharing.encode(sent)}")
+}
+
+// The first sentence of each warning or note by the result, all of which has to be in each
+// write-up.
+fn said_everywhere(tab: BrowserTab) -> List<Text> {
+  said = tab.texts(css(".answer ~ p"))
+  for format in ["LaTeX", "In words"] {
+    tab.click(format)
+    tab.click(css("[role=tabpanel] button"))
+    copied = tab.copied() else panic("nothing was copied")
+    expect said.all(remark => copied.contains(remark))
+    expect copied.words().list().count(word => word is "Warning:" | "Note:") == said.size
+  }
+
+  said.map(remark => Text(remark.cut_text(". ").0))
+}
+
+test "an angle that's labeled in the other unit keeps its numbers, and gets a warning" {
+  tab = open_with("asin(x)", "0.5", "0.01", unit: "°")
+  expect tab.texts(css(".answer")) == ["(0.524 ± 0.012)°"] and tab.is_visible("95% range")
+  expect said_everywhere(tab) == ["This result may be in radians, although it's labeled as degrees"]
+  tab.click("degrees")
+  expect said_everywhere(tab) == []
+  tab.type("Unit of the result", "rad")
+  expect tab.texts(css(".answer")) == ["(30.00 ± 0.66) rad"]
+  expect said_everywhere(tab) == ["This result may be in degrees, although it's labeled as radians"]
+}
+
+test "an angle that's converted with pi gets no warning" {
+  expect said_everywhere(open_with("asin(x) * 180 / pi", "0.5", "0.01", unit: "°")) == []
+}
+
+test "one warning doesn't hide another" {
+  expect said_everywhere(open_with("asin(x)", "0.9", "0.1", unit: "°")) == [
+    "This result may be in radians, although it's labeled as degrees",
+    "The formula breaks down within these uncertainties",
+  ]
 }
