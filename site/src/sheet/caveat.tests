@@ -1,4 +1,5 @@
 import random
+import ../formula/evaluate { Angles }
 import ./outcome { work_out }
 import ./sheet { Entry, Sheet }
 
@@ -32,4 +33,40 @@ test "a result is as right as it looks, or else it gets a warning" (seed: u64) {
       expect is_warned or budget.value.is_near(truth, 1e-10 * truth)
     }
   }
+}
+
+fn ready(sheet: Sheet) -> Budget {
+  :ready(budget) = work_out(sheet) else panic("{sheet.formula} has no answer")
+  budget
+}
+
+// What's said of a result, apart from any curve.
+fn headlines(sheet: Sheet) -> List<Text> {
+  straight = Simulation { deviations: [], low: 0.0, high: 0.0, finding: :holds }
+  [caveat_for(ready(sheet), straight, sheet.unit)].filter_map(caveat => caveat?.headline)
+}
+
+test "an angle of 30° is right for its label, or else it gets a warning" {
+  in_degrees = ["°", "deg", " Degree", "DEGREES "].map(unit => (unit, 30.0))
+  in_radians = ["rad", "Radian", "radians"].map(unit => (unit, 0.5236))
+  formula = each("asin(x)", "theta = acos(x) / 2", "atan(x / sqrt(1 - x^2))")
+  angles = each(Angles.radians, Angles.degrees)
+  for (unit, truth) in in_degrees + in_radians {
+    var sheet = Sheet { formula, unit, angles }
+    sheet.entries["x"] = Entry { value: "0.5", uncertainty: "0.01" }
+    expect headlines(sheet).is_empty() == ready(sheet).value.is_near(truth, 1e-4)
+  }
+}
+
+test "a label isn't questioned if the formula makes no angle or has pi, or it's no angle's" {
+  (formula, unit) = each(
+    ("2 x", "°"),
+    ("sin(x) + tanh(x)", "°"),
+    ("180 atan(x) / π", "deg"),
+    ("asin(x)", "°C"),
+    ("asin(x)", ""),
+  )
+  var sheet = Sheet { formula, unit }
+  sheet.entries["x"] = Entry { value: "0.5", uncertainty: "0.01" }
+  expect headlines(sheet) == []
 }
