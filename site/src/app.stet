@@ -3,6 +3,7 @@ import widgets/toasts
 import widgets/tooltips
 import ./rules/budget { Budget }
 import ./rules/curvature
+import ./sheet/caveat { caveats_for }
 import ./state
 import ./views/budget_panel { BudgetPanel }
 import ./views/correlations_form { CorrelationsForm }
@@ -46,8 +47,9 @@ view Page() {
 view Findings(budget: Budget) {
   live simulation = curvature.simulate(budget)
   live is_curved = @simulation.finding != :holds
+  live caveats = caveats_for(state.current, budget, @simulation)
 
-  <ResultPanel budget={budget} simulation={@simulation}/>
+  <ResultPanel budget={budget} caveats={@caveats} is_curved={@is_curved}/>
   <BudgetPanel budget={budget} is_curved={@is_curved}/>
   if budget.uncertainty > 0.0 {
     <TargetPanel budget={budget} is_curved={@is_curved}/>
@@ -57,5 +59,5 @@ view Findings(budget: Budget) {
   if @is_curved or not budget.is_blurred() {
     <CurvaturePanel budget={budget} simulation={@simulation}/>
   }
-  <WriteUpPanel budget={budget} simulation={@simulation}/>
+  <WriteUpPanel budget={budget} caveats={@caveats}/>
 }

@@ -83,6 +83,12 @@ pub fn uses_angles(text: Str) -> Bool {
     .any(token => token.kind is :function(:sin | :cos | :tan | :asin | :acos | :atan))
 }
 
+// Whether there's an inverse trigonometric function, and no pi that might convert its angle.
+pub fn gives_an_unconverted_angle(text: Str) -> Bool {
+  kinds = tokens.split(text).map(token => token.kind)
+  kinds.any(kind => kind is :function(:asin | :acos | :atan)) and not kinds.has(:pi)
+}
+
 fn Parser.result_name(edit self) -> Text? {
   [Token { kind: :name(name), .. }, Token { kind: :equals, .. }, ..] = @tokens else return none
   @at = 2

@@ -2,10 +2,27 @@
 import ../rules/budget { Budget }
 import ../rules/curvature { Simulation, coverage }
 import ../rules/rounding { percent, range, with_unit }
+import ./sheet { Sheet }
 
 pub data Caveat { headline: Text, detail: Text }
 
-pub fn caveat_for(budget: Budget, simulation: Simulation, unit: Str) -> Caveat? {
+pub fn caveats_for(sheet: Sheet, budget: Budget, simulation: Simulation) -> List<Caveat> {
+  [about_the_label(sheet), about_the_figures(budget, simulation, sheet.unit.trim())].filter_map(
+    caveat => caveat
+  )
+}
+
+fn about_the_label(sheet: Sheet) -> Caveat? {
+  if not sheet.has_mislabeled_result() { return none }
+  (chosen, other) =
+    (sheet.angles.name, if sheet.angles == :radians { "degrees" } else { "radians" })
+  Caveat {
+    headline: "This result may be in {chosen}, although it's labeled as {other}.",
+    detail: "Units are only labels, so choose {other} for the angles, or change the unit.",
+  }
+}
+
+fn about_the_figures(budget: Budget, simulation: Simulation, unit: Str) -> Caveat? {
   claim (result is none) == (simulation.finding == :holds and not budget.is_blurred())
 
   simulated = "The simulated 95% range is {simulated_range(budget, simulation, unit)}."

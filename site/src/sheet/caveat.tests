@@ -20,9 +20,7 @@ test "a result is as right as it looks, or else it gets a warning" (seed: u64) {
   ] {
     var sheet = Sheet { formula }
     sheet.entries["x"] = Entry { value, uncertainty }
-    :ready(budget) = work_out(sheet) else panic("{formula} has no answer")
-    straight = Simulation { deviations: [], low: 0.0, high: 0.0, finding: :holds }
-    is_warned = caveat_for(budget, straight, "") is not none
+    (budget, is_warned) = (ready(sheet), not headlines(sheet).is_empty())
 
     if uncertainty != "0" {
       expect is_warned or budget.value.is_near(truth, 0.1 * budget.uncertainty)
@@ -43,7 +41,7 @@ fn ready(sheet: Sheet) -> Budget {
 // What's said of a result, apart from any curve.
 fn headlines(sheet: Sheet) -> List<Text> {
   straight = Simulation { deviations: [], low: 0.0, high: 0.0, finding: :holds }
-  [caveat_for(ready(sheet), straight, sheet.unit)].filter_map(caveat => caveat?.headline)
+  caveats_for(sheet, ready(sheet), straight).map(caveat => caveat.headline)
 }
 
 test "an angle of 30° is right for its label, or else it gets a warning" {

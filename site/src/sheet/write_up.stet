@@ -8,7 +8,7 @@ import ../rules/rounding { Reported, brief, quote, report, whole_percent }
 import ./caveat { Caveat }
 import ./sheet { Sheet }
 
-pub fn as_prose(sheet: Sheet, budget: Budget, caveat: Caveat?) -> Text {
+pub fn as_prose(sheet: Sheet, budget: Budget, caveats: [Caveat]) -> Text {
   inputs = budget.model.measurements
   var given = inputs.map(input => "{input.name} = {as_measured(input).with_unit(input.unit)}")
   for pair in budget.model.correlations.pairs {
@@ -21,16 +21,16 @@ pub fn as_prose(sheet: Sheet, budget: Budget, caveat: Caveat?) -> Text {
   answer = report(budget.value, budget.uncertainty, sheet.figures).with_unit(sheet.unit.trim())
   var text = "The formula {sheet.formula.trim()} gives {answer}, where the number after ± is the combined standard uncertainty to first order."
   if not given.is_empty() { text += " This assumes {given.join("; ")}." }
-  if caveat is some(warning) { text += " Warning: {warning.headline} {warning.detail}" }
+  for warning in caveats { text += " Warning: {warning.headline} {warning.detail}" }
   text
 }
 
-pub fn as_latex(sheet: Sheet, budget: Budget, caveat: Caveat?) -> Text {
+pub fn as_latex(sheet: Sheet, budget: Budget, caveats: [Caveat]) -> Text {
   formula = parse(sheet.formula) catch _ { panic("a sheet that has a budget has a formula") }
   answer = quantity(report(budget.value, budget.uncertainty, sheet.figures), sheet.unit.trim())
 
   var lines = List<Text>()
-  if caveat is some(warning) {
+  for warning in caveats {
     lines.push(comment("Warning: {warning.headline} {warning.detail}"))
   }
 

@@ -5,7 +5,7 @@ import ../charts/sections
 import ../formula/tokens { lowered }
 import ../rules/curvature
 import ../rules/target
-import ./caveat { caveat_for }
+import ./caveat { caveats_for }
 import ./fields
 import ./outcome { work_out }
 import ./sheet { Entry, Link }
@@ -31,15 +31,15 @@ test "numbers at the limits of floats are refused, or can be drawn and written u
   expect points.all(point => -100.0 <= point.y <= 200.0)
   expect bar.sources(budget).all(source => 0.0 <= source.width <= 1.0)
 
-  warning = caveat_for(budget, simulation, "")
+  caveats = caveats_for(typed, budget, simulation)
   is_doubtful = simulation.finding != :holds or budget.is_blurred()
-  expect as_prose(typed, budget, warning).contains("Warning") == is_doubtful
-  expect as_latex(typed, budget, warning).contains("Warning") == is_doubtful
+  expect as_prose(typed, budget, caveats).contains("Warning") == is_doubtful
+  expect as_latex(typed, budget, caveats).contains("Warning") == is_doubtful
 }
 
 fn prose_for(typed: Sheet) -> Text {
   :ready(budget) = work_out(typed) else panic("the sheet is blocked")
-  as_prose(typed, budget, none)
+  as_prose(typed, budget, [])
 }
 
 test "a write-up quotes the measurements that gave its result" {
@@ -78,7 +78,7 @@ fn latex_outside_comments(unit: Str) -> Text {
   typed.entries["x"] = Entry { value: "1", uncertainty: "0.3", unit }
   :ready(budget) = work_out(typed) else panic("the sheet is blocked")
   curved = curvature.Simulation { deviations: [0.0], low: -0.4, high: 1.4, finding: :curves }
-  lines = as_latex(typed, budget, caveat_for(budget, curved, unit)).replace("\r", "\n").lines()
+  lines = as_latex(typed, budget, caveats_for(typed, budget, curved)).replace("\r", "\n").lines()
   lines.filter(line => not line.starts_with("%")).join("\n")
 }
 

@@ -1,8 +1,7 @@
 import icons { Icon }
 import ../rules/budget { Budget }
-import ../rules/curvature { Simulation }
 import ../rules/rounding { brief, percent, report, with_unit }
-import ../sheet/caveat { approximate_range, caveat_for }
+import ../sheet/caveat { Caveat, approximate_range }
 import ../sheet/outcome { Obstacle }
 import ../state
 import ./symbol { Symbol }
@@ -15,7 +14,7 @@ pub view NoResult(obstacle: Obstacle) {
   </section>
 }
 
-pub view ResultPanel(budget: Budget, simulation: Simulation) {
+pub view ResultPanel(budget: Budget, caveats: [Caveat], is_curved: Bool) {
   live reported = report(budget.value, budget.uncertainty, state.current.figures)
 
   <section class="panel">
@@ -24,18 +23,21 @@ pub view ResultPanel(budget: Budget, simulation: Simulation) {
       if state.current.result_name() is some(name) { <Symbol name={name}/>" = " }
       {@reported.with_unit(state.unit)}
     </p>
-    if caveat_for(budget, simulation, state.unit) is some(warning) {
+    for warning in caveats key warning.headline {
       <p class="caveat" role="alert">
         <Icon name={icons.triangle_alert}/>
         <span><strong>{warning.headline}</strong>" {warning.detail}"</span>
       </p>
-    } else if budget.uncertainty > 0.0 {
-      <Details budget={budget}/>
-    } else if budget.value == 0.0 and budget.most_hidden() > 0.0 {
-      <p class="note">
-        "This is zero as far as arithmetic to 16 figures can tell. It could miss anything below about "
-        "{with_unit(brief(budget.most_hidden(), figures: 1), state.unit)}."
-      </p>
+    }
+    if not is_curved and not budget.is_blurred() {
+      if budget.uncertainty > 0.0 {
+        <Details budget={budget}/>
+      } else if budget.value == 0.0 and budget.most_hidden() > 0.0 {
+        <p class="note">
+          "This is zero as far as arithmetic to 16 figures can tell. It could miss anything below about "
+          "{with_unit(brief(budget.most_hidden(), figures: 1), state.unit)}."
+        </p>
+      }
     }
   </section>
 }

@@ -1,8 +1,7 @@
 import extra/code_view
 import widgets/tabs
 import ../rules/budget { Budget }
-import ../rules/curvature { Simulation }
-import ../sheet/caveat { caveat_for }
+import ../sheet/caveat { Caveat }
 import ../sheet/write_up { as_latex, as_prose }
 import ../state
 
@@ -11,12 +10,11 @@ table Format | label: Str {
   latex      | "LaTeX"
 }
 
-pub view WriteUpPanel(budget: Budget, simulation: Simulation) {
+pub view WriteUpPanel(budget: Budget, caveats: [Caveat]) {
   var format = Format.prose
-  live warning = caveat_for(budget, simulation, state.unit)
   live text = match @format {
-    :prose => as_prose(state.current, budget, @warning)
-    :latex => as_latex(state.current, budget, @warning)
+    :prose => as_prose(state.current, budget, caveats)
+    :latex => as_latex(state.current, budget, caveats)
   }
 
   <section class="panel">
