@@ -92,3 +92,24 @@ test "no unit can become a command, or end a paragraph" (picks: List<u8>) {
   expect not running.contains(`\input`) and not running.contains("^^")
   expect running.lines().size == latex_outside_comments("g").lines().size
 }
+
+test "the signs that units have are written in ASCII" {
+  (unit, written) = each(
+    ("nV/√Hz", `nV/{\surd}Hz`),
+    ("Å", `{\mathring{A}}`),
+    ("‰", `{{}^{0}\!/_{00}}`),
+    ("℃", `{}^{\circ}C`),
+    ("°²", `{}^{\circ}{}^{2}`),
+    ("\u{2126}", `{\Omega}`),
+    ("\u{212a}", "K"),
+    ("\u{212b}", `{\mathring{A}}`),
+  )
+  var typed = Sheet { formula: "x", unit }
+  typed.entries["x"] = Entry { value: "5", uncertainty: "0.1", unit }
+  :ready(budget) = work_out(typed) else panic("the sheet is blocked")
+  text = as_latex(typed, budget, caveats_for(typed, budget, curvature.simulate(budget)))
+  expect text.bytes.all(byte => byte < 128)
+
+  // It follows both the result and the measurement.
+  expect text.split_text(`\,\mathrm{` + written + "}").list().size == 3
+}
