@@ -16,3 +16,37 @@ test "all of a power is raised, however it's written, and nothing after it is" {
 }
 
 expect from_text("Hz^(-1/2)") == `Hz^{-1/2}` and from_text("m^2s^²") == `m^{2}s^{2}`
+
+// Reads math as TeX does, where a run of primes is a superscript too.
+fn has_double_superscript(math: Str) -> Bool {
+  var is_raised = false, after_groups = List<Bool>(), last: Char = ' '
+  for c in math.replace(`\{`, "x").replace(`\}`, "x").replace(`\_`, "x").chars {
+    if is_raised and (c == '^' or (c == '\'' and last != '\'')) { return true }
+    if c == '{' { after_groups.push(is_raised and last is '^' | '_') }
+    is_raised = match c {
+      '^' | '\'' => true
+      '_' | ' ' => is_raised
+      '}' => after_groups.pop() else panic("a group was never opened")
+      else => false
+    }
+
+    last = c
+  }
+
+  expect after_groups.is_empty()
+  false
+}
+
+expect has_double_superscript(each(`{}^{\circ}^{2}`, `m^{2}_{a}'`, `m^{s^{2}^{3}}`))
+expect not has_double_superscript(each(`{m^{2}}^{3}`, `m^{2}s^{2}`, `m''`))
+
+test "any unit that's made of known signs is ASCII, with no double superscript" (picks: List<u8>) {
+  pieces = [
+    "°", "²", "^2", "^(", ")", "^", "'", "√", "Å", "‰", "℃", "\u{2126}", "\u{212a}", "\u{212b}",
+    "\u{b5}", "Ω", "·", "⁻", "m", "_", " ",
+  ]
+  text = picks.map(pick => pieces[Int(pick) % pieces.size]).join("")
+  math = upright(text)
+  expect not has_double_superscript(math)
+  expect math.bytes.all(byte => byte < 128)
+}
