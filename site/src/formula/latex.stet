@@ -1,10 +1,12 @@
 // Writes formulas, names and units for LaTeX's math mode, with no package needed.
 import scan
 import unicode
-import ./names { Greek }
+import ./names { Greek, with_letters_for_signs }
 import ./tokens { lowered }
 import ./tree { Function }
 import ./typeset { Piece }
+
+const degree = `{}^{\circ}`
 
 pub fn from_piece(piece: Piece) -> Text {
   match piece {
@@ -36,16 +38,31 @@ pub fn upright(text: Str) -> Text {
 
 // An exponent may be written as in s⁻², s^-2, m^0.5 or Hz^(1/2).
 pub fn from_text(text: Str) -> Text {
-  var input = scan.new(text), written = ""
+  var input = scan.new(text), parts = List<Text>()
   while input.peek() is some(next) {
     if input.eat("^") {
-      written += raised(read_exponent(edit input))
+      parts.push(raised(read_exponent(edit input)))
     } else if lowered(next) is not none {
-      written += raised(input.eat_chars_while(c => lowered(c) is not none))
+      parts.push(raised(input.eat_chars_while(c => lowered(c) is not none)))
     } else {
       _ = input.eat("{next}")
-      written += character("{next}")
+      parts.push(character("{next}"))
     }
+  }
+
+  joined(parts)
+}
+
+// TeX refuses two superscripts on one thing, so the second gets an empty group to stand on. The
+// degree sign is a superscript, and so is a run of primes.
+fn joined(parts: [Text]) -> Text {
+  var written = "", last = ""
+  for part in parts {
+    if part == "" { continue }
+    is_taken = last.starts_with("^") or last == degree or (last == "'" and part != "'")
+    if is_taken and (part.starts_with("^") or part == "'") { written += group("") }
+    written += part
+    last = part
   }
 
   written
@@ -71,14 +88,15 @@ fn read_exponent(edit input: scan.Scanner) -> Text {
 }
 
 fn raised(exponent: Str) -> Text {
-  var written = ""
-  for c in exponent.chars { written += character("{lowered(c) else c}") }
-  if written == "" { "" } else { "^" + group(written) }
+  var parts = List<Text>()
+  for c in exponent.chars { parts.push(character("{lowered(c) else c}")) }
+  if parts.is_empty() { "" } else { "^" + group(joined(parts)) }
 }
 
 fn group(inside: Str) -> Text { "\{{inside}}" }
 
-fn character(c: Str) -> Text {
+fn character(typed: Str) -> Text {
+  c = with_letters_for_signs(typed)
   for greek in Greek.all {
     if greek.letter == c { return group("\\" + greek.name) }
     if greek.capital == c { return group("\\" + greek.capital_name()) }
@@ -90,7 +108,11 @@ fn character(c: Str) -> Text {
     "×" => `{\times}`
     "·" => `{\cdot}`
     "≈" => `{\approx}`
-    "°" => `{}^{\circ}`
+    "√" => `{\surd}`
+    "°" => degree
+    "℃" => degree + "C"
+    "‰" => `{{}^{0}\!/_{00}}`
+    "Å" => `{\mathring{A}}`
     "\u{b5}" => `{\mu}`
     "\\" => `{\backslash}`
     "^" => `{\wedge}`

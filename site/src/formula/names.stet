@@ -62,6 +62,19 @@ pub fn standard_spelling(name: Str) -> Text {
   if subscript is some(below) and below != "" { "{letter}_{below}" } else { letter }
 }
 
+// These are drawn just like a letter, but are other characters.
+pub table UnitSign | sign: Str | letter: Str {
+  ohm | "\u{2126}" | "Ω"
+  kelvin | "\u{212a}" | "K"
+  angstrom | "\u{212b}" | "Å"
+}
+
+pub fn with_letters_for_signs(text: Str) -> Text {
+  var plain = Text(text)
+  for unit in UnitSign.all { plain = plain.replace(unit.sign, unit.letter) }
+  plain
+}
+
 fn greek_letter(word: Str) -> Str? {
   for greek in Greek.all {
     if word == greek.name { return greek.letter }
