@@ -158,3 +158,18 @@ test "a percentage of a percentage is refused, with both amounts that it might m
   tab.type("Unit of H", "g")
   expect tab.texts(css(".answer")) == ["45.00 ± 0.90"]
 }
+
+test "two names that look alike are refused, and neither is renamed" {
+  var saved = Sheet { formula: "2 \u{2126}" }
+  saved.entries["\u{2126}"] = Entry { value: "1", uncertainty: "0.1" }
+  tab = open_tab("/#{sharing.encode(saved)}")
+  tab.reload()
+  expect tab.texts(css(".answer")) == ["2.00 ± 0.20"]
+
+  tab.type("Formula", "\u{2126} - Omega")
+  tab.type("Value of Ω", "1")
+  tab.type("Uncertainty of Ω", "0.1")
+  expect tab.texts(css(".answer")) == ["? ± ?"] and tab.texts(css("mark")) == ["\u{2126}"]
+  expect tab.texts(css(".problem"))
+    == ["\u{2126} and Ω look alike, but are different characters. Retype one of them."]
+}
