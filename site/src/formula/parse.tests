@@ -1,3 +1,5 @@
+import unicode
+
 // The text that's blamed, and why.
 fn complaint(text: Str) -> Text {
   _ = parse(text) catch e { return "[{text[e.start..e.end]}] {e.message}" }
@@ -59,4 +61,17 @@ test "any run of pieces is read or refused, and both lists of names agree" (pick
   }
 
   expect formula.names.list == measurement_names(text)
+}
+
+test "two names are refused just when they differ, and Unicode says that they're the same" {
+  letters = ["\u{2126}", "Ω", "\u{212a}", "K", "k", "\u{212b}", "Å", "A", "ϕ", "φ"]
+  shape = each("# - @", "R_# / (x + R_@)", "#m2 @m2 #m2", "\u{212a}# sin(\u{212a}@)")
+  for first in letters {
+    for second in letters {
+      are_alike = first != second and unicode.nfc(first) == unicode.nfc(second)
+      said = complaint(shape.replace("#", first).replace("@", second))
+      expect if are_alike { said.contains("look alike") } else { said == "none" }
+      expect complaint("{first} = 2 {second}").contains("look alike") == are_alike
+    }
+  }
 }
