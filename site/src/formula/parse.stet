@@ -1,5 +1,5 @@
 // Reads a formula by recursive descent, and explains what it can't read.
-import ./names { Names }
+import ./names { Names, with_letters_for_signs }
 import ./tokens { Kind, Token, names_in }
 import ./tree { Expression, Formula, Operator }
 
@@ -50,7 +50,29 @@ pub fn parse(text: Str) -> Formula fails Mistake {
     fail parser.mistake_at(0, "{name} is the result, so it can't be a measurement too.")
   }
 
+  if look_alike(parser.tokens) is some(mistake) { fail mistake }
   Formula { result: result_name, expression, names: parser.names }
+}
+
+// Making two such names one would rename what's saved. The one that's marked has a sign in it,
+// since retyping a plain letter would change nothing.
+fn look_alike(all: [Token]) -> Mistake? {
+  named = all.filter_map(token => {
+    :name(name) = token.kind else return none
+    (token, name, with_letters_for_signs(name))
+  })
+
+  for (token, name, look) in named {
+    if name == look { continue }
+    for (_, other, other_look) in named {
+      if other != name and other_look == look {
+        message = "{name} and {other} look alike, but are different characters. Retype one of them."
+        return Mistake { message, start: token.start, end: token.end }
+      }
+    }
+  }
+
+  none
 }
 
 // What follows the result's name and its equals sign, if there are any.
