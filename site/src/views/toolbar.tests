@@ -90,3 +90,17 @@ test "a broken link says so, and changes nothing" {
   expect tab.is_visible("That link can't be read. It may have been cut short.")
   expect tab.value("Value of m") == "24.31"
 }
+
+test "saved work that can't be read is announced until it's replaced, and a first visit isn't" {
+  tab = open_tab("/")
+  expect not tab.screen().contains("couldn't be read")
+  tab.store(:local, "how-sure", "not JSON")
+  tab.reload()
+  expect tab.texts(css(".answer")) == ["ρ = (2.699 ± 0.020) g/cm³"]
+  expect tab.is_visible(
+    "Your saved work couldn't be read, so this is the first example. Any change will replace what was saved."
+  )
+  expect tab.stored(:local, "how-sure") == "not JSON"
+  tab.type("Formula", "2 h")
+  expect not tab.screen().contains("couldn't be read")
+}
