@@ -1,4 +1,6 @@
 import test_tabs { css, open_tab }
+import ../sheet/sharing
+import ../sheet/sheet { Sheet }
 
 with test_tabs
 
@@ -103,4 +105,17 @@ test "saved work that can't be read is announced until it's replaced, and a firs
   expect tab.stored(:local, "how-sure") == "not JSON"
   tab.type("Formula", "2 h")
   expect not tab.screen().contains("couldn't be read")
+}
+
+test "however saved work is damaged, and however the page is opened, she's told" {
+  set_time_limit(120s)
+  address = each("/", "/#{sharing.encode(Sheet { formula: "2" })}", "/#broken")
+  for damaged in ["", `{"current":{"formula":"2 h`, "[]", `{"current":{"figures":0}}`] {
+    before = open_tab("/")
+    before.store(:local, "how-sure", damaged)
+    before.close()
+    tab = open_tab(address)
+    expect tab.screen().contains("Your saved work couldn't be read")
+    tab.close()
+  }
 }
