@@ -31,6 +31,7 @@ h2, h3, p, dl, figure { margin: 0 }
 .masthead { display: flex; flex-wrap: wrap; gap: 1rem; align-items: center; margin-bottom: 1.5rem }
 .masthead hgroup { flex: 1 1 16rem }
 .masthead h1 { font-size: 1.9rem; line-height: 1.1 }
+.unreadable { margin-bottom: 1rem }
 
 .logo {
   display: grid;

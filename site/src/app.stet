@@ -25,6 +25,11 @@ view Page() {
       </hgroup>
       <Toolbar/>
     </header>
+    if state.is_unreadable {
+      <p class="alert warning unreadable" role="alert">
+        "Your saved work couldn't be read, so this is the first example. Any change will replace what was saved."
+      </p>
+    }
     <main>
       <div class="panel inputs">
         <FormulaForm/>

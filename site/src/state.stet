@@ -12,6 +12,7 @@ import ./sheet/sheet { Entry, Link, Sheet }
 
 live saved = storage.slot("how-sure", Notebook { current: Example.density.sheet() })
 
+pub live is_unreadable = @saved.is_unreadable
 pub live current = @saved.value.current
 pub live earlier = @saved.value.earlier
 pub live unit = Text(@current.unit.trim())
@@ -40,7 +41,14 @@ task open_shared_link {
 
   if router.fragment() == "" { return }
   match sharing.decode(router.fragment()) {
-    some(shared) => open(shared)
+    some(shared) => {
+      // Opening it is a change, which comes before the page's own notice can be seen.
+      if @is_unreadable {
+        toasts.show("Your saved work couldn't be read, and this link has replaced it.", kind: :warning, duration: 0s)
+      }
+
+      open(shared)
+    }
     none => toasts.show("That link can't be read. It may have been cut short.", kind: :error)
   }
 
