@@ -95,3 +95,14 @@ test "one warning doesn't hide another" {
     "The formula breaks down within these uncertainties",
   ]
 }
+
+test "a doubtful zero is written up with its note" {
+  var energy = Sheet { formula: "m c^2 (1/sqrt(1 - v^2/c^2) - 1)" }
+  for (name, value) in [("m", "1"), ("c", "299792458"), ("v", "1")] {
+    energy.entries[name] = Entry { value, uncertainty: "0" }
+  }
+
+  tab = open_tab("/#{sharing.encode(energy)}")
+  expect said_everywhere(tab) == ["This is zero as far as arithmetic to 16 figures can tell"]
+  expect tab.count(css(".caveat")) == 0 and not (tab.copied() else "").contains("Warning")
+}
