@@ -131,6 +131,18 @@ test "retyping a number doesn't lose the place that the page was scrolled to" {
   expect before < 400.0 and tab.bounding_box(css(".descent")).y == before
 }
 
+test "the first click on the write-up after typing lands, however short the findings are" {
+  tab = open_tab("/")
+  for formula in ["m", "m - m", "m d h"] {
+    for format in ["LaTeX", "In words"] {
+      tab.type("Formula", formula)
+      tab.scroll_by(css("html"), 0, 5000)
+      tab.click(format)
+      expect tab.attribute(format, "aria-selected") == "true"
+    }
+  }
+}
+
 test "every example fits a phone" {
   tab = open_tab("/")
   tab.resize(360, 740)
