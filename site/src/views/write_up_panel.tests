@@ -106,3 +106,23 @@ test "a doubtful zero is written up with its note" {
   expect said_everywhere(tab) == ["This is zero as far as arithmetic to 16 figures can tell"]
   expect tab.count(css(".caveat")) == 0 and not (tab.copied() else "").contains("Warning")
 }
+
+test "whatever stands by the result is in both write-ups, alone or beside another" {
+  set_time_limit(120s)
+  tab = open_with("x", "1", "0.5")
+  for (formula, count) in [
+    ("x", 0),
+    ("x - x", 0),
+    ("exp(x)", 1),
+    ("sqrt(x)", 1),
+    ("cos(x - 1)", 1),
+    ("x + 1e17 - 1e17", 1),
+    ("(1e17 + 5) x - 1e17 x", 1),
+  ] {
+    tab.type("Formula", "{formula} + asin(0)")
+    for (unit, more) in [("", 0), ("deg", 1)] {
+      tab.type("Unit of the result", unit)
+      expect said_everywhere(tab).size == count + more
+    }
+  }
+}
