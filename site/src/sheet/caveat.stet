@@ -1,15 +1,30 @@
 // Puts into words any reason not to trust a result.
 import ../rules/budget { Budget }
 import ../rules/curvature { Simulation, coverage }
-import ../rules/rounding { percent, range, with_unit }
+import ../rules/rounding { brief, percent, range, with_unit }
 import ./sheet { Sheet }
 
-pub data Caveat { headline: Text, detail: Text }
+pub table Weight | label: Str {
+  warning | "Warning"
+  note | "Note"
+}
 
+pub data Caveat { headline: Text, detail: Text, weight: Weight = :warning }
+
+pub fn Caveat.in_words(self) -> Text { "{@weight.label}: {@headline} {@detail}" }
+
+// All that stands by the result, and so goes into both write-ups.
 pub fn caveats_for(sheet: Sheet, budget: Budget, simulation: Simulation) -> List<Caveat> {
-  [about_the_label(sheet), about_the_figures(budget, simulation, sheet.unit.trim())].filter_map(
-    caveat => caveat
-  )
+  unit = sheet.unit.trim()
+  var caveats = List<Caveat>()
+  if about_the_label(sheet) is some(warning) { caveats.push(warning) }
+  if about_the_figures(budget, simulation, unit) is some(warning) {
+    caveats.push(warning)
+  } else if about_a_doubtful_zero(budget, unit) is some(note) {
+    caveats.push(note)
+  }
+
+  caveats
 }
 
 fn about_the_label(sheet: Sheet) -> Caveat? {
@@ -44,6 +59,16 @@ fn about_the_figures(budget: Budget, simulation: Simulation, unit: Str) -> Cavea
       headline: "The formula breaks down within these uncertainties.",
       detail: "It had no answer in {percent(simulation.failure_rate())} of simulated experiments.",
     }
+  }
+}
+
+fn about_a_doubtful_zero(budget: Budget, unit: Str) -> Caveat? {
+  is_doubtful = budget.value == 0.0 and budget.uncertainty == 0.0 and budget.most_hidden() > 0.0
+  if not is_doubtful { return none }
+  Caveat {
+    headline: "This is zero as far as arithmetic to 16 figures can tell.",
+    detail: "It could miss anything below about {with_unit(brief(budget.most_hidden(), figures: 1), unit)}.",
+    weight: :note,
   }
 }
 

@@ -1,4 +1,4 @@
-// The calculation as text to paste into a thesis. Any warning about it goes along.
+// The calculation as text to paste into a thesis. Any warning or note about it goes along.
 import ../formula/latex { comment, from_name, from_piece, from_text, upright }
 import ../formula/parse { parse, uses_angles }
 import ../formula/typeset { typeset }
@@ -9,6 +9,8 @@ import ./caveat { Caveat }
 import ./sheet { Sheet }
 
 pub fn as_prose(sheet: Sheet, budget: Budget, caveats: [Caveat]) -> Text {
+  claim every caveat in caveats { result.contains(caveat.in_words()) }
+
   inputs = budget.model.measurements
   var given = inputs.map(input => "{input.name} = {as_measured(input).with_unit(input.unit)}")
   for pair in budget.model.correlations.pairs {
@@ -21,19 +23,17 @@ pub fn as_prose(sheet: Sheet, budget: Budget, caveats: [Caveat]) -> Text {
   answer = report(budget.value, budget.uncertainty, sheet.figures).with_unit(sheet.unit.trim())
   var text = "The formula {sheet.formula.trim()} gives {answer}, where the number after ± is the combined standard uncertainty to first order."
   if not given.is_empty() { text += " This assumes {given.join("; ")}." }
-  for warning in caveats { text += " Warning: {warning.headline} {warning.detail}" }
+  for caveat in caveats { text += " {caveat.in_words()}" }
   text
 }
 
 pub fn as_latex(sheet: Sheet, budget: Budget, caveats: [Caveat]) -> Text {
+  claim every caveat in caveats { result.contains(comment(caveat.in_words())) }
+
   formula = parse(sheet.formula) catch _ { panic("a sheet that has a budget has a formula") }
   answer = quantity(report(budget.value, budget.uncertainty, sheet.figures), sheet.unit.trim())
 
-  var lines = List<Text>()
-  for warning in caveats {
-    lines.push(comment("Warning: {warning.headline} {warning.detail}"))
-  }
-
+  var lines = caveats.map(caveat => comment(caveat.in_words()))
   lines.push("\\[ {from_piece(typeset(formula))} = {answer} \\]")
   lines += [
     "",

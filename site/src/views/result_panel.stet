@@ -1,6 +1,6 @@
 import icons { Icon }
 import ../rules/budget { Budget }
-import ../rules/rounding { brief, percent, report, with_unit }
+import ../rules/rounding { percent, report }
 import ../sheet/caveat { Caveat, approximate_range }
 import ../sheet/outcome { Obstacle }
 import ../state
@@ -23,23 +23,21 @@ pub view ResultPanel(budget: Budget, caveats: [Caveat], is_curved: Bool) {
       if state.current.result_name() is some(name) { <Symbol name={name}/>" = " }
       {@reported.with_unit(state.unit)}
     </p>
-    for warning in caveats key warning.headline {
-      <p class="caveat" role="alert">
-        <Icon name={icons.triangle_alert}/>
-        <span><strong>{warning.headline}</strong>" {warning.detail}"</span>
-      </p>
-    }
-    if not is_curved and not budget.is_blurred() {
-      if budget.uncertainty > 0.0 {
-        <Details budget={budget}/>
-      } else if budget.value == 0.0 and budget.most_hidden() > 0.0 {
-        <p class="note">
-          "This is zero as far as arithmetic to 16 figures can tell. It could miss anything below about "
-          "{with_unit(brief(budget.most_hidden(), figures: 1), state.unit)}."
-        </p>
-      }
+    for caveat in caveats key caveat.headline { <Remark caveat={caveat}/> }
+    if budget.uncertainty > 0.0 and not is_curved and not budget.is_blurred() {
+      <Details budget={budget}/>
     }
   </section>
+}
+
+view Remark(caveat: Caveat) {
+  match caveat.weight {
+    :warning => <p class="caveat" role="alert">
+      <Icon name={icons.triangle_alert}/>
+      <span><strong>{caveat.headline}</strong>" {caveat.detail}"</span>
+    </p>
+    :note => <p class="note">"{caveat.headline} {caveat.detail}"</p>
+  }
 }
 
 view FiguresChoice() {
