@@ -126,3 +126,17 @@ test "whatever stands by the result is in both write-ups, alone or beside anothe
     }
   }
 }
+
+test "a zero that's only too small for the arithmetic has a note, and a true one hasn't" {
+  tab = open_with("exp(-x)", "800", "1")
+  expect said_everywhere(tab)
+    == ["This result and its uncertainty are too small for the arithmetic"]
+  expect tab.count(css(".caveat")) == 0
+  expect tab.is_visible("What contributes is too small to be worked out.")
+  tab.type("Formula", "x - x")
+  expect tab.texts(css(".answer")) == ["0 ± 0"] and said_everywhere(tab) == []
+  tab.type("Formula", "exp(-x)")
+  tab.type("Value of x", "744")
+  tab.type("Uncertainty of x", "0.01")
+  expect said_everywhere(tab) == ["This uncertainty is too small for the arithmetic"]
+}
