@@ -5,8 +5,8 @@ import ../rules/rounding { brief, percent, range, with_unit }
 import ./sheet { Sheet }
 
 pub table Weight | label: Str {
-  warning | "Warning"
-  note | "Note"
+  warning        | "Warning"
+  note           | "Note"
 }
 
 pub data Caveat { headline: Text, detail: Text, weight: Weight = :warning }

@@ -68,3 +68,64 @@ test "a label isn't questioned if the formula makes no angle or has pi, or it's 
   sheet.entries["x"] = Entry { value: "0.5", uncertainty: "0.01" }
   expect headlines(sheet) == []
 }
+
+fn sheet_of(formula: Str, value: Str, uncertainty: Str) -> Sheet {
+  var sheet = Sheet { formula }
+  sheet.entries["x"] = Entry { value, uncertainty }
+  sheet
+}
+
+fn is_called_too_small(sheet: Sheet, what: Str) -> Bool {
+  headlines(sheet).any(headline => headline.contains(what) and headline.contains("too small"))
+}
+
+// On paper none of these is zero or has no slope, for a positive x. Nor has it inside any wrapper.
+const never_zero: List<Text> = [
+  "x", "x x", "x^40", "x^-3", "x / 1e300", "1e-300 / x", "1e-400 x", "exp(-x)", "exp(-1 / x)",
+  "0.1^x", "1 / cosh(x + 800)", "exp(-x - 800) - exp(-x - 801)",
+]
+
+const wrappers: List<Text> = [
+  "#", "-#", "1e200 * #", "sin(# / 1e300)", "abs(#)", "# + 0", "# + #", "#^3", "cbrt(#)",
+]
+
+test "what's never zero on paper is only zero with a note" (seed: u64) {
+  var rng = random.new(seed)
+  for part in never_zero {
+    formula = wrappers[rng.below(wrappers.size)].replace("#", "({part})")
+    power = [rng.below(4), rng.below(650) - 350][rng.below(2)]
+    uncertainty = ["0", "1e{power - 2}", "1%", "1e-330"][rng.below(4)]
+    sheet = sheet_of(formula, "{1 + rng.below(999)}e{power - 2}", uncertainty)
+
+    // Some are too large, or have a slope that floats make infinite, and those are refused.
+    :ready(budget) = work_out(sheet) else continue
+    expect is_called_too_small(sheet, "result") == (budget.value == 0.0)
+    expect is_called_too_small(sheet, "uncertainty")
+      == (budget.uncertainty == 0.0 and uncertainty != "0")
+  }
+}
+
+test "an uncertainty can be too small although the result isn't" {
+  (formula, value) =
+    each(("1 + exp(-x)", "800"), ("tanh(x)", "800"), ("atan(x)", "1e200"), ("cos(x^2)", "1e-200"))
+  expect headlines(sheet_of(formula, value, "1%"))
+    == ["This uncertainty is too small for the arithmetic."]
+}
+
+test "what's zero on paper isn't called too small, even beside something that is" {
+  formula = each(
+    "x - x",
+    "exp(-x) - exp(-x)",
+    "0 exp(-x)",
+    "(x - x) exp(-x)",
+    "0.0e5 / x",
+    "(x - 800)^2",
+    "ln(x / x)",
+    "cos(x - 800) - 1",
+    "0^x",
+    "1^x - 1",
+    "0 x + exp(-1 / 0)",
+    "0 x + 1 / (1 / 0 + 1)",
+  )
+  expect not is_called_too_small(sheet_of(formula, "800", "1"), "")
+}
