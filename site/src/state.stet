@@ -44,7 +44,11 @@ task open_shared_link {
     some(shared) => {
       // Opening it is a change, which comes before the page's own notice can be seen.
       if @is_unreadable {
-        toasts.show("Your saved work couldn't be read, and this link has replaced it.", kind: :warning, duration: 0s)
+        toasts.show(
+          "Your saved work couldn't be read, and this link has replaced it.",
+          kind: :warning,
+          duration: 0s,
+        )
       }
 
       open(shared)

@@ -63,10 +63,10 @@ pub fn standard_spelling(name: Str) -> Text {
 }
 
 // These are drawn just like a letter, but are other characters.
-pub table UnitSign | sign: Str | letter: Str {
-  ohm | "\u{2126}" | "Ω"
-  kelvin | "\u{212a}" | "K"
-  angstrom | "\u{212b}" | "Å"
+pub table UnitSign | sign: Str  | letter: Str {
+  ohm              | "\u{2126}" | "Ω"
+  kelvin           | "\u{212a}" | "K"
+  angstrom         | "\u{212b}" | "Å"
 }
 
 pub fn with_letters_for_signs(text: Str) -> Text {
