@@ -3,6 +3,7 @@ import ../rules/budget { Budget }
 import ../rules/curvature { Simulation, coverage }
 import ../rules/rounding { brief, percent, range, with_unit }
 import ./sheet { Sheet }
+import ./underflow
 
 pub table Weight | label: Str {
   warning        | "Warning"
@@ -24,6 +25,7 @@ pub fn caveats_for(sheet: Sheet, budget: Budget, simulation: Simulation) -> List
     caveats.push(note)
   }
 
+  if about_underflow(sheet, budget) is some(note) { caveats.push(note) }
   caveats
 }
 
@@ -68,6 +70,24 @@ fn about_a_doubtful_zero(budget: Budget, unit: Str) -> Caveat? {
   Caveat {
     headline: "This is zero as far as arithmetic to 16 figures can tell.",
     detail: "It could miss anything below about {with_unit(brief(budget.most_hidden(), figures: 1), unit)}.",
+    weight: :note,
+  }
+}
+
+fn about_underflow(sheet: Sheet, budget: Budget) -> Caveat? {
+  subject = match (
+    underflow.hides_result(sheet, budget),
+    underflow.hides_uncertainty(sheet, budget),
+  ) {
+    (true, true) => "This result and its uncertainty are"
+    (true, false) => "This result is"
+    (false, true) => "This uncertainty is"
+    (false, false) => return none
+  }
+
+  Caveat {
+    headline: "{subject} too small for the arithmetic.",
+    detail: "Anything below about 1e-323, at any step, is taken as zero although it isn't.",
     weight: :note,
   }
 }

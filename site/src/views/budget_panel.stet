@@ -5,6 +5,7 @@ import ../charts/bar { Source }
 import ../rules/budget { Budget }
 import ../rules/curvature { most_bent }
 import ../rules/rounding { brief, percent, plus_or_minus, whole_percent }
+import ../sheet/underflow
 import ../state
 import ./symbol { Name, Names, tint }
 
@@ -14,7 +15,9 @@ pub view BudgetPanel(budget: Budget, is_curved: Bool) {
   <section class="panel">
     <h2>"Where the uncertainty comes from"</h2>
     if is_curved { <BlindSpot budget={budget}/> }
-    if budget.uncertainty == 0.0 {
+    if underflow.hides_uncertainty(state.current, budget) {
+      <p>"What contributes is too small to be worked out."</p>
+    } else if budget.uncertainty == 0.0 {
       <p>"Nothing contributes: each measurement is exact, cancels out or has no slope here."</p>
     } else {
       <Advice budget={budget}/>
