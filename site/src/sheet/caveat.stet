@@ -16,6 +16,9 @@ pub fn Caveat.in_words(self) -> Text { "{@weight.label}: {@headline} {@detail}" 
 
 // All that stands by the result, and so goes into both write-ups.
 pub fn caveats_for(sheet: Sheet, budget: Budget, simulation: Simulation) -> List<Caveat> {
+  claim result.any(caveat => caveat.weight == :warning)
+    == (simulation.finding != :holds or budget.is_blurred() or sheet.has_mislabeled_result())
+
   unit = sheet.unit.trim()
   var caveats = List<Caveat>()
   if about_the_label(sheet) is some(warning) { caveats.push(warning) }
