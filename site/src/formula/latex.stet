@@ -38,7 +38,8 @@ pub fn upright(text: Str) -> Text {
 
 // An exponent may be written as in s⁻², s^-2, m^0.5 or Hz^(1/2).
 pub fn from_text(text: Str) -> Text {
-  var input = scan.new(text), parts = List<Text>()
+  plain = with_letters_for_signs(text)
+  var input = scan.new(plain), parts = List<Text>()
   while input.peek() is some(next) {
     if input.eat("^") {
       parts.push(raised(read_exponent(edit input)))
@@ -95,8 +96,7 @@ fn raised(exponent: Str) -> Text {
 
 fn group(inside: Str) -> Text { "\{{inside}}" }
 
-fn character(typed: Str) -> Text {
-  c = with_letters_for_signs(typed)
+fn character(c: Str) -> Text {
   for greek in Greek.all {
     if greek.letter == c { return group("\\" + greek.name) }
     if greek.capital == c { return group("\\" + greek.capital_name()) }
