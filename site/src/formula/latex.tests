@@ -50,3 +50,5 @@ test "any unit that's made of known signs is ASCII, with no double superscript" 
   expect not has_double_superscript(math)
   expect math.bytes.all(byte => byte < 128)
 }
+
+expect upright("±g") == `\mathrm{\pm g}`
