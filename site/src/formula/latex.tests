@@ -52,3 +52,11 @@ test "any unit that's made of known signs is ASCII, with no double superscript" 
 }
 
 expect upright("±g") == `\mathrm{\pm g}`
+
+test "no character's command takes in the letter that follows it" {
+  for code in 33..0x2300 {
+    math = from_text("{Char(code)}Q")
+    command = math.cut_last('\\').1 else continue
+    expect not command.bytes.all(c => c is 'a'..='z' | 'A'..='Z')
+  }
+}
