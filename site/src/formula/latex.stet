@@ -62,6 +62,9 @@ fn joined(parts: [Text]) -> Text {
     if part == "" { continue }
     is_taken = last.starts_with("^") or last == degree or (last == "'" and part != "'")
     if is_taken and (part.starts_with("^") or part == "'") { written += group("") }
+
+    // This is the one command that has no braces to end it.
+    if last == `\pm` and part != " " { written += " " }
     written += part
     last = part
   }
