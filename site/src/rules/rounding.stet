@@ -142,6 +142,8 @@ pub fn Reported.with_unit(self, unit: Str) -> Text {
   if @power == 0 and unit == "" { pair } else { with_unit("({pair}){times_ten_to(@power)}", unit) }
 }
 
+pub fn Reported.value_alone(self) -> Text { @value + times_ten_to(@power) }
+
 pub fn with_unit(number: Str, unit: Str) -> Text {
   if unit is "" | "°" { "{number}{unit}" } else { "{number} {unit}" }
 }
@@ -178,7 +180,7 @@ pub fn whole_percent(fraction: F64) -> Text {
 // Writes both ends of a 95% range to the place that a result with such a spread would end at.
 pub fn range(low: F64, high: F64) -> Text {
   ends = [low, high].map(end => report(end, (high - low) / 4.0, 2))
-  ends.map(end => end.value + times_ten_to(end.power)).join(" to ")
+  ends.map(end => end.value_alone()).join(" to ")
 }
 
 // Drops all but the first figures, as a limit that mustn't be passed is rounded.

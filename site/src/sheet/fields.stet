@@ -16,6 +16,11 @@ pub fn number(text: Str) -> F64 fails Complaint {
     else fail Complaint.wrong("Write a number, such as 2.5 or 3e-6.")
 }
 
+// Whether a number isn't zero as it was typed.
+pub fn has_figures(typed: Str) -> Bool {
+  typed.lower_ascii().cut('e').0.bytes.any(c => c is '1'..='9')
+}
+
 // Reads a plus-or-minus in `unit`, which may be given as a percentage of `whole`. While that's
 // unknown, any other will do to check how the plus-or-minus is written.
 pub fn spread(text: Str, whole: F64?, unit: Str) -> F64 fails Complaint {

@@ -4,6 +4,7 @@ import ../formula/evaluate { Angles, Traced, evaluate }
 import ../formula/tokens
 import ../formula/tree { Expression, Function, Operator }
 import ../rules/budget { Budget }
+import ./fields { has_figures }
 import ./sheet { Sheet }
 
 pub fn hides_result(sheet: Sheet, budget: Budget) -> Bool {
@@ -117,8 +118,3 @@ fn Paper.call(self, function: Function, x: Part) -> Part {
 
 // Below this a float loses figures, and then becomes zero.
 fn is_faint(number: F64) -> Bool { number.abs() < F64.smallest_normal() }
-
-// Whether a number isn't zero as it was typed.
-fn has_figures(typed: Str) -> Bool {
-  typed.lower_ascii().cut('e').0.bytes.any(c => c is '1'..='9')
-}

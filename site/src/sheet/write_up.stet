@@ -4,15 +4,16 @@ import ../formula/parse { parse, uses_angles }
 import ../formula/typeset { typeset }
 import ../rules/budget { Budget }
 import ../rules/model { Measurement }
-import ../rules/rounding { Reported, brief, quote, report, whole_percent }
+import ../rules/rounding { Reported, brief, quote, report, whole_percent, with_unit }
 import ./caveat { Caveat }
+import ./fields { has_figures }
 import ./sheet { Sheet }
 
 pub fn as_prose(sheet: Sheet, budget: Budget, caveats: [Caveat]) -> Text {
   claim every caveat in caveats { result.contains(caveat.in_words()) }
 
   inputs = budget.model.measurements
-  var given = inputs.map(input => "{input.name} = {as_measured(input).with_unit(input.unit)}")
+  var given = inputs.map(input => "{input.name} = {measured_in_words(sheet, input)}")
   for pair in budget.model.correlations.pairs {
     given.push(
       "a correlation of {brief(pair.coefficient, figures: 15)} between {inputs[pair.first].name} and {inputs[pair.second].name}"
@@ -40,7 +41,7 @@ pub fn as_latex(sheet: Sheet, budget: Budget, caveats: [Caveat]) -> Text {
     `\begin{tabular}{llrr}`,
     `  Source & Value & Sensitivity & Share of variance \\ \hline`,
   ]
-  for cells in budget_rows(budget) {
+  for cells in budget_rows(sheet, budget) {
     lines.push("  {cells.map(cell => "\\({cell}\\)").join(" & ")} \\\\")
   }
 
@@ -48,13 +49,13 @@ pub fn as_latex(sheet: Sheet, budget: Budget, caveats: [Caveat]) -> Text {
   lines.join("\n")
 }
 
-fn budget_rows(budget: Budget) -> List<List<Text>> {
+fn budget_rows(sheet: Sheet, budget: Budget) -> List<List<Text>> {
   inputs = budget.model.measurements
   var rows = List<List<Text>>()
   for i, input in inputs {
     sensitivity = from_text(brief(budget.sensitivities[i], figures: 4))
     share = from_text(whole_percent(budget.share(i)))
-    rows.push([from_name(input.name), quantity(as_measured(input), input.unit), sensitivity, share])
+    rows.push([from_name(input.name), measured_in_latex(sheet, input), sensitivity, share])
   }
 
   for pair in budget.model.correlations.pairs {
@@ -70,7 +71,26 @@ fn quantity(number: Reported, unit: Str) -> Text {
   bare = from_text(number.with_unit(""))
   if unit == "" { return bare }
   enclosed = if number.power == 0 { "({bare})" } else { bare }
-  enclosed + `\,` + upright(unit)
+  followed_by(enclosed, unit)
 }
 
-fn as_measured(input: Measurement) -> Reported { quote(input.value, input.uncertainty) }
+fn followed_by(math: Str, words: Str) -> Text {
+  if words == "" { math } else { math + `\,` + upright(words) }
+}
+
+fn measured_in_words(sheet: Sheet, input: Measurement) -> Text {
+  quoted = quote(input.value, input.uncertainty)
+  if not is_exact(sheet, input) { return quoted.with_unit(input.unit) }
+  "{with_unit(quoted.value_alone(), input.unit)} (exact)"
+}
+
+fn measured_in_latex(sheet: Sheet, input: Measurement) -> Text {
+  quoted = quote(input.value, input.uncertainty)
+  if not is_exact(sheet, input) { return quantity(quoted, input.unit) }
+  followed_by(from_text(quoted.value_alone()), input.unit) + `\ ` + upright("(exact)")
+}
+
+// This goes by what was typed, since an uncertainty of 1e-400 is only zero as a float.
+fn is_exact(sheet: Sheet, input: Measurement) -> Bool {
+  not has_figures(sheet.entry(input.name).uncertainty)
+}

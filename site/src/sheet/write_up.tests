@@ -60,7 +60,8 @@ test "any measurement can be read back from its write-up, with both numbers endi
 
   prose = prose_for(typed)
   quoted = prose[..prose.size - 1].cut_text("x = ").1 else panic("x isn't quoted")
-  (pair, raised) = quoted.cut_text(" × 10")
+  expect quoted.ends_with(" (exact)") == (uncertainty == 0.0)
+  (pair, raised) = quoted.replace(" (exact)", "").cut_text(" × 10")
   var exponent = ""
   for c in (raised else "⁰").chars {
     exponent.push_char(lowered(c) else panic("{c} isn't raised"))
@@ -68,8 +69,32 @@ test "any measurement can be read back from its write-up, with both numbers endi
 
   bare = pair.replace("(", "").replace(")", "")
   numbers = bare.split_text(" ± ").list()
-  expect numbers.map(number => fields.number("{number}e{exponent}")) == [value, uncertainty]
-  expect numbers[0].cut('.').1?.size == numbers[1].cut('.').1?.size
+  read_back = numbers.map(number => fields.number("{number}e{exponent}"))
+  if uncertainty == 0.0 {
+    expect read_back == [value]
+  } else {
+    expect read_back == [value, uncertainty]
+    expect numbers[0].cut('.').1?.size == numbers[1].cut('.').1?.size
+  }
+}
+
+test "an exact measurement is called exact, and one that's only very fine isn't" {
+  (value, uncertainty, unit, words, math) = each(
+    (
+      "8.314462618",
+      "0",
+      "J/K",
+      "8.314462618 J/K (exact)",
+      `8.314462618\,\mathrm{J/K}\ \mathrm{(exact)}`,
+    ),
+    ("6.02e23", "± 0.0%", "", "6.02 × 10²³ (exact)", `6.02 {\times} 10^{23}\ \mathrm{(exact)}`),
+    ("2.5", "1e-400", "", "2.5 ± 0.0", `2.5 \pm 0.0`),
+  )
+  var typed = Sheet { formula: "x" }
+  typed.entries["x"] = Entry { value, uncertainty, unit }
+  :ready(budget) = work_out(typed) else panic("the sheet is blocked")
+  expect as_prose(typed, budget, []).ends_with("This assumes x = {words}.")
+  expect as_latex(typed, budget, []).contains(`\(x\) & \(` + math + `\) &`)
 }
 
 // What LaTeX would run, for a curved formula whose units are all `unit`.
