@@ -66,7 +66,7 @@ main { display: grid; grid-template-columns: minmax(0, 1fr); gap: 1rem; align-it
 .problem { color: var(--bad); font-size: 0.82rem }
 
 @media screen and (width >= 62rem) {
-  main { grid-template-columns: 26rem minmax(0, 1fr) }
+  main { grid-template-columns: 28rem minmax(0, 1fr) }
 
   /* The numbers stay in reach while the findings scroll past. */
   .inputs { position: sticky; top: 1rem; max-height: calc(100dvh - 2rem); overflow-y: auto }

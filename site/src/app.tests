@@ -185,3 +185,24 @@ test "two names that look alike are refused, and neither is renamed" {
   expect tab.texts(css(".problem"))
     == ["\u{2126} and Ω look alike, but are different characters. Retype one of them."]
 }
+
+test "a pycnometer's formula and a compound unit can be read as they were typed" {
+  tab = open_tab("/")
+  tab.resize(each(1280, 390), 800)
+  one_line = tab.bounding_box("Formula").height
+  tab.type("Formula", "rho = (m_2 - m_1) rho_w / ((m_4 - m_1) - (m_3 - m_2))")
+  for field in ["Unit of the result", "Unit of ρ_w"] { tab.type(field, "J/(mol K)") }
+  tab.type("Value of m_1", "52.481")
+  for field in ["Formula", "Unit of the result", "Unit of ρ_w", "Value of m_1", css("html")] {
+    expect not tab.overflows_horizontally(field)
+  }
+
+  expect tab.bounding_box("Formula").height > 1.5 * one_line
+}
+
+test "the formula stays one line, whatever is pressed or pasted" {
+  tab = open_tab("/")
+  tab.type("Formula", "m /\nd")
+  tab.press_in("Formula", each("enter", "shift+enter"))
+  expect tab.value("Formula") == "m / d"
+}

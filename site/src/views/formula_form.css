@@ -1,5 +1,7 @@
-.fields { display: grid; grid-template-columns: minmax(0, 1fr) 4.8rem; gap: 0.5rem }
 .formula { font-family: var(--font-mono, monospace) }
+textarea { min-height: 0; resize: none }
+
+.unit { display: grid; grid-template-columns: auto minmax(0, 1fr); gap: 0.5rem; align-items: center }
 
 /* This is tall enough for a fraction or a mistake, so the rows below don't jump during typing. */
 .preview {

@@ -19,21 +19,22 @@ pub view FormulaForm() {
 
   <section>
     <header><h2>"Formula"</h2><Help/></header>
-    <div class="fields">
-      <Field
-        id="formula"
-        class="formula"
-        aria-label="Formula"
-        placeholder="rho = m / V"
-        text={@text}
-        on.typed={state.set_formula(value)}
-      />
-      <Field
-        aria-label="Unit of the result"
-        placeholder="unit"
-        text={state.current.unit}
-        on.typed={state.set_unit(value)}
-      />
+    // A long formula wraps, but it's still one line.
+    <textarea
+      id="formula"
+      class="formula"
+      aria-label="Formula"
+      placeholder="rho = m / V"
+      autocomplete="off"
+      autocapitalize="off"
+      spellcheck="false"
+      value={@text}
+      on.keydown={if event.key == "Enter" { event.prevent_default() }}
+      on.input={state.set_formula(value.replace("\n", " "))}
+    ></textarea>
+    <div class="unit">
+      <label for="unit">"Unit of the result"</label>
+      <Field id="unit" text={state.current.unit} on.typed={state.set_unit(value)}/>
     </div>
     <div class="preview">
       match @parsed {

@@ -53,6 +53,7 @@ view MeasurementRow(name: Str, position: Size) {
       on.typed={state.set_entry(name, Entry { ..@entry, uncertainty: value })}
     />
     <Field
+      class="unit"
       aria-label="Unit of {name}"
       text={@entry.unit}
       on.typed={state.set_entry(name, Entry { ..@entry, unit: value })}
