@@ -183,6 +183,10 @@ pub fn range(low: F64, high: F64) -> Text {
   ends.map(end => end.value_alone()).join(" to ")
 }
 
+pub fn round_to_figures(number: F64, figures: Figures) -> F64 {
+  shortest(number, figures).to_float()
+}
+
 // Drops all but the first figures, as a limit that mustn't be passed is rounded.
 pub fn round_down(number: F64, figures: Figures) -> F64 {
   digits_of(number).cut_to(figures).to_float()
@@ -211,8 +215,11 @@ pub fn round_within(amount: F64, low: F64, high: F64) -> F64 {
 }
 
 fn times_ten_to(power: Int) -> Text {
-  if power == 0 { return "" }
-  var text = if power < 0 { " × 10⁻" } else { " × 10" }
+  if power == 0 { "" } else { " × 10" + superscript(power) }
+}
+
+pub fn superscript(power: Int) -> Text {
+  var text = if power < 0 { "⁻" } else { "" }
   for digit in "{power.abs()}".bytes {
     text.add(["⁰", "¹", "²", "³", "⁴", "⁵", "⁶", "⁷", "⁸", "⁹"][digit - '0'])
   }
