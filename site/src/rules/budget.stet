@@ -1,5 +1,5 @@
 // The uncertainty budget: the result, its uncertainty, and where that comes from.
-import ../formula/evaluate { scaled, typed_noise }
+import ../formula/evaluate { scaled }
 import ./correlations { Pair }
 import ./model { Model }
 
@@ -102,9 +102,8 @@ pub fn Budget.new(take model: Model) -> Budget fails Breakdown {
 fn noise_of_values(model: Model, sensitivities: [F64]) -> F64 {
   var noise = 0.0
   for i, slope in sensitivities {
-    if slope.is_finite() {
-      noise += slope.abs() * typed_noise(model.measurements[i].value)
-    }
+    input = model.measurements[i].input()
+    if slope.is_finite() { noise += slope.abs() * (input.noise / input.scale) }
   }
 
   noise

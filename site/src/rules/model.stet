@@ -1,16 +1,34 @@
 // A formula with everything that's known about its measurements.
-import ../formula/evaluate { Angles, Traced, evaluate }
+import ../formula/evaluate { Angles, Traced, evaluate, typed_noise }
 import ../formula/tree { Expression }
 import ./correlations { Correlations }
 
-// `uncertainty` is a standard uncertainty, and `unit` is only a label.
-pub data Measurement { name: Text, value: F64, uncertainty: F64, unit: Text = "" }
+// A measurement as the formula gets it. `value` moves by `scale` for each of the measurement's own
+// units, and `noise` is how far floats may have it from what was typed.
+pub data Input { value: F64, scale: F64, noise: F64 }
 
+// `uncertainty` is a standard uncertainty. It and `value` are in `unit`, which is only a label
+// unless the measurement has been `converted` to SI base units.
+pub data Measurement {
+  name: Text,
+  value: F64,
+  uncertainty: F64,
+  unit: Text = "",
+  converted: Input? = none,
+}
+
+pub fn Measurement.input(self) -> Input {
+  @converted else Input { value: @value, scale: 1.0, noise: typed_noise(@value) }
+}
+
+// `unit` is the result's. Where units are converted, `scale` is its size in SI base units.
 pub data Model {
   expression: Expression,
   angles: Angles,
   measurements: List<Measurement>,
   correlations: Correlations,
+  unit: Text = "",
+  scale: F64? = none,
 } where correlations.count() == measurements.size
 
 pub spec fn Model.uncertainties(self) -> [F64] {
@@ -20,37 +38,50 @@ pub spec fn Model.uncertainties(self) -> [F64] {
 // The result if each measurement were off by so many of its own uncertainties.
 pub fn Model.result_at(self, errors: [F64]) -> Traced {
   inputs = List.filled_by(@measurements.size, i => {
-    offset = errors[i] * @measurements[i].uncertainty
-    value = @measurements[i].value + offset
+    input = @measurements[i].input()
+    offset = errors[i] * @measurements[i].uncertainty * input.scale
+    value = input.value + offset
     Traced { value, noise: min(offset.abs(), value.abs() * F64.epsilon()) }
   })
 
-  evaluate(@expression, inputs, @angles)
+  found = evaluate(@expression, inputs, @angles)
+  scale = @scale else return found
+  value = found.value / scale
+  Traced { value, noise: found.noise / scale + value.abs() * F64.epsilon() }
 }
 
 pub fn Model.result(self) -> Traced { @result_at(@measurements.map(_ => 0.0)) }
 
+// What turns the formula's slope into the result's units for each of the measurement's.
+pub fn Model.unit_ratio(self, position: Size) -> F64 {
+  @measurements[position].input().scale / (@scale else 1.0)
+}
+
 // How fast the result changes with one measurement, counting every place where that's used.
 pub fn Model.sensitivity(self, position: Size) -> F64 {
   // It's the slope at the measured values, when that measurement moves and no other does.
+  spec ratio = @unit_ratio(position)
   claim identical(
     result,
-    evaluate(@expression, moving_only(position, @measurements), @angles).slope,
+    evaluate(@expression, moving_only(position, @measurements), @angles).slope * ratio,
   )
 
   // So x + x counts twice, and x + y - x doesn't count at all. No formula has over 400 uses.
   claim if @expression.uses().size <= 400 and @expression.net_uses(position) is some(net) {
-    result == F64(net)
+    (if ratio == 1.0 { result == F64(net) })
+      and (if ratio.is_finite() { result == F64(net) * ratio })
   }
 
   claim if @expression.is_minus_itself() { result == 0.0 or result.is_nan() }
 
-  var inputs = @measurements.map(measurement => Traced { value: measurement.value })
+  var inputs = @measurements.map(measurement => Traced { value: measurement.input().value })
   inputs[position].slope = 1.0
-  evaluate(@expression, inputs, @angles).slope
+  evaluate(@expression, inputs, @angles).slope * @unit_ratio(position)
 }
 
 spec fn moving_only(position: Size, measurements: [Measurement]) -> [Traced] {
-  range_list(0, measurements.size)
-    .map(i => Traced { value: measurements[i].value, slope: if i == position { 1.0 } else { 0.0 } })
+  range_list(0, measurements.size).map(i => Traced {
+    value: measurements[i].input().value,
+    slope: if i == position { 1.0 } else { 0.0 },
+  })
 }

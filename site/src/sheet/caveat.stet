@@ -19,7 +19,7 @@ pub fn caveats_for(sheet: Sheet, budget: Budget, simulation: Simulation) -> List
   claim result.any(caveat => caveat.weight == :warning)
     == (simulation.finding != :holds or budget.is_blurred() or sheet.has_mislabeled_result())
 
-  unit = sheet.unit.trim()
+  unit = budget.model.unit
   var caveats = List<Caveat>()
   if about_the_label(sheet) is some(warning) { caveats.push(warning) }
   if about_the_figures(budget, simulation, unit) is some(warning) {

@@ -5,6 +5,7 @@ import ../rules/budget { Breakdown, Budget }
 import ../rules/correlations { Correlations, Pair }
 import ../rules/model { Measurement, Model }
 import ../rules/rounding { report }
+import ./conversion { convert }
 import ./fields
 import ./sheet { Sheet }
 
@@ -15,6 +16,9 @@ pub type Obstacle =
   | uncertainty(name: Text)
   | coefficient(first: Text, second: Text)
   | contradiction
+  | unit(name: Text)
+  | result_unit
+  | misfit(message: Text)
   | breakdown(Breakdown)
 
 pub type Outcome = ready(Budget) | blocked(Obstacle)
@@ -50,7 +54,7 @@ pub fn work_out(sheet: Sheet) -> Outcome {
 // A line by which to tell one sheet from another that has the same formula.
 pub fn summary(sheet: Sheet) -> Text {
   :ready(budget) = work_out(sheet) else return "Unfinished"
-  report(budget.value, budget.uncertainty, sheet.figures).with_unit(sheet.unit.trim())
+  report(budget.value, budget.uncertainty, sheet.figures).with_unit(budget.model.unit)
 }
 
 pub fn Obstacle.message(self) -> Text {
@@ -61,6 +65,9 @@ pub fn Obstacle.message(self) -> Text {
     :uncertainty(name) => "{name} needs an uncertainty. If it's exact, enter 0."
     :coefficient(a, b) => "The correlation of {a} and {b} needs a number between −1 and 1."
     :contradiction => "These correlations contradict each other: no real measurements could have them all. A pair that isn't listed counts as 0."
+    :unit(name) => "The unit of {name} can't be converted."
+    :result_unit => "The result's unit can't be converted."
+    :misfit(message) => message
     :breakdown(:no_value) => "The formula has no answer at these values. Look for a division by zero, the root or logarithm of a negative number, or a huge power."
     :breakdown(:no_slope(name)) => "The formula has no finite slope at this value of {name}, so its uncertainty can't be carried through."
     :breakdown(:too_large) => "These numbers are too large to work with. Try larger units."
@@ -72,7 +79,15 @@ fn read_model(sheet: Sheet) -> Model fails Obstacle {
   formula = parse(sheet.formula) catch _ { fail Obstacle.bad_formula }
   measurements = formula.names.list.map(name => read_measurement(sheet, name))
   correlations = read_correlations(sheet, formula.names.list)
-  Model { expression: formula.expression, angles: sheet.angles, measurements, correlations }
+  model = Model {
+    expression: formula.expression,
+    angles: sheet.angles,
+    measurements,
+    correlations,
+    unit: sheet.unit.trim(),
+  }
+
+  if sheet.converts_units { convert(model) } else { model }
 }
 
 fn read_measurement(sheet: Sheet, name: Str) -> Measurement fails Obstacle {

@@ -18,6 +18,7 @@ pub data Sheet {
   links: List<Link> = [],
   target: Text = "",
   figures: Figures = 2,
+  converts_units: Bool = false,  // Work that was saved or shared without this has only labels.
 }
 
 pub fn Sheet.names(self) -> List<Text> { measurement_names(@formula) }

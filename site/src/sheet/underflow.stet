@@ -8,7 +8,10 @@ import ./fields { has_figures }
 import ./sheet { Sheet }
 
 pub fn hides_result(sheet: Sheet, budget: Budget) -> Bool {
-  budget.value == 0.0 and Paper(sheet, budget).follow(budget.model.expression).is_out_of_range()
+  if budget.value != 0.0 { return false }
+  paper = Paper(sheet, budget)
+  to_its_unit = paper.by_floats(:number(budget.model.scale else 1.0), [])
+  paper.combine(:divide, paper.follow(budget.model.expression), to_its_unit).is_out_of_range()
 }
 
 pub fn hides_uncertainty(sheet: Sheet, budget: Budget) -> Bool {
@@ -39,14 +42,16 @@ fn Part.is_infinite(self) -> Bool { not @has_size and not @floats.value.is_finit
 type Paper { inputs: List<Part>, angles: Angles, has_lost_number: Bool }
 
 fn Paper.new(sheet: Sheet, budget: Budget) -> Paper {
-  inputs = budget.model.measurements.map(measurement => Part {
-    floats: Traced { value: measurement.value },
-    has_size: has_figures(sheet.entry(measurement.name).value),
+  inputs = budget.model.measurements.map(measurement => {
+    // What's typed doesn't settle it, since 0 °C isn't zero and −273.15 °C is.
+    input = measurement.input()
+    is_lost = is_faint(measurement.value * input.scale) and has_figures(sheet.entry(measurement.name).value)
+    Part { floats: Traced { value: input.value }, has_size: input.value != 0.0 or is_lost }
   })
 
   has_lost_number = tokens.split(sheet.formula)
     .any(token => token.kind == :number(0.0) and has_figures(sheet.formula[token.start..token.end]))
-  Paper { inputs, angles: sheet.angles, has_lost_number }
+  Paper { inputs, angles: budget.model.angles, has_lost_number }
 }
 
 fn Paper.moving(self, position: Size) -> Paper {

@@ -21,7 +21,7 @@ pub fn as_prose(sheet: Sheet, budget: Budget, caveats: [Caveat]) -> Text {
   }
 
   if uses_angles(sheet.formula) { given.push("angles in {sheet.angles.name}") }
-  answer = report(budget.value, budget.uncertainty, sheet.figures).with_unit(sheet.unit.trim())
+  answer = report(budget.value, budget.uncertainty, sheet.figures).with_unit(budget.model.unit)
   var text = "The formula {sheet.formula.trim()} gives {answer}, where the number after ± is the combined standard uncertainty to first order."
   if not given.is_empty() { text += " This assumes {given.join("; ")}." }
   for caveat in caveats { text += " {caveat.in_words()}" }
@@ -32,7 +32,7 @@ pub fn as_latex(sheet: Sheet, budget: Budget, caveats: [Caveat]) -> Text {
   claim every caveat in caveats { result.contains(comment(caveat.in_words())) }
 
   formula = parse(sheet.formula) catch _ { panic("a sheet that has a budget has a formula") }
-  answer = quantity(report(budget.value, budget.uncertainty, sheet.figures), sheet.unit.trim())
+  answer = quantity(report(budget.value, budget.uncertainty, sheet.figures), budget.model.unit)
 
   var lines = caveats.map(caveat => comment(caveat.in_words()))
   lines.push("\\[ {from_piece(typeset(formula))} = {answer} \\]")

@@ -1,0 +1,108 @@
+import ../formula/evaluate { Angles }
+import ../rules/curvature
+import ./helpers { budget_for, converting, cylinder, gas }
+import ./outcome { summary, work_out }
+import ./sheet { Link, Sheet }
+import ./underflow
+
+// The result, or why there's none.
+fn answer(sheet: Sheet) -> Text {
+  if work_out(sheet) is :blocked(obstacle) { obstacle.message() } else { summary(sheet) }
+}
+
+test "the density is in the unit that's asked for, or else in base units" {
+  var sheet = cylinder("rho = 4 m / (pi d^2 h)", "g/cm³")
+  sheet.links = [Link { first: "d", second: "h", coefficient: "0.4" }]
+  expect answer(sheet) == "(2.699 ± 0.020) g/cm³"
+  expect answer(Sheet { ..sheet, unit: "kg/m^3" }) == "(2699 ± 20) kg/m^3"
+  expect answer(Sheet { ..sheet, unit: " " }) == "(2699 ± 20) kg m⁻³"
+  expect answer(Sheet { ..sheet, converts_units: false }) == "(0.02699 ± 0.00020) g/cm³"
+  expect answer(Sheet { ..sheet, unit: "g/cm²" })
+    == "The result's unit doesn't fit: the formula gives a quantity in kg m⁻³, which can't be shown in g/cm². Change the unit, or leave it blank."
+}
+
+test "lengths in different units can be put together, but not with just anything" {
+  expect answer(cylinder("d + h", "in")) == "(1.9941 ± 0.0044) in"
+  expect answer(cylinder("sqrt(d h)", "mm")) == "(24.535 ± 0.050) mm"
+  expect answer(cylinder("ln(d / h)", "")) == "−0.5061 ± 0.0041"
+  for formula in ["m + d", "d + 1", "ln(d)", "2^d", "d^(d / h)"] {
+    expect answer(cylinder(formula, "")).starts_with("The units don't fit: ")
+  }
+
+  expect answer(cylinder("d / h", "mm")).contains("gives a pure number, which can't be shown in mm")
+}
+
+test "compound and derived units are converted, and unknown ones are only labels" {
+  expect answer(converting("x", "m s⁻¹", [("x", "90", "1", "km/h")])) == "(25.00 ± 0.28) m s⁻¹"
+  expect answer(converting("U / I", "kΩ", [("U", "4.70", "0.01", "V"), ("I", "200", "2", "uA")]))
+    == "(23.50 ± 0.24) kΩ"
+
+  unit = each("furlong", "J/mol K")
+  sheet = converting("x", unit, [("x", "90", "1", unit)])
+  expect work_out(sheet) == :blocked(:unit("x"))
+  expect work_out(Sheet { ..sheet, formula: "2" }) == :blocked(:result_unit)
+  expect answer(Sheet { ..sheet, converts_units: false }) == "(90.0 ± 1.0) {unit}"
+}
+
+test "°C alone is a temperature, and within a compound unit it's a kelvin" {
+  expect answer(gas()) == "(10.216 ± 0.049) mmol"
+  expect answer(converting("T", "", [("T", "25", each("0.5", "2%"), "degC")]))
+    == "(298.15 ± 0.50) K"
+  expect answer(converting("r", "K/h", [("r", "2", "0.1", "°C/min")])) == "(120.0 ± 6.0) K/h"
+  expect answer(converting("r", "°C/min", [("r", "2", "0.1", "K/s")])) == "(120.0 ± 6.0) °C/min"
+
+  rise = converting("b - a", "K", [("b", "25.0", "0.4", "°C"), ("a", "20.0", "0.3", "°C")])
+  expect answer(rise) == "(5.00 ± 0.50) K"
+  expect answer(Sheet { ..rise, unit: "°C" })
+    == "A result in °C could be a temperature or a difference of two. Use K for the result's unit."
+}
+
+test "angles go by their units, whichever were chosen before" {
+  angles = each(Angles.radians, Angles.degrees)
+  for (sheet, expected) in [
+    (
+      converting("sin(a) / sin(b)", "", [("a", "45.0", "0.5", "°"), ("b", "485", "9", "mrad")]),
+      "1.517 ± 0.029",
+    ),
+    (converting("asin(x)", "°", [("x", "0.5", "0.01", "")]), "(30.00 ± 0.66)°"),
+    (converting("asin(x) * 180 / pi", "°", [("x", "0.5", "0.01", "")]), "(1719 ± 38)°"),
+    (converting("sin(a)", "", [("a", "30", "1", "")]), "−0.99 ± 0.15"),
+    (converting("cos(a)", "", [("a", "90", "0", "deg")]), "0 ± 0"),
+  ] {
+    expect answer(Sheet { ..sheet, angles }) == expected
+  }
+}
+
+test "a percentage is a hundredth, and one of another is still refused" {
+  ratio = converting("a / b", "%", [("a", "4.5", "0.1", "g"), ("b", "0.01", "1%", "kg")])
+  expect answer(ratio) == "(45.0 ± 1.1) %"
+  expect answer(Sheet { ..ratio, formula: "100 a / b" }) == "(4.50 ± 0.11) × 10³ %"
+  expect answer(converting("1 - p", "", [("p", "45", "2", "%")])) == "0.550 ± 0.020"
+  expect work_out(converting("p", "", [("p", "45", "2%", "%")])) == :blocked(:uncertainty("p"))
+}
+
+test "the curve is checked in the same units as the result" {
+  for (value, uncertainty, unit) in [("0", "50", "°C"), ("273150", "50000", "mK")] {
+    simulation =
+      curvature.simulate(budget_for(converting("1 / T", "1/kK", [("T", value, uncertainty, unit)])))
+
+    // The ends are 1000 / (273.15 ± 1.96 × 50), against 3.661.
+    expect simulation.low.is_near(-0.967, 0.002) and simulation.high.is_near(2.048, 0.002)
+  }
+}
+
+test "what converting takes out of the range of floats is refused, or known to be too small" {
+  expect work_out(converting("1 / x", "", [("x", "1e300", "0", "Tm")]))
+    == :blocked(:breakdown(:too_large))
+  for (formula, wanted, value, unit, is_hidden) in [
+    ("x", "fm", "1e-320", "fm", true),
+    ("x", "Tm", "1e-320", "m", true),
+    ("1e-200 * 1e-200 x", "K", "0", "°C", true),
+    ("x", "K", "-273.15", "°C", false),
+    ("x", "m", "0", "fm", false),
+  ] {
+    sheet = converting(formula, wanted, [("x", value, "0", unit)])
+    expect budget_for(sheet).value == 0.0
+      and underflow.hides_result(sheet, budget_for(sheet)) == is_hidden
+  }
+}

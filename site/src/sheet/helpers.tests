@@ -1,0 +1,28 @@
+import ../rules/budget { Budget }
+import ./outcome { work_out }
+import ./sheet { Entry, Sheet }
+
+// A sheet with conversion on. A row is a name, a value, an uncertainty and a unit.
+pub fn converting(formula: Str, unit: Str, rows: [(Str, Str, Str, Str)]) -> Sheet {
+  entries =
+    Map.of(rows, row => (Text(row.0), Entry { value: row.1, uncertainty: row.2, unit: row.3 }))
+  Sheet { formula, unit, entries, converts_units: true }
+}
+
+pub fn cylinder(formula: Str, unit: Str) -> Sheet {
+  converting(formula, unit, [
+    ("m", "24.31", "0.05", "g"), ("d", "19.05", "0.05", "mm"), ("h", "3.16", "0.01", "cm"),
+  ])
+}
+
+pub fn gas() -> Sheet {
+  converting("n = p V / (R T)", "mmol", [
+    ("p", "101.3", "0.2", "kPa"), ("V", "250", "1", "mL"), ("R", "8.314462618", "0", "J/(mol K)"),
+    ("T", "25.0", "0.5", "°C"),
+  ])
+}
+
+pub fn budget_for(sheet: Sheet) -> Budget {
+  :ready(budget) = work_out(sheet) else panic("{sheet.formula} has no answer")
+  budget
+}
