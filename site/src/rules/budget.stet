@@ -2,6 +2,7 @@
 import ../formula/evaluate { scaled }
 import ./correlations { Pair }
 import ./model { Model }
+import ./rounding { round_to_figures }
 
 // Each list has an item for each measurement. An effect is how far the result moves when the
 // measurement is too high by its uncertainty. `noise` is about how far floats may have moved the
@@ -125,13 +126,21 @@ pub fn Budget.is_blurred(self) -> Bool {
 // The most that a value of zero may stand for. It was within its noise of both zero and the truth.
 pub fn Budget.most_hidden(self) -> F64 { 2.0 * @noise }
 
+// A fraction that's to be shown. Each unit that's converted leaves its own trace in the last figures,
+// which mustn't tip a half or break a tie.
+pub fn Budget.steadied(self, fraction: F64) -> F64 {
+  if @model.scale is none or not fraction.is_finite() { return fraction }
+  round_to_figures(fraction, 10)
+}
+
 // A measurement's fraction of the variance. These and the pairs' shares add up to 1.
 pub fn Budget.share(self, position: Size) -> F64 {
-  if @uncertainty == 0.0 { 0.0 } else { (@effects[position] / @uncertainty).powi(2) }
+  if @uncertainty == 0.0 { 0.0 } else { @steadied((@effects[position] / @uncertainty).powi(2)) }
 }
 
 pub fn Budget.share_of_pair(self, pair: Pair) -> F64 {
-  if @uncertainty == 0.0 { 0.0 } else { pair.term(@effects.map(effect => effect / @uncertainty)) }
+  if @uncertainty == 0.0 { return 0.0 }
+  @steadied(pair.term(@effects.map(effect => effect / @uncertainty)))
 }
 
 // The result's uncertainty if one measurement had another, and all else stayed the same.

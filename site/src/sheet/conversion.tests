@@ -1,8 +1,13 @@
+import random
+import ../charts/bar
 import ../formula/evaluate { Angles }
+import ../rules/budget { Budget }
 import ../rules/curvature
+import ../rules/rounding { whole_percent }
+import ../rules/target
 import ./helpers { budget_for, converting, cylinder, gas }
 import ./outcome { summary, work_out }
-import ./sheet { Link, Sheet }
+import ./sheet { Entry, Link, Sheet }
 import ./underflow
 
 // The result, or why there's none.
@@ -105,4 +110,110 @@ test "what converting takes out of the range of floats is refused, or known to b
     expect budget_for(sheet).value == 0.0
       and underflow.hides_result(sheet, budget_for(sheet)) == is_hidden
   }
+}
+
+// One amount in several units, as digits and a power of ten, with the SI base unit first. So a
+// foot is 3048e-4 m or 12e0 in. Any whole multiple of it can be typed exactly in each.
+type Amount = List<(Text, Int, Int)>
+
+const foot: Amount = [
+  ("m", 3048, -4), ("ft", 1, 0), ("in", 12, 0), ("mm", 3048, -1), ("Å", 3048, 6),
+]
+
+const pound: Amount = [
+  ("kg", 45359237, -8), ("lb", 1, 0), ("ug", 45359237, 1), ("N s²/m", 45359237, -8),
+]
+
+const pace: Amount = [("m/s", 127, -3), ("km/h", 4572, -4), ("in/s", 5, 0), ("ft/min", 25, 0)]
+const kelvin: Amount = [("K", 1, 0), ("°C", 1, 0), ("mK", 1, 3)]
+const part: Amount = [("", 1, -2), ("%", 1, 0), ("ppm", 1, 4), ("mrad", 1, 1), ("g/kg", 1, 1)]
+
+// The value and the uncertainty are in hundredths of the amount.
+fn typed_in(way: (Text, Int, Int), value: Int, uncertainty: Int) -> Entry {
+  (unit, digits, tens) = way
+  shifted = if unit == "°C" { value - 27315 } else { value }
+  Entry {
+    value: "{shifted * digits}e{tens - 2}",
+    uncertainty: "{uncertainty * digits}e{tens - 2}",
+    unit,
+  }
+}
+
+// The result, the shares in order, and the advice. An offer is in its own unit, so it's left out.
+fn findings(sheet: Sheet) -> List<Text> {
+  budget = work_out_or_say(sheet) catch obstacle { return [obstacle.message()] }
+  var found: List<Text> = [summary(sheet), budget.most_worth_retaking().map(i => "{i}").join(" ")]
+  for source in bar.sources(budget) {
+    found.push("{source.first} {source.second} {whole_percent(source.share)}")
+  }
+
+  for fraction in [0.5, 0.8] {
+    // A target is typed, so it's the same in any units. It's often right at a floor.
+    goal = round_to_figures(fraction * budget.uncertainty, 8)
+    for position in 0..budget.effects.size {
+      found.push(match target.solve(budget, position, goal) {
+        :already_met => "met"
+        :reachable(least, _) => if least == 0.0 { "an offer" } else { "a range" }
+        :unreachable(floor) => "{target.floor_to_show(floor, goal)}"
+      })
+    }
+  }
+
+  found + ["{budget.is_blurred()}"]
+}
+
+fn work_out_or_say(sheet: Sheet) -> Budget fails Obstacle {
+  match work_out(sheet) {
+    :ready(budget) => budget
+    :blocked(obstacle) => fail obstacle
+  }
+}
+
+// Few numbers are drawn, so that values are often equal, and shares often tie or end in a half.
+test "the same measurements in other units give the same result, shares and advice" (seed: u64) {
+  var rng = random.new(seed)
+  amounts = [
+    ("a", foot),
+    ("b", foot),
+    ("c", foot),
+    ("m", pound),
+    ("v", pace),
+    ("T", kelvin),
+    ("U", kelvin),
+    ("p", part),
+  ]
+  for formula in [
+    "a - b", "a + b + c", "a + a + b + b + c - c", "1 / (a - b)", "sqrt(a - b)", "(a - b) / c",
+    "m v^2 / 2", "m / (a b c)", "cbrt(a b c) / v", "T - U", "ln(T / U) + p", "(1 - p) m T",
+    "sin(p) a^1.4", "(a / b)^p",
+  ] {
+    var in_base_units = Sheet { formula, converts_units: true }
+    in_base_units.links = [
+      Link { first: "a", second: "b", coefficient: ["0", "0.5", "1", "-0.75"][rng.below(4)] },
+    ]
+    var mixed = copy in_base_units
+    for (name, amount) in amounts {
+      (value, uncertainty) =
+        ([800, 800, 801, 1 + rng.below(99_999)][rng.below(4)], [0, 1, 1, 2, 10][rng.below(5)])
+      in_base_units.entries[name] = typed_in(amount[0], value, uncertainty)
+      mixed.entries[name] = typed_in(amount[rng.below(amount.size)], value, uncertainty)
+    }
+
+    expect findings(mixed) == findings(in_base_units)
+
+    // With nothing to convert, the numbers are those that labels would give.
+    labeled = work_out_or_say(Sheet { ..in_base_units, converts_units: false }) catch _ { continue }
+    expect budget_for(mixed).value == labeled.value
+    gross = labeled.effects.sum(effect => effect.abs())
+    expect budget_for(mixed).uncertainty.is_near(labeled.uncertainty, 1e-14 * gross)
+  }
+}
+
+test "shares that are equal are shown as equal, in the formula's order" {
+  sheet = converting("a + b + c + d + f", "m", [
+    ("a", "1", "0.1", "ft"), ("b", "1", "1.2", "in"), ("c", "1", "30.48", "mm"),
+    ("d", "1", "0.03048", "m"), ("f", "1", "6.096", "cm"),
+  ])
+  expect bar.sources(budget_for(sheet)).map(source => (source.first, source.share))
+    == [(4, 0.5), (0, 0.125), (1, 0.125), (2, 0.125), (3, 0.125)]
 }

@@ -49,9 +49,10 @@ view Advice(budget: Budget) {
     <Icon name={icons.ruler}/>
     if winners.first() is some(best) {
       after = budget.uncertainty_if_halved(best)
+      cut = budget.steadied(1.0 - after / budget.uncertainty)
       <span>
         <strong>"Measure " <Names budget={budget} positions={winners}/> " again."</strong>
-        " Halving its uncertainty would cut yours by {percent(1.0 - after / budget.uncertainty)}, to {plus_or_minus(after, state.unit)}."
+        " Halving its uncertainty would cut yours by {percent(cut)}, to {plus_or_minus(after, state.unit)}."
       </span>
     } else {
       <span>"These errors cancel each other, so halving any one of them wouldn't help."</span>

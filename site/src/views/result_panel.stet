@@ -51,7 +51,7 @@ view FiguresChoice() {
 }
 
 view Details(budget: Budget) {
-  relative = budget.uncertainty / budget.value.abs()
+  relative = budget.steadied(budget.uncertainty / budget.value.abs())
 
   <dl class="details">
     if relative.is_finite() {

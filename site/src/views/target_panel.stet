@@ -82,7 +82,7 @@ view Prospect(budget: Budget, position: Size, goal: F64, verdict: Verdict) {
 
   match verdict {
     :already_met => {}
-    :reachable(least, most) => <Offer measurement={measurement} least={least} most={most}/>
+    :reachable(least, most) => <Offer budget={budget} measurement={measurement} least={least} most={most}/>
     :unreachable(floor) => {
       <div>
         <strong>"Unreachable"</strong>
@@ -94,14 +94,14 @@ view Prospect(budget: Budget, position: Size, goal: F64, verdict: Verdict) {
   }
 }
 
-view Offer(measurement: Measurement, least: F64, most: F64) {
-  (amount, part) = (in_full(most, measurement.unit), percent(most / measurement.uncertainty))
+view Offer(budget: Budget, measurement: Measurement, least: F64, most: F64) {
+  (amount, part) = (in_full(most, measurement.unit), part_of(budget, measurement, most))
   (amounts, parts) = if least == 0.0 {
     (amount, part)
   } else if least == most {
     ("exactly {amount}", part)
   } else {
-    ("{in_full(least, "")} to {amount}", from_to(percent(least / measurement.uncertainty), part))
+    ("{in_full(least, "")} to {amount}", from_to(part_of(budget, measurement, least), part))
   }
 
   <div>
@@ -113,6 +113,10 @@ view Offer(measurement: Measurement, least: F64, most: F64) {
       }
     </p>
   </div>
+}
+
+fn part_of(budget: Budget, measurement: Measurement, offered: F64) -> Text {
+  percent(budget.steadied(offered / measurement.uncertainty))
 }
 
 fn from_to(low: Str, high: Str) -> Text {
