@@ -72,7 +72,7 @@ main { display: grid; grid-template-columns: minmax(0, 1fr); gap: 1rem; align-it
   .inputs { position: sticky; top: 1rem; max-height: calc(100dvh - 2rem); overflow-y: auto }
 
   /* The findings go while a field is empty. Their room is kept, so that the page doesn't jump,
-     and it's still kept as the focus moves into them, so that a click doesn't miss. */
-  main:focus-within > .findings { min-height: 120rem; align-content: start }
+     and it's still kept as the focus moves to them or the toolbar, so that a click doesn't miss. */
+  .desk:focus-within .findings { min-height: 120rem; align-content: start }
   .findings > :only-child { position: sticky; top: 1rem }
 }

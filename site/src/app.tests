@@ -143,6 +143,14 @@ test "the first click on the write-up after typing lands, however short the find
   }
 }
 
+test "the first click on the toolbar after typing lands, with the page scrolled a little" {
+  tab = open_tab("/")
+  tab.type("Formula", "2 +")
+  tab.scroll_by(css("html"), 0, 30)
+  tab.click("New")
+  expect tab.value("Formula") == ""
+}
+
 test "every example fits a phone" {
   tab = open_tab("/")
   tab.resize(360, 740)
