@@ -63,10 +63,10 @@ main { display: grid; grid-template-columns: minmax(0, 1fr); gap: 1rem; align-it
 
 .note { color: var(--muted-foreground); font-size: 0.82rem }
 .rough { color: var(--caution) }
-.problem { color: var(--bad); font-size: 0.82rem }
+.problem { color: var(--bad); font-size: 0.82rem; overflow-wrap: anywhere }
 
 @media screen and (width >= 62rem) {
-  main { grid-template-columns: 28rem minmax(0, 1fr) }
+  main { grid-template-columns: 27rem minmax(0, 1fr) }
 
   /* The numbers stay in reach while the findings scroll past. */
   .inputs { position: sticky; top: 1rem; max-height: calc(100dvh - 2rem); overflow-y: auto }

@@ -15,12 +15,15 @@ live saved = storage.slot("how-sure", Notebook { current: Example.density.sheet(
 pub live is_unreadable = @saved.is_unreadable
 pub live current = @saved.value.current
 pub live earlier = @saved.value.earlier
-pub live unit = Text(@current.unit.trim())
 pub live worked = work_out(@current)
+
+// The unit that the result is shown in, which has a name even if its field is left blank.
+pub live unit: Text = if @worked is :ready(budget) { budget.model.unit } else { "" }
 
 pub fn set_formula(text: Str) { @saved.change(it => it.current.formula = text) }
 pub fn set_unit(text: Str) { @saved.change(it => it.current.unit = text) }
 pub fn set_target(text: Str) { @saved.change(it => it.current.target = text) }
+pub fn set_converts_units(is_on: Bool) { @saved.change(it => it.current.converts_units = is_on) }
 pub fn set_angles(angles: Angles) { @saved.change(it => it.current.angles = angles) }
 pub fn set_figures(figures: Figures) { @saved.change(it => it.current.figures = figures) }
 pub fn set_entry(name: Str, entry: Entry) { @saved.change(it => it.current.entries[name] = entry) }

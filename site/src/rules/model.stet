@@ -57,6 +57,13 @@ pub fn Model.unit_ratio(self, position: Size) -> F64 {
   @measurements[position].input().scale / (@scale else 1.0)
 }
 
+// As in "g/cm³ per mm". Units that are only labels give a sensitivity none.
+pub fn Model.sensitivity_unit(self, position: Size) -> Text {
+  own = @measurements[position].unit
+  if @scale is none { return "" }
+  if own.is_blank() { @unit } else { "{@unit} per {own}".trim() }
+}
+
 // How fast the result changes with one measurement, counting every place where that's used.
 pub fn Model.sensitivity(self, position: Size) -> F64 {
   // It's the slope at the measured values, when that measurement moves and no other does.

@@ -1,6 +1,5 @@
 // Has a model work in SI base units, if its units fit. All that's typed and shown keeps its own
 // unit.
-import unicode
 import ../formula/evaluate { typed_noise }
 import ../rules/model { Input, Model }
 import ../rules/rounding { round_to_figures, round_within }
@@ -26,7 +25,7 @@ pub fn convert(take model: Model) -> Model fails Obstacle {
     fail Obstacle.misfit(misfit.message)
   }
 
-  if unicode.trim(model.unit) == "" {
+  if model.unit.is_blank() {
     model.unit = found.in_base_units()
   } else {
     check_result_unit(model.unit, wanted, found)

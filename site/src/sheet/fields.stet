@@ -1,6 +1,7 @@
 // Reads the numbers that are typed into a sheet.
 import ../rules/rounding { round_within }
-import ./sheet { Entry, Link }
+import ../units/unit { read_unit }
+import ./sheet { Entry, Link, Sheet }
 
 pub type Complaint = blank | wrong(message: Text)
 
@@ -71,6 +72,13 @@ pub fn problem(read_field: fn() -> F64 fails Complaint) -> Text? {
     return if complaint is :wrong(message) { message } else { none }
   }
 
+  none
+}
+
+// Any unit will do as a label.
+pub fn unit_problem(sheet: Sheet, typed: Str) -> Text? {
+  if not sheet.converts_units { return none }
+  _ = read_unit(typed) catch refusal { return refusal.message() }
   none
 }
 

@@ -29,7 +29,7 @@ pub fn Sheet.result_name(self) -> Text? {
 
 pub fn Sheet.entry(self, name: Str) -> Entry { @entries.get(name) else Entry {} }
 
-// Units are only labels, so an angle that's labeled in the other unit would silently be misread.
+// While units are only labels, an angle that's labeled in the other unit would silently be misread.
 pub fn Sheet.mislabeled_angle(self) -> Text? {
   @names().first_where(name => @is_other_angle_unit(@entry(name).unit))
 }
@@ -39,6 +39,7 @@ pub fn Sheet.has_mislabeled_result(self) -> Bool {
 }
 
 fn Sheet.is_other_angle_unit(self, typed: Str) -> Bool {
+  if @converts_units { return false }
   unit = typed.trim().lower_ascii()
   match @angles {
     :radians => unit is "°" | "deg" | "degree" | "degrees"

@@ -4,7 +4,7 @@ import extra/data_table
 import ../charts/bar { Source }
 import ../rules/budget { Budget }
 import ../rules/curvature { most_bent }
-import ../rules/rounding { brief, percent, plus_or_minus, whole_percent }
+import ../rules/rounding { brief, percent, plus_or_minus, whole_percent, with_unit }
 import ../sheet/underflow
 import ../state
 import ./symbol { Name, Names, tint }
@@ -102,8 +102,8 @@ view SourceName(budget: Budget, source: Source) {
   }
 }
 
-// A correlation's line has only a share.
-data Line { source: Source, sensitivity: F64? = none, effect: F64? = none }
+// A correlation's line has only a share. `per` is the sensitivity's unit.
+data Line { source: Source, sensitivity: F64? = none, per: Text = "", effect: F64? = none }
 Line is fields.Fields
 
 fn line_for(budget: Budget, source: Source) -> Line {
@@ -111,6 +111,7 @@ fn line_for(budget: Budget, source: Source) -> Line {
   Line {
     source,
     sensitivity: budget.sensitivities[source.first],
+    per: budget.model.sensitivity_unit(source.first),
     effect: budget.effects[source.first].abs(),
   }
 }
@@ -141,7 +142,7 @@ view BudgetTable(budget: Budget, sources: [Source]) {
           <span class="swatch"><Paint source={line.source}/></span>
           <SourceName budget={budget} source={line.source}/>
         </span>
-        "sensitivity" => "{line.sensitivity.map(slope => brief(slope, figures: 4)) else "–"}"
+        "sensitivity" => "{line.sensitivity.map(slope => with_unit(brief(slope, figures: 4), line.per)) else "–"}"
         "effect" => "{line.effect.map(effect => plus_or_minus(effect, state.unit)) else "–"}"
         else => "{whole_percent(line.source.share)}"
       }

@@ -3,6 +3,7 @@ import ../formula/evaluate { Angles }
 import ../formula/parse { Mistake, parse, uses_angles }
 import ../formula/tree { Formula, Function }
 import ../formula/typeset { typeset }
+import ../sheet/fields
 import ../state
 import ./field { Field, Problem }
 import ./printed { Printed }
@@ -16,6 +17,7 @@ fn try_parse(text: Str) -> Parsed {
 pub view FormulaForm() {
   live text = state.current.formula
   live parsed = try_parse(@text)
+  live unit_problem = fields.unit_problem(state.current, state.current.unit)
 
   <section>
     <header><h2>"Formula"</h2><Help/></header>
@@ -34,8 +36,15 @@ pub view FormulaForm() {
     ></textarea>
     <div class="unit">
       <label for="unit">"Unit of the result"</label>
-      <Field id="unit" text={state.current.unit} on.typed={state.set_unit(value)}/>
+      <Field
+        id="unit"
+        placeholder={if state.current.converts_units { "SI base units" }}
+        text={state.current.unit}
+        is_wrong={@unit_problem is not none}
+        on.typed={state.set_unit(value)}
+      />
     </div>
+    <Problem message={@unit_problem}/>
     <div class="preview">
       match @parsed {
         :understood(formula) => <Printed piece={typeset(formula)}/>
@@ -45,7 +54,9 @@ pub view FormulaForm() {
         :mistaken(mistake) => <Marked text={@text} mistake={mistake}/>
       }
     </div>
-    if uses_angles(@text) { <AngleChoice/> }
+    if uses_angles(@text) {
+      if state.current.converts_units { <p>"An angle with no unit is in radians."</p> } else { <AngleChoice/> }
+    }
   </section>
 }
 

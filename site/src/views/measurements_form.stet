@@ -5,12 +5,14 @@ import ../state
 import ./field { Field, Problem }
 import ./readings_dialog { ReadingsDialog }
 import ./symbol { Symbol }
+import ./units_switch { UnitsSwitch }
 
 pub view MeasurementsForm() {
   live names = state.current.names()
 
   <section>
     <h2>"Measurements"</h2>
+    <UnitsSwitch/>
     if @names.is_empty() {
       <p class="note">"Each name in the formula gets a row here."</p>
     } else {
@@ -25,7 +27,8 @@ pub view MeasurementsForm() {
         for position, name in @names key name { <MeasurementRow name={name} position={position}/> }
       </div>
       <p class="note">
-        "Give one standard deviation, as an amount or a percentage such as 2%. Units are only labels, and aren't converted."
+        "Give one standard deviation, as an amount or a percentage such as 2%. "
+        if state.current.converts_units { "Type each in its instrument's unit." } else { "Units are only labels, and aren't converted." }
       </p>
     }
   </section>
@@ -36,6 +39,7 @@ view MeasurementRow(name: Str, position: Size) {
   live entry = state.current.entry(name)
   live value_problem = fields.problem(() => fields.number(@entry.value))
   live uncertainty_problem = fields.problem(() => fields.uncertainty(@entry))
+  live unit_problem = fields.unit_problem(state.current, @entry.unit)
 
   <div class="measurement">
     <span class="name"><Symbol name={name} position={position}/></span>
@@ -56,6 +60,7 @@ view MeasurementRow(name: Str, position: Size) {
       class="unit"
       aria-label="Unit of {name}"
       text={@entry.unit}
+      is_wrong={@unit_problem is not none}
       on.typed={state.set_entry(name, Entry { ..@entry, unit: value })}
     />
     <button
@@ -67,6 +72,7 @@ view MeasurementRow(name: Str, position: Size) {
       <Icon name={icons.tally_5}/>
     </button>
     <Problem message={@value_problem else @uncertainty_problem}/>
+    <Problem message={@unit_problem}/>
   </div>
   if @is_averaging {
     <ReadingsDialog name={name} position={position} on.close={@is_averaging = false}/>

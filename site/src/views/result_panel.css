@@ -7,7 +7,7 @@
 }
 
 .unknown { color: var(--muted-foreground) }
-.obstacle { max-width: 32rem; margin: 0 auto 1.5rem; text-align: center }
+.obstacle { max-width: 32rem; margin: 0 auto 1.5rem; text-align: center; overflow-wrap: anywhere }
 
 .details { display: flex; flex-wrap: wrap; gap: 0.6rem 2.5rem; justify-content: center; text-align: center }
 .details dt { color: var(--muted-foreground); font-size: 0.82rem }
