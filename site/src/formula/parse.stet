@@ -111,6 +111,14 @@ pub fn gives_an_unconverted_angle(text: Str) -> Bool {
   kinds.any(kind => kind is :function(:asin | :acos | :atan)) and not kinds.has(:pi)
 }
 
+pub fn first_number_among(text: Str, wanted: [F64]) -> F64? {
+  for token in tokens.split(text) {
+    if token.kind is :number(number) and wanted.has(number) { return number }
+  }
+
+  none
+}
+
 fn Parser.result_name(edit self) -> Text? {
   [Token { kind: :name(name), .. }, Token { kind: :equals, .. }, ..] = @tokens else return none
   @at = 2

@@ -1,7 +1,10 @@
 // Puts into words any reason not to trust a result.
+import ../formula/parse { first_number_among }
 import ../rules/budget { Budget }
 import ../rules/curvature { Simulation, coverage }
 import ../rules/rounding { brief, percent, range, with_unit }
+import ../units/known { Known }
+import ../units/unit { Unit, read_unit }
 import ./sheet { Sheet }
 import ./underflow
 
@@ -17,11 +20,17 @@ pub fn Caveat.in_words(self) -> Text { "{@weight.label}: {@headline} {@detail}" 
 // All that stands by the result, and so goes into both write-ups.
 pub fn caveats_for(sheet: Sheet, budget: Budget, simulation: Simulation) -> List<Caveat> {
   claim result.any(caveat => caveat.weight == :warning)
-    == (simulation.finding != :holds or budget.is_blurred() or sheet.has_mislabeled_result())
+    == (simulation.finding != :holds
+      or budget.is_blurred()
+      or sheet.has_mislabeled_result()
+      or by_hand(sheet, budget, :percent, [100.0]) is not none
+      or by_hand(sheet, budget, :degree, [90.0, 180.0, 360.0]) is not none)
 
   unit = budget.model.unit
   var caveats = List<Caveat>()
   if about_the_label(sheet) is some(warning) { caveats.push(warning) }
+  if about_percent_twice(sheet, budget) is some(warning) { caveats.push(warning) }
+  if about_degrees_twice(sheet, budget) is some(warning) { caveats.push(warning) }
   if about_the_figures(budget, simulation, unit) is some(warning) {
     caveats.push(warning)
   } else if about_a_doubtful_zero(budget, unit) is some(note) {
@@ -29,6 +38,7 @@ pub fn caveats_for(sheet: Sheet, budget: Budget, simulation: Simulation) -> List
   }
 
   if about_underflow(sheet, budget) is some(note) { caveats.push(note) }
+  if about_celsius(sheet, budget) is some(note) { caveats.push(note) }
   caveats
 }
 
@@ -40,6 +50,48 @@ fn about_the_label(sheet: Sheet) -> Caveat? {
     headline: "This result may be in {chosen}, although it's labeled as {other}.",
     detail: "Units are only labels, so choose {other} for the angles, or change the unit.",
   }
+}
+
+fn about_percent_twice(sheet: Sheet, budget: Budget) -> Caveat? {
+  _ = try by_hand(sheet, budget, :percent, [100.0])
+  Caveat {
+    headline: "A percentage may be converted twice.",
+    detail: "The page already takes 1% as 0.01, so the formula needs no 100 for that.",
+  }
+}
+
+fn about_degrees_twice(sheet: Sheet, budget: Budget) -> Caveat? {
+  number = try by_hand(sheet, budget, :degree, [90.0, 180.0, 360.0])
+  Caveat {
+    headline: "An angle may be converted twice.",
+    detail: "The page already converts degrees, and takes the formula's {brief(number)} as a pure number, or as radians.",
+  }
+}
+
+// The formula's first of these numbers, with which people convert a unit that the page converts
+// too.
+fn by_hand(sheet: Sheet, budget: Budget, unit: Known, numbers: [F64]) -> F64? {
+  if not sheet.converts_units { return none }
+  number = try first_number_among(sheet.formula, numbers)
+  typed = budget.model.measurements.map(measurement => measurement.unit) + [sheet.unit]
+  if typed.any(text => as_converted(text).parts.has(unit)) { number } else { none }
+}
+
+fn about_celsius(sheet: Sheet, budget: Budget) -> Caveat? {
+  if not sheet.converts_units { return none }
+  in_kelvins = budget.model.measurements
+    .filter(measurement => as_converted(measurement.unit).is_celsius_alone())
+    .map(measurement => "{measurement.name} is {brief(measurement.input().value, figures: 15)} K")
+  if in_kelvins.is_empty() { return none }
+  Caveat {
+    headline: "A measurement in °C is taken as a temperature.",
+    detail: "So {in_kelvins.join(" and ")}. A difference of temperatures should be typed in K.",
+    weight: :note,
+  }
+}
+
+fn as_converted(unit: Str) -> Unit {
+  read_unit(unit) catch _ { panic("a unit that was converted can be read") }
 }
 
 fn about_the_figures(budget: Budget, simulation: Simulation, unit: Str) -> Caveat? {

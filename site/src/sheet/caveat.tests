@@ -1,5 +1,6 @@
 import random
 import ../formula/evaluate { Angles }
+import ./helpers { converting }
 import ./outcome { work_out }
 import ./sheet { Entry, Sheet }
 
@@ -128,4 +129,33 @@ test "what's zero on paper isn't called too small, even beside something that is
     "0 x + 1 / (1 / 0 + 1)",
   )
   expect not is_called_too_small(sheet_of(formula, "800", "1"), "")
+}
+
+test "converting twice is warned of just where a unit and its number meet" {
+  (percent, angle) = ("A percentage may be converted twice.", "An angle may be converted twice.")
+  cases: List<(Text, Text, Text, List<Text>)> = [
+    ("x / 100", "%", "", [percent]),
+    ("1e2 x", "", "%", [percent]),
+    ("x / 100", "%/h", "", [percent]),
+    ("90 - x", "deg", "", [angle]),
+    ("x pi / 180", "°/s", "", [angle]),
+    ("360.0 x", "", "°", [angle]),
+    ("100 x / 360", "°", "%", [percent, angle]),
+    ("100 x", "°", "ppm", []),
+    ("180 x", "%", "rad", []),
+    ("180 x", "°C/s", "", []),
+    ("1000 x + 0.01", "%", "%", []),
+    ("57.3 x", "", "°", []),
+  ]
+  for (formula, own, wanted, warnings) in cases {
+    // A measurement that the formula no longer has doesn't count.
+    sheet = converting(formula, wanted, [("x", "2", "0.1", own), ("gone", "1", "1", "% °")])
+    expect headlines(sheet) == warnings
+    expect headlines(Sheet { ..sheet, converts_units: false }) == []
+  }
+}
+
+test "the note on Celsius is only for a measurement in °C alone" {
+  (unit, notes) = each(("°C", 1), ("degC", 1), ("K", 0), ("°C/s", 0), ("°", 0))
+  expect headlines(converting("x", "", [("x", "0", "0.1", unit)])).size == notes
 }

@@ -9,6 +9,8 @@ import ./caveat { Caveat }
 import ./fields { has_figures }
 import ./sheet { Sheet }
 
+const converted = "Units were converted."
+
 pub fn as_prose(sheet: Sheet, budget: Budget, caveats: [Caveat]) -> Text {
   claim every caveat in caveats { result.contains(caveat.in_words()) }
 
@@ -20,10 +22,20 @@ pub fn as_prose(sheet: Sheet, budget: Budget, caveats: [Caveat]) -> Text {
     )
   }
 
-  if uses_angles(sheet.formula) { given.push("angles in {sheet.angles.name}") }
+  if uses_angles(sheet.formula) {
+    given.push(
+      if sheet.converts_units {
+        "radians for an angle with no unit"
+      } else {
+        "angles in {sheet.angles.name}"
+      }
+    )
+  }
+
   answer = report(budget.value, budget.uncertainty, sheet.figures).with_unit(budget.model.unit)
   var text = "The formula {sheet.formula.trim()} gives {answer}, where the number after ± is the combined standard uncertainty to first order."
   if not given.is_empty() { text += " This assumes {given.join("; ")}." }
+  if sheet.converts_units { text += " {converted}" }
   for caveat in caveats { text += " {caveat.in_words()}" }
   text
 }
@@ -36,6 +48,7 @@ pub fn as_latex(sheet: Sheet, budget: Budget, caveats: [Caveat]) -> Text {
 
   var lines = caveats.map(caveat => comment(caveat.in_words()))
   lines.push("\\[ {from_piece(typeset(formula))} = {answer} \\]")
+  if sheet.converts_units { lines.push(converted) }
   lines += [
     "",
     `\begin{tabular}{llrr}`,
@@ -53,7 +66,8 @@ fn budget_rows(sheet: Sheet, budget: Budget) -> List<List<Text>> {
   inputs = budget.model.measurements
   var rows = List<List<Text>>()
   for i, input in inputs {
-    sensitivity = from_text(brief(budget.sensitivities[i], figures: 4))
+    slope = from_text(brief(budget.sensitivities[i], figures: 4))
+    sensitivity = followed_by(slope, budget.model.sensitivity_unit(i))
     share = from_text(whole_percent(budget.share(i)))
     rows.push([from_name(input.name), measured_in_latex(sheet, input), sensitivity, share])
   }

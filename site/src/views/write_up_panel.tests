@@ -1,4 +1,5 @@
 import test_tabs { BrowserTab, css, open_tab }
+import ../sheet/helpers { converting, gas }
 import ../sheet/sharing
 import ../sheet/sheet { Entry, Sheet }
 
@@ -139,4 +140,45 @@ test "a zero that's only too small for the arithmetic has a note, and a true one
   tab.type("Value of x", "744")
   tab.type("Uncertainty of x", "0.01")
   expect said_everywhere(tab) == ["This uncertainty is too small for the arithmetic"]
+}
+
+test "a gas is written up in its own units, with the note on Celsius" {
+  tab = open_tab("/#{sharing.encode(gas())}")
+  expect tab.texts(css(".answer")) == ["n = (10.216 ± 0.049) mmol"]
+  expect said_everywhere(tab) == ["A measurement in °C is taken as a temperature"]
+  expect (tab.copied() else "").cut_text("This assumes ").1
+    == "p = (101.3 ± 0.2) kPa; V = (250 ± 1) mL; R = 8.314462618 J/(mol K) (exact); T = (25.0 ± 0.5) °C. "
+      + "Units were converted. Note: A measurement in °C is taken as a temperature. So T is 298.15 K. "
+      + "A difference of temperatures should be typed in K."
+
+  tab.click("LaTeX")
+  tab.click(css("[role=tabpanel] button"))
+  lines = (tab.copied() else "").lines()
+  expect lines[2] == "Units were converted."
+    and lines[8..10] == [
+      `  \(R\) & \(8.314462618\,\mathrm{J/(mol\,K)}\ \mathrm{(exact)}\) & \(-1.229\,\mathrm{mmol\,per\,J/(mol\,K)}\) & \(0\%\) \\`,
+      `  \(T\) & \((25.0 \pm 0.5)\,\mathrm{{}^{\circ}C}\) & \(-0.03426\,\mathrm{mmol\,per\,{}^{\circ}C}\) & \(12\%\) \\`,
+    ]
+
+  tab.click("Convert units")
+  expect said_everywhere(tab) == [] and not (tab.copied() else "").contains("converted")
+}
+
+test "a percentage that's converted by hand as well gets a warning" {
+  ratio = converting("a / b", "%", [("a", "4.5", "0.1", "g"), ("b", "0.01", "1%", "kg")])
+  tab = open_tab("/#{sharing.encode(ratio)}")
+  expect tab.texts(css(".answer")) == ["(45.0 ± 1.1) %"] and said_everywhere(tab) == []
+  tab.type("Formula", "100 a / b")
+  expect tab.texts(css(".answer")) == ["(4.50 ± 0.11) × 10³ %"] and tab.count(css(".caveat")) == 1
+  expect said_everywhere(tab) == ["A percentage may be converted twice"]
+}
+
+test "an angle that's converted gets no warning, unless that's by hand as well" {
+  tab = open_with("asin(x)", "0.5", "0.01", unit: "°")
+  tab.click("Convert units")
+  expect tab.texts(css(".answer")) == ["(30.00 ± 0.66)°"] and said_everywhere(tab) == []
+  expect (tab.copied() else "").contains("x = 0.50 ± 0.01; radians for an angle with no unit.")
+  tab.type("Formula", "asin(x) * 180 / pi")
+  expect tab.texts(css(".answer")) == ["(1719 ± 38)°"]
+  expect said_everywhere(tab) == ["An angle may be converted twice"]
 }
