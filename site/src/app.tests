@@ -2,6 +2,7 @@ import test_tabs { css, open_tab }
 import ./sheet/examples { Example }
 import ./sheet/sharing
 import ./sheet/sheet { Entry, Sheet }
+import ./views/helpers { open_with_labels }
 
 with test_tabs
 
@@ -14,7 +15,7 @@ test "the page opens on a worked density" {
 }
 
 test "a new formula asks for each number in turn, and then answers" {
-  tab = open_tab("/")
+  tab = open_with_labels()
   tab.type("Formula", "D = M / V")
   expect tab.is_visible("M needs a value.")
   tab.type("Value of M", "10")
@@ -27,14 +28,14 @@ test "a new formula asks for each number in turn, and then answers" {
 }
 
 test "a measurement minus itself has one row and no uncertainty" {
-  tab = open_tab("/")
+  tab = open_with_labels()
   tab.type("Formula", "m - m")
   expect tab.texts(css(".measurement .name")) == ["m"]
   expect tab.texts(css(".answer")) == ["(0 ± 0) g/cm³"]
 }
 
 test "a broken formula is marked, shows no stale answer, and loses no numbers" {
-  tab = open_tab("/")
+  tab = open_with_labels()
   tab.type("Formula", "ρ = m / (d")
   expect tab.texts(css("mark")) == ["("] and tab.is_visible("This bracket is never closed.")
   expect tab.texts(css(".answer")) == ["? ± ?"] and tab.value("Value of d") == "1.905"
@@ -52,7 +53,7 @@ test "a number that can't be read is explained beside its field" {
 }
 
 test "angles can be switched to degrees, where the formula has any" {
-  tab = open_tab("/")
+  tab = open_with_labels()
   expect not tab.is_visible("degrees")
   tab.type("Formula", "sin(a)")
   tab.type("Unit of the result", "")
@@ -82,8 +83,11 @@ test "the deepest and the widest formulas that are allowed can be drawn" {
     "m" + "/1".repeat(199),
     "(".repeat(199) + "m" + ")".repeat(199),
   ] {
-    tab.visit("/#{sharing.encode(Sheet { ..Example.density.sheet(), formula: text })}")
+    sent = Sheet { ..Example.density.sheet(), formula: text }
+    tab.visit("/#{sharing.encode(Sheet { ..sent, converts_units: false })}")
     expect tab.texts(css(".answer")) == ["(24.310 ± 0.050) g/cm³"]
+    tab.visit("/#{sharing.encode(Sheet { ..sent, unit: "mg" })}")
+    expect tab.texts(css(".answer")) == ["(24310 ± 50) mg"]
   }
 
   names = List.filled_by(40, i => "x{i}")
@@ -117,6 +121,19 @@ test "no long part of a link freezes the page, with every pair correlated or sti
   expect tab.count(css(".ends")) == 780
 }
 
+test "no long unit freezes the page, whether or not it can be read" {
+  set_time_limit(60s)
+  (unit, answer) = each(
+    ("m/m·".repeat(20_000), "? ± ?"),
+    ("(m/m) ".repeat(20_000) + "km", "(4.00 ± 0.63) × 10⁴ m"),
+    ("(".repeat(50_000) + "km" + ")".repeat(50_000), "(4.00 ± 0.63) × 10⁴ m"),
+  )
+  var sent = Sheet { ..crowded(), converts_units: true }
+  for _, edit entry in sent.entries { entry.unit = "km" }
+  sent.entries["x0"].unit = unit
+  expect open_tab("/#{sharing.encode(sent)}").texts(css(".answer")) == [answer]
+}
+
 test "random use never breaks the page" {
   set_time_limit(120s)
   open_tab("/").run_random_steps(60)
@@ -132,7 +149,7 @@ test "retyping a number doesn't lose the place that the page was scrolled to" {
 }
 
 test "the first click on the write-up after typing lands, however short the findings are" {
-  tab = open_tab("/")
+  tab = open_with_labels()
   for formula in ["m", "m - m", "m d h"] {
     for format in ["LaTeX", "In words"] {
       tab.type("Formula", formula)

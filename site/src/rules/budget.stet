@@ -126,8 +126,8 @@ pub fn Budget.is_blurred(self) -> Bool {
 // The most that a value of zero may stand for. It was within its noise of both zero and the truth.
 pub fn Budget.most_hidden(self) -> F64 { 2.0 * @noise }
 
-// A fraction that's to be shown. Each unit that's converted leaves its own trace in the last figures,
-// which mustn't tip a half or break a tie.
+// A fraction that's to be shown. Each unit that's converted leaves its own trace in the last
+// figures, which mustn't tip a half or break a tie.
 pub fn Budget.steadied(self, fraction: F64) -> F64 {
   if @model.scale is none or not fraction.is_finite() { return fraction }
   round_to_figures(fraction, 10)

@@ -1,6 +1,6 @@
 import random
 import ../formula/evaluate { Angles }
-import ./helpers { converting }
+import ./samples { converting }
 import ./outcome { work_out }
 import ./sheet { Entry, Sheet }
 

@@ -5,7 +5,7 @@ import ../rules/budget { Budget }
 import ../rules/curvature
 import ../rules/rounding { whole_percent }
 import ../rules/target
-import ./helpers { budget_for, converting, cylinder, gas }
+import ./samples { budget_for, converting, cylinder, gas }
 import ./outcome { summary, work_out }
 import ./sheet { Entry, Link, Sheet }
 import ./underflow

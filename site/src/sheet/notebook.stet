@@ -20,13 +20,15 @@ pub fn Notebook.open(edit self, sheet: Sheet) {
 }
 
 pub fn is_untouched(sheet: Sheet) -> Bool {
-  sheet == Sheet {} or Example.all.any(example => example.sheet() == sheet)
+  sheet == Sheet {}
+    or sheet == Sheet.blank()
+    or Example.all.any(example => example.sheet() == sheet)
 }
 
 test "only sheets that were worked on are kept, and each only once" {
   (mine, other) = (Sheet { formula: "a" }, Sheet { formula: "b" })
   var notebook = Notebook { current: Sheet {} }
-  for sheet in [mine, Example.pendulum.sheet(), other, mine, mine, Sheet {}] {
+  for sheet in [mine, Example.pendulum.sheet(), other, Sheet.blank(), mine, mine, Sheet {}] {
     notebook.open(sheet)
   }
 

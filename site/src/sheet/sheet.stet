@@ -21,6 +21,8 @@ pub data Sheet {
   converts_units: Bool = false,  // Work that was saved or shared without this has only labels.
 }
 
+pub fn Sheet.blank() -> Sheet { Sheet { converts_units: true } }
+
 pub fn Sheet.names(self) -> List<Text> { measurement_names(@formula) }
 
 pub fn Sheet.result_name(self) -> Text? {

@@ -45,7 +45,8 @@ fn Paper.new(sheet: Sheet, budget: Budget) -> Paper {
   inputs = budget.model.measurements.map(measurement => {
     // What's typed doesn't settle it, since 0 °C isn't zero and −273.15 °C is.
     input = measurement.input()
-    is_lost = is_faint(measurement.value * input.scale) and has_figures(sheet.entry(measurement.name).value)
+    is_lost =
+      is_faint(measurement.value * input.scale) and has_figures(sheet.entry(measurement.name).value)
     Part { floats: Traced { value: input.value }, has_size: input.value != 0.0 or is_lost }
   })
 

@@ -1,9 +1,10 @@
 import test_tabs { css, open_tab }
+import ./helpers { open_with_labels }
 
 with test_tabs
 
 test "the density's budget is as it was worked out by hand" {
-  tab = open_tab("/")
+  tab = open_with_labels()
   expect tab.texts(css("td")).chunks(4).map(row => row.join(" | ")) == [
     "d | −2.834 | ±0.014 g/cm³ | 50%",
     "d with h | – | – | 24%",
@@ -26,7 +27,7 @@ test "each segment of the bar is as wide as its share" {
 }
 
 test "the advice follows the numbers, and names all that tie" {
-  tab = open_tab("/")
+  tab = open_with_labels()
   tab.type("Uncertainty of m", "1")
   expect tab.texts(css(".advice strong")) == ["Measure m again."]
   tab.type("Formula", "2 d + h")
@@ -34,7 +35,7 @@ test "the advice follows the numbers, and names all that tie" {
 }
 
 test "a correlation that cancels is drawn beneath the bar" {
-  tab = open_tab("/")
+  tab = open_with_labels()
   expect tab.count(css(".cancels")) == 0
   tab.type("Formula", "2 d - h")
   expect tab.texts(css("td:last-child")) == ["83%", "83%", "−67%"]
@@ -43,7 +44,7 @@ test "a correlation that cancels is drawn beneath the bar" {
 }
 
 test "with no uncertainty there's no bar and no advice" {
-  tab = open_tab("/")
+  tab = open_with_labels()
   tab.type("Formula", "m - m")
   expect tab.texts(css("td")) == ["m", "0", "±0 g/cm³", "0%"]
   expect tab.count(css(".segment, .advice")) == 0
@@ -52,7 +53,7 @@ test "with no uncertainty there's no bar and no advice" {
 }
 
 test "a measurement that has no share, but bends the formula, is pointed out" {
-  tab = open_tab("/")
+  tab = open_with_labels()
   tab.type("Formula", "d + cos(x)")
   tab.type("Value of x", "0")
   tab.type("Uncertainty of x", "0.5")

@@ -1,9 +1,10 @@
 import test_tabs { css, open_tab }
+import ./helpers { open_with_labels }
 
 with test_tabs
 
 test "a correlation can be typed, slid and removed" {
-  tab = open_tab("/")
+  tab = open_with_labels()
   tab.type("Formula", "d + h")
   tab.type("Correlation of d with h", "1")
   expect tab.texts(css(".answer")) == ["(5.065 ± 0.015) g/cm³"]

@@ -1,4 +1,5 @@
 import test_tabs { css, open_tab }
+import ./helpers { open_with_labels }
 
 with test_tabs
 
@@ -12,7 +13,7 @@ test "the density is straight enough, and its two ranges agree" {
 }
 
 test "a reciprocal is shown to lean, and the measurement that bends it is named" {
-  tab = open_tab("/")
+  tab = open_with_labels()
   tab.type("Formula", "d + 1000 / p")
   tab.type("Unit of the result", "")
   tab.type("Value of p", "5")
@@ -26,7 +27,7 @@ test "a reciprocal is shown to lean, and the measurement that bends it is named"
 }
 
 test "the histogram peaks in the middle, and a square bends away from its tangent" {
-  tab = open_tab("/")
+  tab = open_with_labels()
   tab.type("Formula", "2 m")
   (edge, middle) = (
     tab.bounding_box(css(".histogram rect:nth-child(1)")),

@@ -55,7 +55,11 @@ pub view FormulaForm() {
       }
     </div>
     if uses_angles(@text) {
-      if state.current.converts_units { <p>"An angle with no unit is in radians."</p> } else { <AngleChoice/> }
+      if state.current.converts_units {
+        <p>"An angle with no unit is in radians."</p>
+      } else {
+        <AngleChoice/>
+      }
     }
   </section>
 }

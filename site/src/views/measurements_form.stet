@@ -28,7 +28,11 @@ pub view MeasurementsForm() {
       </div>
       <p class="note">
         "Give one standard deviation, as an amount or a percentage such as 2%. "
-        if state.current.converts_units { "Type each in its instrument's unit." } else { "Units are only labels, and aren't converted." }
+        if state.current.converts_units {
+          "Type each in its instrument's unit."
+        } else {
+          "Units are only labels, and aren't converted."
+        }
       </p>
     }
   </section>

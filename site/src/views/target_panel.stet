@@ -82,7 +82,12 @@ view Prospect(budget: Budget, position: Size, goal: F64, verdict: Verdict) {
 
   match verdict {
     :already_met => {}
-    :reachable(least, most) => <Offer budget={budget} measurement={measurement} least={least} most={most}/>
+    :reachable(least, most) => <Offer
+      budget={budget}
+      measurement={measurement}
+      least={least}
+      most={most}
+    />
     :unreachable(floor) => {
       <div>
         <strong>"Unreachable"</strong>

@@ -1,6 +1,7 @@
 import test_tabs { css, open_tab }
 import ../sheet/sharing
 import ../sheet/sheet { Entry, Link, Sheet }
+import ./helpers { open_with_labels }
 
 with test_tabs
 
@@ -46,7 +47,7 @@ test "a blank or mistyped target gets no verdicts" {
 }
 
 test "a floor or a target isn't rounded past what can be reached" {
-  tab = open_tab("/")
+  tab = open_with_labels()
   tab.type("Formula", "m + d")
   tab.type("Unit of the result", "")
   tab.type("Uncertainty of m", "0.5")

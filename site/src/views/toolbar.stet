@@ -18,7 +18,7 @@ pub view Toolbar() {
 }
 
 fn start_afresh() {
-  state.open(Sheet {})
+  state.open(Sheet.blank())
   Window.focus("formula")
 }
 

@@ -1,11 +1,12 @@
 import test_tabs { css, open_tab }
 import ../sheet/sharing
 import ../sheet/sheet { Sheet }
+import ./helpers { open_with_labels }
 
 with test_tabs
 
 test "work outlasts a reload, a new sheet and a look at an example" {
-  tab = open_tab("/")
+  tab = open_with_labels()
   tab.type("Formula", "2 h")
   tab.reload()
   expect tab.value("Formula") == "2 h"
@@ -23,7 +24,7 @@ test "work outlasts a reload, a new sheet and a look at an example" {
 
 test "whatever is typed into any field is saved at once" {
   set_time_limit(120s)
-  tab = open_tab("/")
+  tab = open_with_labels()
   for field in [
     "Target ±", "Unit of the result", "Value of d", "Uncertainty of d", "Unit of d",
     "Correlation of d with h", "Readings", "Formula",
@@ -56,13 +57,14 @@ test "the page still calculates when its storage is damaged or full" {
   tab.store(:local, "how-sure", "not JSON")
   tab.reload()
   tab.set_storage_full(true)
+  tab.click("Convert units")
   tab.type("Formula", "2 h")
   tab.type("Value of h", "4")
   expect tab.texts(css(".answer")) == ["(8.000 ± 0.020) g/cm³"]
 }
 
 test "two tabs edit one sheet without undoing each other" {
-  (one, other) = (open_tab("/"), open_tab("/"))
+  (one, other) = (open_with_labels(), open_tab("/"))
   one.type("Formula", "2 h")
   other.type("Value of h", "4")
   one.type("Uncertainty of h", "0.25")
@@ -70,7 +72,7 @@ test "two tabs edit one sheet without undoing each other" {
 }
 
 test "a copied link opens in another browser, and keeps the work that was there" {
-  sender = open_tab("/")
+  sender = open_with_labels()
   sender.type("Formula", "d + h")
   sender.click("Copy link")
   link = sender.copied() else panic("nothing was copied")

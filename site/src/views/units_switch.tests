@@ -1,6 +1,6 @@
 import test_tabs { BrowserTab, css, open_tab, role }
 import ../sheet/examples { Example }
-import ../sheet/helpers { converting }
+import ../sheet/samples { converting }
 import ../sheet/sharing
 import ../sheet/sheet { Sheet }
 
@@ -15,7 +15,7 @@ fn retype(tab: BrowserTab, name: Str, value: Str, uncertainty: Str, unit: Str) {
 }
 
 test "with a diameter in millimeters, each figure is in the unit that it belongs to" {
-  tab = open_sheet(Sheet { ..Example.density.sheet(), converts_units: true })
+  tab = open_tab("/")
   retype(tab, "d", "19.05", "0.05", "mm")
   expect tab.texts(css(".answer")) == ["ρ = (2.699 ± 0.020) g/cm³"]
   expect tab.texts(css("td")).chunks(4).map(row => row.join(" | ")) == [
@@ -45,7 +45,7 @@ test "with a diameter in millimeters, each figure is in the unit that it belongs
 }
 
 test "a range is offered in the measurement's own unit" {
-  tab = open_sheet(Sheet { ..Example.weighing.sheet(), converts_units: true })
+  tab = open_sheet(Example.weighing.sheet())
   retype(tab, "m_full", "52481", "8", "mg")
   expect tab.texts(css(".answer")) == ["m = (2.3540 ± 0.0057) g"]
   expect tab.texts(css(".verdicts strong")) == ["Needs ±1.7 to ±5.3 mg", "Unreachable"]
@@ -69,7 +69,7 @@ test "a unit that can't be read is refused beside its field, until it's only a l
 }
 
 test "units that don't fit get no result, and the page says which" {
-  tab = open_sheet(Sheet { ..Example.density.sheet(), formula: "m + d", converts_units: true })
+  tab = open_sheet(Sheet { ..Example.density.sheet(), formula: "m + d" })
   expect tab.texts(css(".answer")) == ["? ± ?"]
   expect tab.texts(css(".obstacle"))
     == ["The units don't fit: m is a mass (kg) and d is a length (m), so they can't be added."]
@@ -88,6 +88,27 @@ test "the choice of angles gives way to their units, and comes back as it was" {
   tab.click("Convert units")
   expect tab.count(role(:group, "Angles")) == 1
     and tab.attribute("degrees", "aria-pressed") == "true"
+}
+
+test "the switch is on for a new calculation and all but one example, whose answers are as they were" {
+  set_time_limit(60s)
+  tab = open_tab("/")
+  for (example, answer) in [
+    (Example.density, "ρ = (2.699 ± 0.020) g/cm³"),
+    (Example.pendulum, "g = (9.81 ± 0.11) m/s²"),
+    (Example.refraction, "n = 1.516 ± 0.028"),
+    (Example.resistors, "R = (149.9 ± 2.6) Ω"),
+    (Example.weighing, "m = (2.3540 ± 0.0057) g"),
+    (Example.parallax, "d = (222 ± 40) pc"),
+  ] {
+    tab.click("Open")
+    tab.click(example.title)
+    expect tab.texts(css(".answer")) == [answer]
+    expect tab.is_checked("Convert units") == (example != :parallax)
+  }
+
+  tab.click("New")
+  expect tab.is_checked("Convert units")
 }
 
 test "the page lists the units that it knows" {

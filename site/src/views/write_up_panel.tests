@@ -1,12 +1,13 @@
 import test_tabs { BrowserTab, css, open_tab }
-import ../sheet/helpers { converting, gas }
+import ../sheet/samples { converting, gas }
 import ../sheet/sharing
 import ../sheet/sheet { Entry, Sheet }
+import ./helpers { open_with_labels }
 
 with test_tabs
 
 test "the result can be copied in words" {
-  tab = open_tab("/")
+  tab = open_with_labels()
   tab.click("Copy code")
   expect tab.copied()
     == "The formula rho = 4 m / (pi d^2 h) gives (2.699 ± 0.020) g/cm³, where the number after ± is the "
@@ -15,7 +16,7 @@ test "the result can be copied in words" {
 }
 
 test "the formula and its budget can be copied as LaTeX" {
-  tab = open_tab("/")
+  tab = open_with_labels()
   tab.click("LaTeX")
   tab.click("Copy code")
   expect (tab.copied() else "").lines() == [
