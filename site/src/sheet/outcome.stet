@@ -5,7 +5,7 @@ import ../rules/budget { Breakdown, Budget }
 import ../rules/correlations { Correlations, Pair }
 import ../rules/model { Measurement, Model }
 import ../rules/rounding { report }
-import ./conversion { convert }
+import ./conversion { convert, units_fit }
 import ./fields
 import ./sheet { Sheet }
 
@@ -44,6 +44,21 @@ pub fn work_out(sheet: Sheet) -> Outcome {
       not (sheet.entry(measurement.name).unit.has('%')
         and sheet.entry(measurement.name).uncertainty.trim().ends_with("%"))
     }
+  }
+
+  // With conversion on, no result comes from units that don't fit.
+  claim if result is :ready(budget) and sheet.converts_units {
+    spec typed = budget.model.measurements
+    (every measurement in typed {
+      measurement.unit == sheet.entry(measurement.name).unit.trim()
+    }) and units_fit(budget.model.expression, typed, sheet.unit.trim())
+  }
+
+  // With it off, nothing is converted, and angles are as they were chosen.
+  claim if result is :ready(budget) and not sheet.converts_units {
+    budget.model.scale is none
+      and budget.model.angles == sheet.angles
+      and every measurement in budget.model.measurements { measurement.converted is none }
   }
 
   model = read_model(sheet) catch obstacle { return :blocked(obstacle) }

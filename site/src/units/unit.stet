@@ -27,8 +27,12 @@ pub fn Unit.is_celsius_alone(self) -> Bool {
 
 // A blank unit is that of a pure number. This isn't recursive, so brackets can nest to any depth.
 pub fn read_unit(text: Str) -> Unit fails Unreadable {
+  claim terminates
+
   var reader = Reader { input: scan.new(text) }, group = Group {}, outer = List<Group>()
   while not reader.is_at_end() {
+    decreases reader.input.remaining()
+
     if group.is_started { group.join(edit reader) }
     while reader.eat("(") { outer.push(replace(edit group, Group {})) }
     group.include(reader.word(), reader.power())
