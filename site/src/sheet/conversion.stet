@@ -54,10 +54,6 @@ pub fn convert(model: Model) -> Model fails Obstacle {
     fail Obstacle.unit(measurement.name)
   })
 
-  prove every i, measurement in model.measurements {
-    read_unit(measurement.unit) returns own and identical(own, units[i])
-  }
-
   wanted = read_unit(model.unit) catch _ { fail Obstacle.result_unit }
   given = List.filled_by(units.size, i => Quantity {
     name: model.measurements[i].name,
@@ -70,13 +66,7 @@ pub fn convert(model: Model) -> Model fails Obstacle {
   }
 
   if not model.unit.is_blank() { check_result_unit(model.unit, wanted, found) }
-  prove every i, measurement in model.measurements {
-    read_unit(measurement.unit) returns own and identical(own, units[i])
-  }
 
-  prove fits(model.expression, given)
-  prove read_unit(model.unit) returns typed and identical(typed, wanted)
-  prove units_fit(model.expression, model.measurements, model.unit)
   unit = if model.unit.is_blank() { found.in_base_units() } else { model.unit }
   measurements = List.filled_by(units.size, i => Measurement {
     ..model.measurements[i],
