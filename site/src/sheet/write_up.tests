@@ -8,6 +8,7 @@ import ../rules/target
 import ./caveat { caveats_for }
 import ./fields
 import ./outcome { work_out }
+import ./samples { converting }
 import ./sheet { Entry, Link }
 
 test "numbers at the limits of floats are refused, or can be drawn and written up" {
@@ -20,6 +21,21 @@ test "numbers at the limits of floats are refused, or can be drawn and written u
   }
 
   typed.entries["y"] = Entry { value: "2", uncertainty: each("0", "1") }
+  draw_and_write_up(typed)
+}
+
+test "so are numbers that their units take to those limits" {
+  set_time_limit(120s)
+  (own, wanted) = each(("Tm^25", "fm^20 m^5"), ("fm^20", "Tm^20"), ("fm", "fm"), ("°C", "fK"))
+  value = each("0", "5e-324", "-1", "1e299")
+  uncertainty = each("0", "5e-324", "1", "1e299")
+  draw_and_write_up(converting("x - y", wanted, [
+    ("x", value, uncertainty, own),
+    ("y", "2", "1", wanted),
+  ]))
+}
+
+fn draw_and_write_up(typed: Sheet) {
   :ready(budget) = work_out(typed) else return
 
   simulation = curvature.simulate(budget)
