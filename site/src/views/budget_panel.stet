@@ -119,8 +119,8 @@ fn line_for(budget: Budget, source: Source) -> Line {
 view BudgetTable(budget: Budget, sources: [Source]) {
   live columns = [
     data_table.column("name", "Source", has_data: false),
-    data_table.column("sensitivity", "Sensitivity"),
-    data_table.column("effect", "Effect on the result"),
+    data_table.column("sensitivity", "Sensitivity", cell_class: "wrap"),
+    data_table.column("effect", "Effect on the result", cell_class: "wrap"),
     data_table.column("source.share", "Share of variance"),
   ]
   live lines = sources.map(source => line_for(budget, source))

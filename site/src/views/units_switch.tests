@@ -1,6 +1,6 @@
 import test_tabs { BrowserTab, css, open_tab, role }
 import ../sheet/examples { Example }
-import ../sheet/samples { converting }
+import ../sheet/samples { converting, gas }
 import ../sheet/sharing
 import ../sheet/sheet { Sheet }
 
@@ -42,6 +42,17 @@ test "with a diameter in millimeters, each figure is in the unit that it belongs
     and tab.is_visible("−0.002834")
   expect ["Value of d", "Uncertainty of d", "Target ±"].map(field => tab.value(field))
     == ["19.05", "0.05", "15"]
+}
+
+test "no unit in the budget is cut off" {
+  tab = open_sheet(gas())
+  tab.resize(each(1280, 1000, 390), 800)
+  expect tab.is_visible("−1.229 mmol per J/(mol K)")
+  expect not tab.overflows_horizontally(css("td, td > *"))
+  tab.type("Formula", "p V R")
+  tab.type("Unit of the result", "")
+  expect tab.is_visible("±0.42 kg² m⁴ s⁻⁴ K⁻¹ mol⁻¹")
+  expect not tab.overflows_horizontally(css("td, td > *"))
 }
 
 test "a range is offered in the measurement's own unit" {
