@@ -1,5 +1,6 @@
 // Reads a unit such as J/(mol K), and works out its size and its kind.
 import scan
+import ../formula/names { with_letters_for_signs }
 import ../formula/tokens { lowered }
 import ./dimension { Dimension, pure_number }
 import ./known { Known, look_up }
@@ -102,12 +103,23 @@ fn Reader.eat(edit self, sign: Str) -> Bool { not @is_at_end() and @input.eat(si
 
 fn Reader.word(edit self) -> Product fails Unreadable {
   if @is_at_end() { fail Unreadable.malformed }
-  word = Text(@input.eat_chars_while(c => not ends_a_word(c)))
+  var word = Text(@input.eat_chars_while(c => not ends_a_word(c)))
+  if word is "deg" | "°" { word += @temperature_scale() }
   if word == "" { fail Unreadable.malformed }
   if word == "1" { return Product {} }
   (unit, prefix) = look_up(word) else fail Unreadable.unknown(word)
   @parts.push(unit)
   Product { factor: unit.factor, tens: F64(unit.tens + prefix), dimension: unit.dimension() }
+}
+
+// The C of deg C is no coulomb, so a lone C, F or K is read as part of the word before it.
+fn Reader.temperature_scale(edit self) -> Text {
+  var ahead = @input
+  _ = ahead.eat_chars_while(c => c.is_space())
+  letter = with_letters_for_signs(ahead.eat_chars_while(c => not ends_a_word(c)))
+  if letter is not "C" | "F" | "K" { return "" }
+  @input = ahead
+  letter
 }
 
 fn ends_a_word(c: Char) -> Bool {

@@ -71,6 +71,26 @@ expect read_unit("(".repeat(50_000) + "km" + ")".repeat(50_000)).scale == 1000.0
 expect read_unit(each("°C", " degC", "(°C)", "℃")).is_celsius_alone()
 expect not read_unit(each("K", "°C/s", "1/°C", "°C²", "°C m/m", "°")).is_celsius_alone()
 
+test "a space between a degree and a lone C, F or K is read as if it weren't there" {
+  (degree, space) = (each("deg", "°"), each(" ", "  ", "\u{a0}"))
+  for (before, after) in [("", ""), ("J/", ""), ("J/(g ", ")"), ("", "/min"), ("m ", "^-1 s")] {
+    expect read_unit("{before}{degree}{space}C{after}") == read_unit("{before}°C{after}")
+    for (typed, letter) in [("F", "F"), ("K", "K"), ("\u{212a}", "K")] {
+      expect read_unit("{before}{degree}{space}{typed}{after}") fails Unreadable.unknown(word)
+        and word == degree + letter
+    }
+  }
+}
+
+test "anything else still multiplies a degree" {
+  for (unit, other) in [
+    ("deg s", "s"), ("° cd", "cd"), ("deg mK", "mK"), ("deg·C", "C"), ("deg (K)", "K"),
+    ("deg^1 F", "F"), ("C deg", "C"), ("deg °C", "K"),
+  ] {
+    expect is_same(read_unit(unit), math.pi / 180.0, read_unit(other))
+  }
+}
+
 test "a dimension's name in base units reads back as it" (seed: u64) {
   var rng = random.new(seed), dimension = pure_number
   for edit power in dimension.powers {

@@ -79,6 +79,23 @@ test "a unit that can't be read is refused beside its field, until it's only a l
   }
 }
 
+test "deg C is a temperature, and deg K and deg F are refused beside their field" {
+  tab = open_sheet(converting("T", "", [("T", "25", "0.5", each("deg C", "° C"))]))
+  expect tab.texts(css(".answer")) == ["(298.15 ± 0.50) K"]
+  expect tab.is_visible(
+    "A measurement in °C is taken as a temperature. So T is 298.15 K. A difference of temperatures should be typed in K."
+  )
+  for letter in ["K", "F"] {
+    tab.type("Unit of T", "deg {letter}")
+    expect tab.texts(css(".answer")) == ["? ± ?"]
+    expect tab.texts(css(".measurement .problem"))
+      == ["“deg{letter}” isn't a known unit. To keep it as a label, switch off Convert units."]
+  }
+
+  tab.type("Unit of T", "deg s")
+  expect tab.texts(css(".answer")) == ["(0.4363 ± 0.0087) s"]
+}
+
 test "units that don't fit get no result, and the page says which" {
   tab = open_sheet(Sheet { ..Example.density.sheet(), formula: "m + d" })
   expect tab.texts(css(".answer")) == ["? ± ?"]
