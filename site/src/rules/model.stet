@@ -2,19 +2,22 @@
 import ../formula/evaluate { Angles, Traced, evaluate, typed_noise }
 import ../formula/tree { Expression }
 import ./correlations { Correlations }
+import ./own_unit { OwnUnit }
 
 // A measurement as the formula gets it. `value` moves by `scale` for each of the measurement's own
 // units, and `noise` is how far floats may have it from what was typed.
 pub data Input { value: F64, scale: F64, noise: F64 }
 
 // `uncertainty` is a standard uncertainty. It and `value` are in `unit`, which is only a label
-// unless the measurement has been `converted` to SI base units.
+// unless the measurement has been `converted` to SI base units. `own` is the uncertainty as it was
+// typed, if that was with a unit of its own.
 pub data Measurement {
   name: Text,
   value: F64,
   uncertainty: F64,
   unit: Text = "",
   converted: Input? = none,
+  own: OwnUnit? = none,
 }
 
 pub fn Measurement.input(self) -> Input {

@@ -86,6 +86,33 @@ test "a percentage is a hundredth, and one of another is still refused" {
   expect work_out(converting("p", "", [("p", "45", "2%", "%")])) == :blocked(:uncertainty("p"))
 }
 
+test "an uncertainty may have a unit of its own" {
+  for (sheet, expected) in [
+    (converting("x", "mm", [("x", "0.75", "50um", "in")]), "(19.050 ± 0.050) mm"),
+    (converting("E", "eV", [("E", "2.07", "5meV", "eV")]), "(2.0700 ± 0.0050) eV"),
+    (
+      converting("U / I", "kΩ", [("U", "4.70", "± 1e1 mV", "V"), ("I", "200", "2", "uA")]),
+      "(23.50 ± 0.24) kΩ",
+    ),
+    (converting("sin(a)", "", [("a", "30", "5 mrad", "°")]), "0.5000 ± 0.0043"),
+    (converting("T", "", [("T", "25", "500 mK", "°C")]), "(298.15 ± 0.50) K"),
+    (converting("T", "", [("T", "298.15", "0.5 °C", "K")]), "(298.15 ± 0.50) K"),
+    (converting("x", "", [("x", "1", "50 µm", "furlong")]), "The unit of x can't be converted."),
+  ] {
+    expect answer(sheet) == expected
+  }
+}
+
+test "a shared error cancels exactly, whatever units its two values are in" (size: u16) {
+  error = "{Int(size) + 1} µm"
+  var sheet = converting("a - b", "mm", [
+    ("a", "0.75", error, each("in", "ft", "s km/h")),
+    ("b", "1", error, each("mm", "in")),
+  ])
+  sheet.links = [Link { first: "a", second: "b", coefficient: "1" }]
+  expect budget_for(sheet).uncertainty == 0.0
+}
+
 test "the curve is checked in the same units as the result" {
   for (value, uncertainty, unit) in [("0", "50", "°C"), ("273150", "50000", "mK")] {
     simulation =
@@ -191,15 +218,29 @@ test "the same measurements in other units give the same result, shares and advi
     in_base_units.links = [
       Link { first: "a", second: "b", coefficient: ["0", "0.5", "1", "-0.75"][rng.below(4)] },
     ]
-    var mixed = copy in_base_units
+    var mixed = copy in_base_units, with_own_units = copy in_base_units
     for (name, amount) in amounts {
       (value, uncertainty) =
         ([800, 800, 801, 1 + rng.below(99_999)][rng.below(4)], [0, 1, 1, 2, 10][rng.below(5)])
       in_base_units.entries[name] = typed_in(amount[0], value, uncertainty)
       mixed.entries[name] = typed_in(amount[rng.below(amount.size)], value, uncertainty)
+
+      // A percentage would be of the value, so it's no unit for an uncertainty.
+      units = amount.filter(way => way.0 is not "" | "%")
+      other = typed_in(units[rng.below(units.size)], value, uncertainty)
+      with_own_units.entries[name] = Entry {
+        ..mixed.entries[name],
+        uncertainty: "{other.uncertainty} {other.unit}",
+      }
     }
 
     expect findings(mixed) == findings(in_base_units)
+
+    // An uncertainty with a unit of its own is the very number that it would be without one.
+    expect findings(with_own_units) == findings(mixed)
+    if work_out(mixed) is :ready(budget) {
+      expect budget_for(with_own_units).effects == budget.effects
+    }
 
     // With nothing to convert, the numbers are those that labels would give.
     labeled = work_out_or_say(Sheet { ..in_base_units, converts_units: false }) catch _ { continue }

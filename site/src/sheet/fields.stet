@@ -1,9 +1,16 @@
 // Reads the numbers that are typed into a sheet.
+import scan
+import unicode
+import ../rules/own_unit { OwnUnit }
 import ../rules/rounding { round_within }
 import ../units/unit { read_unit }
 import ./sheet { Entry, Link, Sheet }
 
-pub type Complaint = blank | wrong(message: Text)
+// `waits_for_unit` is when the fault is in the field for the unit, and is explained there.
+pub type Complaint = blank | wrong(message: Text) | waits_for_unit
+
+// `amount` is the bare number that a plus-or-minus stands for.
+pub data Spread { amount: F64, own: OwnUnit? = none }
 
 pub fn number(text: Str) -> F64 fails Complaint {
   if text.is_blank() { fail Complaint.blank }
@@ -19,27 +26,78 @@ pub fn number(text: Str) -> F64 fails Complaint {
 
 // Whether a number isn't zero as it was typed.
 pub fn has_figures(typed: Str) -> Bool {
-  typed.lower_ascii().cut('e').0.bytes.any(c => c is '1'..='9')
+  number_and_ending(typed).0.lower_ascii().cut('e').0.bytes.any(c => c is '1'..='9')
 }
 
-// Reads a plus-or-minus in `unit`, which may be given as a percentage of `whole`. While that's
-// unknown, any other will do to check how the plus-or-minus is written.
-pub fn spread(text: Str, whole: F64?, unit: Str) -> F64 fails Complaint {
+// Parts a plus-or-minus into its number and what follows that, which is a unit, % or nothing. Text
+// that has no such parts is all taken for the number, and is refused as one.
+pub fn number_and_ending(text: Str) -> (Str, Str) {
+  typed = text.trim().strip_prefix("±") else text.trim()
+  var input = scan.new(typed)
+  _ = input.eat_chars_while(c => c.is_space())
+  _ = input.eat_chars_while(is_in_a_number)
+
+  // The e of 5e3 begins an exponent, but that of 5eV doesn't.
+  var ahead = input
+  if (ahead.eat("e") or ahead.eat("E")) and ahead.eat_chars_while(is_in_a_number) != "" {
+    input = ahead
+  }
+
+  (figures, ending) = (typed[..input.offset()], unicode.trim(typed[input.offset()..]))
+
+  // Figures are often grouped, so the 1 of 0.000 1 mm is no unit, although that of 5 1/s is.
+  has_more_figures = ending.bytes.first() is some('0'..='9')
+    and not (ending.cut('/') is (above, some(_)) and unicode.trim(above) == "1")
+  if has_more_figures or (figures.is_blank() and ending != "%") { return (typed, "") }
+  (figures, ending)
+}
+
+fn is_in_a_number(c: Char) -> Bool { c is '0'..='9' | '.' | ',' | '+' | '-' | '−' }
+
+// Reads a plus-or-minus for a quantity in `unit`. It may have a unit of its own, or be a percentage
+// of `whole`. While that's unknown, any other will do to check how the plus-or-minus is written.
+pub fn spread(text: Str, whole: F64?, unit: Str, converts_units: Bool) -> Spread fails Complaint {
   claim if unit.has('%') and text.trim().ends_with("%") { fails }
 
-  bare = text.trim().strip_prefix("±") else text.trim()
-  amount = number(bare.strip_suffix("%") else bare)
+  (figures, ending) = number_and_ending(text)
+  amount = number(figures)
+  if not converts_units and ending is not "" | "%" {
+    fail Complaint.wrong("Write the number alone, or switch on Convert units to give it a unit.")
+  }
+
   if amount < 0.0 { fail Complaint.wrong("An uncertainty can't be negative.") }
-  if not text.trim().ends_with("%") { return amount }
+  found = match ending {
+    "" => Spread { amount }
+    "%" => Spread { amount: part_of(whole, amount, unit) }
+    else => with_own_unit(amount, ending, unit)
+  }
+
+  if not found.amount.is_finite() { fail Complaint.wrong("That's too large.") }
+  found
+}
+
+// A plus-or-minus is a difference, so only the size of its unit counts, and °C is just a kelvin.
+fn with_own_unit(amount: F64, typed: Str, unit: Str) -> Spread fails Complaint {
+  found = read_unit(typed) catch refusal { fail Complaint.wrong(refusal.reason()) }
+  wanted = read_unit(unit) catch _ { fail Complaint.waits_for_unit }
+  if not found.dimension.is_like(wanted.dimension) {
+    fail Complaint.wrong(
+      "The units don't fit: this plus-or-minus is {found.dimension.in_words()}, but has to be {wanted.dimension.in_words()}."
+    )
+  }
+
+  own = OwnUnit { amount, unit: typed, scale: found.scale, bare_scale: wanted.scale }
+  Spread { amount: own.to_bare(amount), own }
+}
+
+fn part_of(whole: F64?, amount: F64, unit: Str) -> F64 fails Complaint {
   if unit.has('%') { fail Complaint.wrong(ask_for_an_amount(amount, whole)) }
 
   if whole == 0.0 {
     fail Complaint.wrong("A percentage of zero says nothing, so give an amount.")
   }
 
-  part = percentage_of(amount, whole else 1.0)
-  if not part.is_finite() { fail Complaint.wrong("That's too large.") }
-  part
+  percentage_of(amount, whole else 1.0)
 }
 
 fn percentage_of(amount: F64, whole: F64) -> F64 { amount / 100.0 * whole.abs() }
@@ -56,8 +114,9 @@ fn ask_for_an_amount(amount: F64, whole: F64?) -> Text {
   }
 }
 
-pub fn uncertainty(entry: Entry) -> F64 fails Complaint {
-  spread(entry.uncertainty, some(number(entry.value)) catch _ { none }, entry.unit)
+pub fn uncertainty(entry: Entry, converts_units: Bool) -> Spread fails Complaint {
+  value = some(number(entry.value)) catch _ { none }
+  spread(entry.uncertainty, value, entry.unit, converts_units)
 }
 
 pub fn coefficient(link: Link) -> F64 fails Complaint {
@@ -67,7 +126,7 @@ pub fn coefficient(link: Link) -> F64 fails Complaint {
 }
 
 // What to say beside a field. One that's merely blank isn't scolded.
-pub fn problem(read_field: fn() -> F64 fails Complaint) -> Text? {
+pub fn problem<T>(read_field: fn() -> T fails Complaint) -> Text? {
   _ = read_field() catch complaint {
     return if complaint is :wrong(message) { message } else { none }
   }
@@ -84,6 +143,7 @@ pub fn unit_problem(sheet: Sheet, typed: Str) -> Text? {
 
 expect number(" −1.5e3 ") == -1500.0
 expect number(each("1,5", "1 2", "NaN", "1e999", "2 g")) fails Complaint.wrong(_)
-expect spread("± 0.5", 9.0, "%") == 0.5 and spread("25 %", -8.0, "g") == 2.0
-expect spread(each("-1", "5%"), 0.0, "") fails Complaint.wrong(_)
-expect spread(" ", 1.0, "") fails Complaint.blank
+expect spread("± 0.5", 9.0, "%", each(false, true)) == Spread { amount: 0.5 }
+expect spread("25 %", -8.0, "g", each(false, true)) == Spread { amount: 2.0 }
+expect spread(each("-1", "5%"), 0.0, "", each(false, true)) fails Complaint.wrong(_)
+expect spread(each(" ", "±", "%"), 1.0, "", each(false, true)) fails Complaint.blank

@@ -1,5 +1,5 @@
 fn complaint_about(value: Str, typed: Str) -> Text? {
-  problem(() => uncertainty(Entry { value, uncertainty: typed, unit: "%" }))
+  problem(() => uncertainty(Entry { value, uncertainty: typed, unit: "%" }, each(false, true)))
 }
 
 test "both amounts that are offered can be typed, and are what she might mean" (
@@ -10,8 +10,10 @@ test "both amounts that are offered can be typed, and are what she might mean" (
   amount = F64.from_decimal(Int(units.1) + 1, powers.1)
   message = complaint_about("-{value}", "{amount}%") else panic("it wasn't refused")
   words = message.words().list()
-  [points, part] = words.filter_map(word => some(spread(word, value, "%")) catch _ { none })
-    else panic("there aren't two amounts")
+  [points, part] = words.filter_map(word => some(spread(word, value, "%", true).amount) catch _ {
+    none
+  }) else panic("there aren't two amounts")
+
   expect points == amount and (100.0 * part / amount / value).is_near(1.0, 2e-4)
 }
 
@@ -19,3 +21,81 @@ test "no part is offered of a value that's missing, zero or too large" {
   expect complaint_about(each("", "4,5", "0", "1e308"), "200%")
     == "The unit is a percentage too. Type 200 for percentage points."
 }
+
+test "a plus-or-minus may end in any unit, and is the very number that it would be bare" {
+  for (typed, unit, bare) in [
+    ("50 µm", "mm", 0.05),
+    ("50um", "mm", 0.05),
+    (" ± 1e1 mV ", "V", 0.01),
+    ("5meV", "eV", 0.005),
+    ("5eV", "keV", 0.005),
+    ("5E−3eV", "meV", 5.0),
+    ("1.e1mm", "cm", 1.0),
+    (".5 in", "mm", 12.7),
+    ("50\u{202f}µm", "mm", 0.05),
+    ("25.4 µm", "in", 0.001),
+    ("5 1/s", "kHz", 0.005),
+    ("3 1 / min", "1/h", 180.0),
+    ("3.6 km/h", "m/s", 1.0),
+    ("2(g/cm³)", "kg m^-3", 2000.0),
+    ("0.5 °C", "K", 0.5),
+    ("0.5° C", "mK", 500.0),
+    ("20 mK", "deg C", 0.02),
+    ("5 mrad", "", 0.005),
+    ("500 ppm", "%", 0.05),
+    ("2 %/h", "%/h", 2.0),
+    ("2 mV/%", "V/%", 0.002),
+    ("0 m^2", "cm²", 0.0),
+    ("0.12345678901234568 g", "mg", 123.45678901234568),
+    ("1e300 Tm", "Gm", 1e303),
+  ] {
+    expect spread(typed, 7.0, unit, true).amount == bare
+  }
+}
+
+test "one that can't be used is refused, with the reason" {
+  not_a_number = "Write a number, such as 2.5 or 3e-6."
+  for (typed, reason) in [
+    ("50 furlong", "“furlong” isn't a known unit."),
+    ("-50 µm", "An uncertainty can't be negative."),
+    ("µm", not_a_number),
+    ("1.2.3 mm", not_a_number),
+    ("0.000 1 mm", not_a_number),
+    ("0.000 1", not_a_number),
+    ("0,05 mm", "Use a point for decimals, and no commas."),
+    ("51/s", "Write a unit such as g/cm³, kg m^-3 or J/(mol K)."),
+    ("5 J/mol K", "This could be read two ways. Use brackets, as in J/(mol K)."),
+    ("1e300 Tm", "That's too large."),
+    ("5 g", "The units don't fit: this plus-or-minus is a mass (kg), but has to be a length (m)."),
+    (
+      "5 ppm",
+      "The units don't fit: this plus-or-minus is a pure number, but has to be a length (m).",
+    ),
+  ] {
+    expect problem(() => spread(typed, 19.05, "mm", true)) == reason
+  }
+}
+
+test "with the switch off, a number with any unit is refused" {
+  expect problem(() => spread(each("50 µm", "0.05mm", "-50 µm", "5 furlong"), 19.05, "mm", false))
+    == "Write the number alone, or switch on Convert units to give it a unit."
+}
+
+test "a bare number or a percentage is read as it was before there were units" (picks: List<u8>) {
+  pieces = ["1", "0", "25", ".", "e", "E", "-", "−", "+", " ", "±", "%", ","]
+  typed = picks[..min(picks.size, 6)].map(pick => pieces[Int(pick) % pieces.size]).join("")
+  bare = typed.trim().strip_prefix("±") else typed.trim()
+  before = number(bare.strip_suffix("%") else bare) catch _ { -1.0 }
+  for converts_units in [false, true] {
+    if before < 0.0 {
+      expect spread(typed, 100.0, "mm", converts_units) fails Complaint
+    } else {
+      amount = if bare.ends_with("%") { before / 100.0 * 100.0 } else { before }
+      expect spread(typed, 100.0, "mm", converts_units) == Spread { amount }
+    }
+  }
+}
+
+// A power in a unit is no figure of the number.
+expect not has_figures(each("0 cm^3", "± 0.0 1/s", "0e5 eV"))
+  and has_figures(each("1e-400 m", "5eV"))

@@ -110,8 +110,12 @@ fn read_measurement(sheet: Sheet, name: Str) -> Measurement fails Obstacle {
 
   entry = sheet.entry(name)
   value = fields.number(entry.value) catch _ { fail Obstacle.value(name) }
-  uncertainty = fields.uncertainty(entry) catch _ { fail Obstacle.uncertainty(name) }
-  Measurement { name, value, uncertainty, unit: entry.unit.trim() }
+  spread = fields.uncertainty(entry, sheet.converts_units) catch complaint {
+    if complaint == :waits_for_unit { fail Obstacle.unit(name) }
+    fail Obstacle.uncertainty(name)
+  }
+
+  Measurement { name, value, uncertainty: spread.amount, unit: entry.unit.trim(), own: spread.own }
 }
 
 fn read_correlations(sheet: Sheet, names: [Text]) -> Correlations fails Obstacle {

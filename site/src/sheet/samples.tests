@@ -1,6 +1,6 @@
 import ../rules/budget { Budget }
 import ./outcome { work_out }
-import ./sheet { Entry, Sheet }
+import ./sheet { Entry, Link, Sheet }
 
 // A sheet with conversion on. A row is a name, a value, an uncertainty and a unit.
 pub fn converting(formula: Str, unit: Str, rows: [(Str, Str, Str, Str)]) -> Sheet {
@@ -25,4 +25,12 @@ pub fn gas() -> Sheet {
 pub fn budget_for(sheet: Sheet) -> Budget {
   :ready(budget) = work_out(sheet) else panic("{sheet.formula} has no answer")
   budget
+}
+
+// The opening density, with each uncertainty as its datasheet has it.
+pub fn from_datasheets() -> Sheet {
+  sheet = converting("rho = 4 m / (pi d^2 h)", "g/cm³", [
+    ("m", "24.31", "50 mg", "g"), ("d", "19.05", "50 µm", "mm"), ("h", "3.16", "0.1 mm", "cm"),
+  ])
+  Sheet { ..sheet, links: [Link { first: "d", second: "h", coefficient: "0.4" }], target: "0.5%" }
 }

@@ -10,15 +10,17 @@ pub data Unit { scale: F64, dimension: Dimension, parts: List<Known> }
 
 pub type Unreadable = unknown(word: Text) | two_ways | malformed | out_of_range
 
-pub fn Unreadable.message(self) -> Text {
-  reason = match self {
+pub fn Unreadable.reason(self) -> Text {
+  match self {
     :unknown(word) => "“{word}” isn't a known unit."
     :two_ways => "This could be read two ways. Use brackets, as in J/(mol K)."
     :malformed => "Write a unit such as g/cm³, kg m^-3 or J/(mol K)."
     :out_of_range => "This unit is too large or too small for the arithmetic."
   }
+}
 
-  "{reason} To keep it as a label, switch off Convert units."
+pub fn Unreadable.message(self) -> Text {
+  "{@reason()} To keep it as a label, switch off Convert units."
 }
 
 // Within a compound unit, °C is just a kelvin.

@@ -29,7 +29,7 @@ pub view MeasurementsForm() {
       <p class="note">
         "Give one standard deviation, as an amount or a percentage such as 2%. "
         if state.current.converts_units {
-          "Type each in its instrument's unit."
+          "Type each in its instrument's unit. An uncertainty can have a unit of its own, such as 50 µm."
         } else {
           "Units are only labels, and aren't converted."
         }
@@ -42,7 +42,8 @@ view MeasurementRow(name: Str, position: Size) {
   var is_averaging = false
   live entry = state.current.entry(name)
   live value_problem = fields.problem(() => fields.number(@entry.value))
-  live uncertainty_problem = fields.problem(() => fields.uncertainty(@entry))
+  live uncertainty_problem =
+    fields.problem(() => fields.uncertainty(@entry, state.current.converts_units))
   live unit_problem = fields.unit_problem(state.current, @entry.unit)
 
   <div class="measurement">

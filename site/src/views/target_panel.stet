@@ -4,6 +4,7 @@ import ../rules/model { Measurement }
 import ../rules/rounding { brief, percent, with_unit }
 import ../rules/target { Verdict, floor_to_show, solve, target_to_show }
 import ../sheet/fields
+import ../sheet/sheet { Sheet }
 import ../state
 import ./descent_chart { DescentChart }
 import ./field { Field, Problem }
@@ -11,8 +12,8 @@ import ./symbol { Name, Names }
 
 pub view TargetPanel(budget: Budget, is_curved: Bool) {
   live typed = state.current.target
-  live problem = fields.problem(() => fields.spread(@typed, budget.value, state.unit))
-  live goal: F64? = some(fields.spread(@typed, budget.value, state.unit)) catch _ { none }
+  live problem = fields.problem(() => read_goal(state.current, budget))
+  live goal: F64? = some(read_goal(state.current, budget)) catch _ { none }
   live verdicts: List<Verdict> =
     @goal.map(wanted => List.filled_by(budget.effects.size, i => solve(budget, i, wanted))) else []
 
@@ -56,6 +57,11 @@ pub view TargetPanel(budget: Budget, is_curved: Bool) {
       <p class="rough">"These figures are rough, since they treat a curved formula as straight."</p>
     }
   </section>
+}
+
+// The target in the result's unit, whichever it was typed in.
+fn read_goal(sheet: Sheet, budget: Budget) -> F64 fails fields.Complaint {
+  fields.spread(sheet.target, budget.value, budget.model.unit, sheet.converts_units).amount
 }
 
 view Summary(budget: Budget, goal: F64, verdicts: [Verdict]) {

@@ -1,7 +1,8 @@
 import test_tabs { css, open_tab }
+import ../sheet/samples { from_datasheets }
 import ../sheet/sharing
 import ../sheet/sheet { Entry, Link, Sheet }
-import ./helpers { open_with_labels }
+import ./helpers { open_sheet, open_with_labels }
 
 with test_tabs
 
@@ -102,4 +103,31 @@ test "a range whose ends coincide needs exactly that" {
   expect tab.is_visible(
     "That's 36% of its uncertainty now. A finer measurement would cancel less of the shared error."
   )
+}
+
+test "a target may have a unit of its own, and is shown in the result's" {
+  tab = open_sheet(from_datasheets())
+  tab.type("Target ±", "15 kg/m^3")
+  expect tab.texts(css(".summary")) == ["You can reach ±0.015 g/cm³ by improving d alone."]
+  expect tab.texts(css(".verdicts .note"))[0] == "The result can't get below ±0.0192 g/cm³."
+  tab.reload()
+  expect tab.value("Target ±") == "15 kg/m^3"
+
+  tab.type("Unit of the result", "")
+  tab.type("Target ±", "15 mg/mL")
+  expect tab.texts(css(".summary")) == ["You can reach ±15 kg m⁻³ by improving d alone."]
+}
+
+test "a target is refused if its unit doesn't fit, or if the switch is off" {
+  tab = open_tab("/")
+  tab.type("Target ±", "15 kg")
+  expect tab.count(css(".summary, .verdicts")) == 0
+    and tab.texts(css(".problem")) == [
+      "The units don't fit: this plus-or-minus is a mass (kg), but has to be a quantity in kg m⁻³.",
+    ]
+  tab.type("Target ±", "15 kg/m^3")
+  tab.click("Convert units")
+  expect tab.count(css(".summary, .verdicts")) == 0
+    and tab.texts(css(".problem"))
+      == ["Write the number alone, or switch on Convert units to give it a unit."]
 }

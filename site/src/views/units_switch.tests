@@ -1,12 +1,10 @@
 import test_tabs { BrowserTab, css, open_tab, role }
 import ../sheet/examples { Example }
 import ../sheet/samples { converting, gas }
-import ../sheet/sharing
 import ../sheet/sheet { Sheet }
+import ./helpers { open_sheet }
 
 with test_tabs
-
-fn open_sheet(sheet: Sheet) -> BrowserTab { open_tab("/#{sharing.encode(sheet)}") }
 
 fn retype(tab: BrowserTab, name: Str, value: Str, uncertainty: Str, unit: Str) {
   tab.type("Value of {name}", value)

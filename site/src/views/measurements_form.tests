@@ -1,0 +1,51 @@
+import test_tabs { css, open_tab }
+import ../sheet/samples { converting, from_datasheets }
+import ./helpers { open_sheet }
+
+with test_tabs
+
+test "uncertainties are typed as their datasheets have them, and are saved and shared that way" {
+  set_time_limit(60s)
+  tab = open_tab("/")
+  expect tab.has_text(css(".inputs"), "An uncertainty can have a unit of its own, such as 50 µm.")
+  for name, entry in from_datasheets().entries {
+    tab.type("Value of {name}", entry.value)
+    tab.type("Uncertainty of {name}", entry.uncertainty)
+    tab.type("Unit of {name}", entry.unit)
+  }
+
+  tab.reload()
+  tab.click("Copy link")
+  link = tab.copied() else panic("nothing was copied")
+  for opened in [tab, open_tab("/#{link.cut('#').1 else ""}", browser: "supervisor")] {
+    expect opened.texts(css(".answer")) == ["ρ = (2.699 ± 0.020) g/cm³"]
+    expect opened.is_visible("−0.2834 g/cm³ per mm") and opened.value("Uncertainty of d") == "50 µm"
+  }
+}
+
+test "an uncertainty that can't be used is refused beside its field, and gives no result" {
+  tab = open_sheet(converting("d", "mm", [("d", "19.05", "50 µm", "mm")]))
+  for (typed, reason) in [
+    ("50 furlong", "“furlong” isn't a known unit."),
+    ("-50 µm", "An uncertainty can't be negative."),
+    ("µm", "Write a number, such as 2.5 or 3e-6."),
+    ("5 g", "The units don't fit: this plus-or-minus is a mass (kg), but has to be a length (m)."),
+  ] {
+    tab.type("Uncertainty of d", typed)
+    expect tab.texts(css(".measurement .problem")) == [reason]
+    expect tab.attribute("Uncertainty of d", "aria-invalid") == "true"
+    expect tab.texts(css(".answer")) == ["? ± ?"]
+  }
+
+  tab.type("Uncertainty of d", "50 µm")
+  tab.click("Convert units")
+  expect tab.texts(css(".measurement .problem"))
+    == ["Write the number alone, or switch on Convert units to give it a unit."]
+  expect tab.texts(css(".answer")) == ["? ± ?"] and tab.value("Uncertainty of d") == "50 µm"
+}
+
+test "an uncertainty isn't blamed for a value's unit that can't be read" {
+  tab = open_sheet(converting("d", "mm", [("d", "19.05", "50 µm", "furlong")]))
+  expect tab.count(css("[aria-invalid=true]")) == 1
+    and tab.attribute("Unit of d", "aria-invalid") == "true"
+}
