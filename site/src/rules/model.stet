@@ -24,6 +24,21 @@ pub fn Measurement.input(self) -> Input {
   @converted else Input { value: @value, scale: 1.0, noise: typed_noise(@value) }
 }
 
+// Rounds a new uncertainty in the unit that it will be shown in, and gives that as a bare number.
+pub fn Measurement.round_as_shown(self, bare: F64, round: fn(F64) -> F64) -> F64 {
+  own = @own else return round(bare)
+  amount = own.from_bare(bare)
+  if amount.is_finite() { own.to_bare(round(amount)) } else { amount }
+}
+
+// A new uncertainty in the unit of the present one, unless it's too fine for a float in that.
+pub fn Measurement.as_shown(self, bare: F64) -> (F64, Str) {
+  claim if bare != 0.0 { result.0 != 0.0 }
+
+  if @own is some(own) and own.from_bare(bare) != 0.0 { return (own.from_bare(bare), own.unit) }
+  (bare, @unit)
+}
+
 // `unit` is the result's. Where units are converted, `scale` is its size in SI base units.
 pub data Model {
   expression: Expression,

@@ -8,6 +8,14 @@ pub data OwnUnit { amount: F64, unit: Text, scale: F64, bare_scale: F64 }
 
 pub fn OwnUnit.to_bare(self, amount: F64) -> F64 { rescaled(amount, @scale, @bare_scale) }
 
+// An amount that `to_bare` was given comes back with no trace of the journey in its last figures.
+pub fn OwnUnit.from_bare(self, bare: F64) -> F64 {
+  rough = rescaled(bare, @bare_scale, @scale)
+  if not rough.is_finite() { return rough }
+  short = round_to_figures(rough, 14)
+  if @to_bare(short) == bare { short } else { rough }
+}
+
 // Gives the very float that the amount would be if it were typed in the other unit. The powers of
 // ten are kept apart, so a prefix only moves the point, and no step on the way can overflow.
 fn rescaled(amount: F64, from: F64, to: F64) -> F64 {

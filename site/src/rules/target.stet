@@ -4,10 +4,12 @@
 // The parabola proposes an answer, and the budget itself confirms it.
 import ./budget { Budget }
 import ./correlations { Pair }
+import ./model { Measurement }
 import ./rounding { round_down, round_up, round_within }
 
 // An offer is the least and the most that the measurement's new uncertainty may be, rounded as
-// they're shown. The least is zero, unless a finer measurement would cancel too little.
+// they're shown. Like that uncertainty, they're kept in the value's unit. The least is zero, unless
+// a finer measurement would cancel too little.
 pub type Verdict =
   | already_met
   | reachable(least: F64, most: F64)
@@ -71,7 +73,8 @@ pub fn solve(budget: Budget, position: Size, target: F64) -> Verdict {
   claim if result is :unreachable(floor) { is_floor(floor, budget, position) }
 
   if meets(budget.uncertainty, target) { return :already_met }
-  current = budget.model.measurements[position].uncertainty
+  measurement = budget.model.measurements[position]
+  current = measurement.uncertainty
   parabola = Parabola(budget, position)
   perfect_is_best = parabola.floor >= parabola.if_perfect * (1.0 - slack)
   needs_perfection = perfect_is_best and meets(target, parabola.if_perfect)
@@ -80,7 +83,7 @@ pub fn solve(budget: Budget, position: Size, target: F64) -> Verdict {
 
   can_be_too_fine = not meets(parabola.if_perfect, target)
   if can_be_too_fine {
-    for (least, most) in parabola.ranges(target) {
+    for (least, most) in parabola.ranges(measurement, target) {
       if 0.0 < least < most < current
           and meets(budget.uncertainty_if(position, least), target)
           and meets(budget.uncertainty_if(position, most), target) {
@@ -89,7 +92,7 @@ pub fn solve(budget: Budget, position: Size, target: F64) -> Verdict {
     }
   }
 
-  for most in parabola.proposals(target) {
+  for most in parabola.proposals(measurement, target) {
     if 0.0 < most < current and meets(budget.uncertainty_if(position, most), target) {
       return :reachable(if can_be_too_fine { most } else { 0.0 }, most)
     }
@@ -227,7 +230,7 @@ fn Parabola.reach(self, target: F64) -> F64 {
 }
 
 // Both crossings, rounded inward, with the handiest first. A target that's at the floor has none.
-fn Parabola.ranges(self, target: F64) -> List<(F64, F64)> {
+fn Parabola.ranges(self, measurement: Measurement, target: F64) -> List<(F64, F64)> {
   if meets(target, @floor) { return [] }
 
   var found = List<(F64, F64)>()
@@ -235,7 +238,12 @@ fn Parabola.ranges(self, target: F64) -> List<(F64, F64)> {
     reach = @reach(target) * nudge
     if not (@vertex + reach).is_finite() { continue }
     for figures in 2..=15 {
-      found.push((round_up(@vertex - reach, figures), round_down(@vertex + reach, figures)))
+      found.push(
+        (
+          measurement.round_as_shown(@vertex - reach, least => round_up(least, figures)),
+          measurement.round_as_shown(@vertex + reach, most => round_down(most, figures)),
+        )
+      )
     }
   }
 
@@ -243,7 +251,7 @@ fn Parabola.ranges(self, target: F64) -> List<(F64, F64)> {
 }
 
 // The uncertainties that may reach a target that isn't below the floor, with the handiest first.
-fn Parabola.proposals(self, target: F64) -> List<F64> {
+fn Parabola.proposals(self, measurement: Measurement, target: F64) -> List<F64> {
   claim result.size >= 2
     and identical(result[result.size - 2], @best)
     and identical(result[result.size - 1], finest)
@@ -255,7 +263,9 @@ fn Parabola.proposals(self, target: F64) -> List<F64> {
     if not nudged.is_finite() { continue }
 
     // Where errors cancel, too little is as bad as too much, so two figures may not be enough.
-    for figures in 2..=15 { found.push(round_down(nudged, figures)) }
+    for figures in 2..=15 {
+      found.push(measurement.round_as_shown(nudged, most => round_down(most, figures)))
+    }
   }
 
   // If the target is too narrow for all of those, the lowest point still meets it.

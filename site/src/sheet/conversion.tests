@@ -250,6 +250,40 @@ test "the same measurements in other units give the same result, shares and advi
   }
 }
 
+fn is_met(sheet: Sheet, goal: F64) -> Bool { budget_for(sheet).uncertainty <= goal * (1.0 + 1e-12) }
+
+test "an offer in an uncertainty's own unit meets the target if it's typed as it's shown" (
+  seed: u64,
+) {
+  var rng = random.new(seed)
+  for units in [
+    ["mm", "µm", "in", "ft", "Å"],
+    ["°", "mrad", "ppm"],
+    ["km/h", "m/s", "ft/min"],
+    ["eV", "fJ"],
+  ] {
+    (unit, own) = (units[rng.below(units.size)], units[rng.below(units.size)])
+    var sheet = converting("a - b / 3", units[0], [
+      ("a", "2", "{10 + rng.below(90)} {own}", unit),
+      ("b", "1", "{1 + rng.below(90)} {own}", unit),
+    ])
+    sheet.links = [Link { first: "a", second: "b", coefficient: ["0", "0.7", "1"][rng.below(3)] }]
+    budget = budget_for(sheet)
+    goal = F64(rng.below(10)) / 10.0 * budget.uncertainty
+    :reachable(least, most) = target.solve(budget, 0, goal) else continue
+    for end in [least, most].filter(end => end > 0.0) {
+      (amount, shown_in) = budget.model.measurements[0].as_shown(end)
+      sheet.entries["a"].uncertainty = "{amount} {shown_in}"
+      expect shown_in == own and is_met(sheet, goal)
+
+      // It's rounded in that unit, and asks for at most a tenth more than it must.
+      if least < most { expect round_to_figures(amount, 4) == amount }
+      sheet.entries["a"].uncertainty = "{amount * if end == most { 1.12 } else { 0.88 }} {own}"
+      expect not is_met(sheet, goal)
+    }
+  }
+}
+
 test "shares that are equal are shown as equal, in the formula's order" {
   sheet = converting("a + b + c + d + f", "m", [
     ("a", "1", "0.1", "ft"), ("b", "1", "1.2", "in"), ("c", "1", "30.48", "mm"),

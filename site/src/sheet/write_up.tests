@@ -35,12 +35,26 @@ test "so are numbers that their units take to those limits" {
   ]))
 }
 
+test "so are uncertainties that a unit of their own takes there" {
+  set_time_limit(120s)
+  (own, unit) = each(("Tm^25", "fm^20 m^5"), ("fm^20", "Tm^20"), ("in", "Tm"), ("°C", "fK"))
+  sheet = converting("x - y", unit, [
+    ("x", "1", "{each("0", "5e-324", "1", "1e299", "1.7976931348623157e308")} {own}", unit),
+    ("y", "2", each("0", "1", "1e299"), unit),
+  ])
+  draw_and_write_up(Sheet { ..sheet, links: [Link { first: "x", second: "y", coefficient: "1" }] })
+}
+
 fn draw_and_write_up(typed: Sheet) {
   :ready(budget) = work_out(typed) else return
 
   simulation = curvature.simulate(budget)
   goal = budget.uncertainty / 3.0
   verdicts = [target.solve(budget, 0, goal), target.solve(budget, 1, goal)]
+  if verdicts[0] is :reachable(_, most) {
+    expect 0.0 < budget.model.measurements[0].as_shown(most).0 < F64.infinity()
+  }
+
   var points = descent.lay_out(budget, goal, verdicts).lines.flat_map(line => line.points)
   points += sections.lay_out(budget).flat_map(section => section.tangent)
   if histogram.lay_out(budget, simulation) is some(chart) { points += chart.bell }

@@ -106,13 +106,15 @@ view Prospect(budget: Budget, position: Size, goal: F64, verdict: Verdict) {
 }
 
 view Offer(budget: Budget, measurement: Measurement, least: F64, most: F64) {
-  (amount, part) = (in_full(most, measurement.unit), part_of(budget, measurement, most))
+  (shown, unit) = measurement.as_shown(most)
+  (amount, part) = (in_full(shown, unit), part_of(budget, measurement, most))
   (amounts, parts) = if least == 0.0 {
     (amount, part)
   } else if least == most {
     ("exactly {amount}", part)
   } else {
-    ("{in_full(least, "")} to {amount}", from_to(part_of(budget, measurement, least), part))
+    low = in_full(measurement.as_shown(least).0, "")
+    ("{low} to {amount}", from_to(part_of(budget, measurement, least), part))
   }
 
   <div>

@@ -1,5 +1,6 @@
 import test_tabs { css, open_tab }
-import ../sheet/samples { from_datasheets }
+import ../sheet/examples { Example }
+import ../sheet/samples { converting, from_datasheets }
 import ../sheet/sharing
 import ../sheet/sheet { Entry, Link, Sheet }
 import ./helpers { open_sheet, open_with_labels }
@@ -109,6 +110,7 @@ test "a target may have a unit of its own, and is shown in the result's" {
   tab = open_sheet(from_datasheets())
   tab.type("Target ±", "15 kg/m^3")
   expect tab.texts(css(".summary")) == ["You can reach ±0.015 g/cm³ by improving d alone."]
+  expect tab.texts(css(".verdicts strong")) == ["Unreachable", "Needs ±28 µm", "Unreachable"]
   expect tab.texts(css(".verdicts .note"))[0] == "The result can't get below ±0.0192 g/cm³."
   tab.reload()
   expect tab.value("Target ±") == "15 kg/m^3"
@@ -130,4 +132,28 @@ test "a target is refused if its unit doesn't fit, or if the switch is off" {
   expect tab.count(css(".summary, .verdicts")) == 0
     and tab.texts(css(".problem"))
       == ["Write the number alone, or switch on Convert units to give it a unit."]
+}
+
+test "an offer is in the unit of the uncertainty, and is rounded in that" {
+  var sheet = from_datasheets()
+  (value, unit) = each(("19.05", "mm"), ("0.75", "in"))
+  sheet.entries["d"] = Entry { value, uncertainty: "50 µm", unit }
+  tab = open_sheet(sheet)
+  expect tab.texts(css(".verdicts strong")) == ["Unreachable", "Needs ±21 µm", "Unreachable"]
+  expect tab.is_visible("That's 42% of its uncertainty now.")
+  expect tab.attribute(css(".dot.tint-1"), "style") == "left: 58%; top: 38.02%;"
+  tab.type("Uncertainty of d", "21 µm")
+  expect tab.texts(css(".summary")) == ["You're already within ±0.0135 g/cm³."]
+}
+
+test "so are both ends of a range" {
+  tab = open_sheet(Example.weighing.sheet())
+  tab.type("Uncertainty of m_full", "8 mg")
+  expect tab.texts(css(".answer")) == ["m = (2.3540 ± 0.0057) g"]
+  expect tab.texts(css(".verdicts strong")) == ["Needs ±1.7 to ±5.3 mg", "Unreachable"]
+}
+
+test "an offer that's too fine for a float in that unit isn't shown as zero" {
+  tab = open_sheet(Sheet { ..converting("x", "fm", [("x", "1", "1 km", "fm")]), target: "1e-310" })
+  expect tab.texts(css(".verdicts strong")) == ["Needs ±5 × 10⁻³²⁴ fm"]
 }
