@@ -93,16 +93,24 @@ fn followed_by(math: Str, words: Str) -> Text {
 }
 
 fn measured_in_words(sheet: Sheet, input: Measurement) -> Text {
-  quoted = quote(input.value, input.uncertainty)
-  if not is_exact(sheet, input) { return quoted.with_unit(input.unit) }
-  "{with_unit(quoted.value_alone(), input.unit)} (exact)"
+  value = with_unit(alone(input.value), input.unit)
+  if is_exact(sheet, input) { return "{value} (exact)" }
+  if input.own is some(own) { return "{value} ± {with_unit(alone(own.amount), own.unit)}" }
+  quote(input.value, input.uncertainty).with_unit(input.unit)
 }
 
 fn measured_in_latex(sheet: Sheet, input: Measurement) -> Text {
-  quoted = quote(input.value, input.uncertainty)
-  if not is_exact(sheet, input) { return quantity(quoted, input.unit) }
-  followed_by(from_text(quoted.value_alone()), input.unit) + `\ ` + upright("(exact)")
+  value = followed_by(from_text(alone(input.value)), input.unit)
+  if is_exact(sheet, input) { return value + `\ ` + upright("(exact)") }
+  if input.own is some(own) {
+    return value + ` \pm ` + followed_by(from_text(alone(own.amount)), own.unit)
+  }
+
+  quantity(quote(input.value, input.uncertainty), input.unit)
 }
+
+// A number with all of its figures, where no other has to end at the same place.
+fn alone(number: F64) -> Text { quote(number, 0.0).value_alone() }
 
 // This goes by what was typed, since an uncertainty of 1e-400 is only zero as a float.
 fn is_exact(sheet: Sheet, input: Measurement) -> Bool {

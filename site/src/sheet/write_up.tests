@@ -8,7 +8,7 @@ import ../rules/target
 import ./caveat { caveats_for }
 import ./fields
 import ./outcome { work_out }
-import ./samples { converting }
+import ./samples { budget_for, converting }
 import ./sheet { Entry, Link }
 
 test "numbers at the limits of floats are refused, or can be drawn and written up" {
@@ -125,6 +125,25 @@ test "an exact measurement is called exact, and one that's only very fine isn't"
   :ready(budget) = work_out(typed) else panic("the sheet is blocked")
   expect as_prose(typed, budget, []).ends_with("This assumes x = {words}.")
   expect as_latex(typed, budget, []).contains(`\(x\) & \(` + math + `\) &`)
+}
+
+test "a measurement whose uncertainty has its own unit is quoted with both" {
+  (value, unit, uncertainty, words, math) = each(
+    ("19.05", "mm", "50 µm", "19.05 mm ± 50 µm", `19.05\,\mathrm{mm} \pm 50\,\mathrm{{\mu}m}`),
+    ("0.75", "in", "± 5e1um", "0.75 in ± 50 um", `0.75\,\mathrm{in} \pm 50\,\mathrm{um}`),
+    ("-0.5", "", "2°", "−0.5 ± 2°", `-0.5 \pm 2\,\mathrm{{}^{\circ}}`),
+    (
+      "2e-7",
+      "m",
+      "1.25e-5 nm",
+      "2 × 10⁻⁷ m ± 1.25 × 10⁻⁵ nm",
+      `2 {\times} 10^{-7}\,\mathrm{m} \pm 1.25 {\times} 10^{-5}\,\mathrm{nm}`,
+    ),
+    ("2.5", "L", "0 cm^3", "2.5 L (exact)", `2.5\,\mathrm{L}\ \mathrm{(exact)}`),
+  )
+  typed = converting("d", "", [("d", value, uncertainty, unit)])
+  expect as_prose(typed, budget_for(typed), []).contains("This assumes d = {words}. ")
+  expect as_latex(typed, budget_for(typed), []).contains(`\(d\) & \(` + math + `\) &`)
 }
 
 // What LaTeX would run, for a curved formula whose units are all `unit`.

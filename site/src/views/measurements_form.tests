@@ -20,6 +20,9 @@ test "uncertainties are typed as their datasheets have them, and are saved and s
   for opened in [tab, open_tab("/#{link.cut('#').1 else ""}", browser: "supervisor")] {
     expect opened.texts(css(".answer")) == ["ρ = (2.699 ± 0.020) g/cm³"]
     expect opened.is_visible("−0.2834 g/cm³ per mm") and opened.value("Uncertainty of d") == "50 µm"
+    expect opened.has_text(css(".findings"), "d = 19.05 mm ± 50 µm;")
+    opened.click("LaTeX")
+    expect opened.has_text(css(".findings"), `19.05\,\mathrm{mm} \pm 50\,\mathrm{{\mu}m}`)
   }
 }
 
