@@ -19,10 +19,11 @@ pub view MeasurementsForm() {
       <div class="measurements">
         <div class="measurement note" aria-hidden="true">
           <span></span>
-          <span>"Value"</span>
-          <span></span>
-          <span>"Uncertainty"</span>
-          <span>"Unit"</span>
+          <div class="fields">
+            <span>"Value"</span>
+            <span class="spread">"± Uncertainty"</span>
+            <span>"Unit"</span>
+          </div>
         </div>
         for position, name in @names key name { <MeasurementRow name={name} position={position}/> }
       </div>
@@ -48,26 +49,29 @@ view MeasurementRow(name: Str, position: Size) {
 
   <div class="measurement">
     <span class="name"><Symbol name={name} position={position}/></span>
-    <Field
-      aria-label="Value of {name}"
-      text={@entry.value}
-      is_wrong={@value_problem is not none}
-      on.typed={state.set_entry(name, Entry { ..@entry, value })}
-    />
-    <span aria-hidden="true">"±"</span>
-    <Field
-      aria-label="Uncertainty of {name}"
-      text={@entry.uncertainty}
-      is_wrong={@uncertainty_problem is not none}
-      on.typed={state.set_entry(name, Entry { ..@entry, uncertainty: value })}
-    />
-    <Field
-      class="unit"
-      aria-label="Unit of {name}"
-      text={@entry.unit}
-      is_wrong={@unit_problem is not none}
-      on.typed={state.set_entry(name, Entry { ..@entry, unit: value })}
-    />
+    <div class="fields">
+      <Field
+        aria-label="Value of {name}"
+        text={@entry.value}
+        is_wrong={@value_problem is not none}
+        on.typed={state.set_entry(name, Entry { ..@entry, value })}
+      />
+      <span class="spread">
+        <span aria-hidden="true">"±"</span>
+        <Field
+          aria-label="Uncertainty of {name}"
+          text={@entry.uncertainty}
+          is_wrong={@uncertainty_problem is not none}
+          on.typed={state.set_entry(name, Entry { ..@entry, uncertainty: value })}
+        />
+      </span>
+      <Field
+        aria-label="Unit of {name}"
+        text={@entry.unit}
+        is_wrong={@unit_problem is not none}
+        on.typed={state.set_entry(name, Entry { ..@entry, unit: value })}
+      />
+    </div>
     <button
       class="ghost icon"
       aria-label="Average readings of {name}"

@@ -1,5 +1,5 @@
 import test_tabs { css, open_tab }
-import ../sheet/samples { converting, from_datasheets }
+import ../sheet/samples { converting, from_datasheets, gas }
 import ./helpers { open_sheet }
 
 with test_tabs
@@ -51,4 +51,23 @@ test "an uncertainty isn't blamed for a value's unit that can't be read" {
   tab = open_sheet(converting("d", "mm", [("d", "19.05", "50 µm", "furlong")]))
   expect tab.count(css("[aria-invalid=true]")) == 1
     and tab.attribute("Unit of d", "aria-invalid") == "true"
+}
+
+test "a long value, uncertainty, unit and target can all be read whole" {
+  set_time_limit(120s)
+  tab = open_sheet(gas())
+  tab.resize(each(390, 1280), 800)
+  expect not tab.overflows_horizontally(css("html, input"))
+  expect tab.bounding_box("Value of R").y == tab.bounding_box("Unit of R").y
+  expect tab.bounding_box("Unit of p").x == tab.bounding_box("Unit of T").x
+
+  tab.type("Uncertainty of R", "0.000015 J/(mol K)")
+  tab.type("Target ±", "0.00000015 kg mol/g")
+  expect not tab.overflows_horizontally(css("html, input"))
+
+  // What's wider than the page is cut off inside its field.
+  for field in ["Target ±", "Value of R", "Uncertainty of R", "Unit of R"] {
+    tab.type(field, "1".repeat(200))
+    expect tab.overflows_horizontally(field) and not tab.overflows_horizontally(css("html"))
+  }
 }

@@ -1,5 +1,10 @@
 .goal { display: flex; gap: 0.5rem; align-items: center; white-space: nowrap }
 .goal :global(input) { width: 7.5rem }
+
+@supports (field-sizing: content) {
+  .goal :global(input) { field-sizing: content; width: auto; min-width: 7.5rem; max-width: 13rem }
+}
+
 .summary { font-size: 1.02rem }
 
 .plan { display: flex; flex-wrap: wrap; gap: 1rem 1.5rem; align-items: center }
