@@ -26,12 +26,13 @@ pub fn number(text: Str) -> F64 fails Complaint {
 
 // Whether a number isn't zero as it was typed.
 pub fn has_figures(typed: Str) -> Bool {
-  number_and_ending(typed).0.lower_ascii().cut('e').0.bytes.any(c => c is '1'..='9')
+  number_and_unit(typed).0.lower_ascii().cut('e').0.bytes.any(c => c is '1'..='9')
 }
 
-// Parts a plus-or-minus into its number and what follows that, which is a unit, % or nothing. Text
-// that has no such parts is all taken for the number, and is refused as one.
-pub fn number_and_ending(text: Str) -> (Str, Str) {
+// Parts a plus-or-minus into its number and any unit that follows. A percentage has no unit.
+fn number_and_unit(text: Str) -> (Str, Str?) {
+  claim result.1 != "%"
+
   typed = text.trim().strip_prefix("±") else text.trim()
   var input = scan.new(typed)
   _ = input.eat_chars_while(c => c.is_space())
@@ -48,7 +49,7 @@ pub fn number_and_ending(text: Str) -> (Str, Str) {
   // Figures are often grouped, so the 1 of 0.000 1 mm is no unit, although that of 5 1/s is.
   has_more_figures = ending.bytes.first() is some('0'..='9')
     and not (ending.cut('/') is (above, some(_)) and unicode.trim(above) == "1")
-  if has_more_figures or (figures.is_blank() and ending != "%") { return (typed, "") }
+  if has_more_figures or figures.is_blank() or ending is "" | "%" { return (typed, none) }
   (figures, ending)
 }
 
@@ -57,23 +58,46 @@ fn is_in_a_number(c: Char) -> Bool { c is '0'..='9' | '.' | ',' | '+' | '-' | '�
 // Reads a plus-or-minus for a quantity in `unit`. It may have a unit of its own, or be a percentage
 // of `whole`. While that's unknown, any other will do to check how the plus-or-minus is written.
 pub fn spread(text: Str, whole: F64?, unit: Str, converts_units: Bool) -> Spread fails Complaint {
-  claim if unit.has('%') and text.trim().ends_with("%") { fails }
+  // A percentage of a percentage is refused. The % of 2 mV/% is only the end of a longer unit.
+  claim if succeeds and unit.has('%') and text.trim().ends_with("%") {
+    result.own is some(own) and own.unit != "%"
+  }
 
-  (figures, ending) = number_and_ending(text)
-  amount = number(figures)
-  if not converts_units and ending is not "" | "%" {
+  // A unit of its own is only taken with the switch on, and only if it fits.
+  claim if succeeds and result.own is some(own) {
+    converts_units and stands_for(own, result.amount, unit)
+  }
+
+  // No unit is ever passed over, which would take 50 µm for 50 mm.
+  claim if succeeds and number_and_unit(text).1 is some(typed) {
+    result.own is some(own) and own.unit == typed
+  }
+
+  (bare, own_unit) = number_and_unit(text)
+  amount = number(bare.strip_suffix("%") else bare)
+  if own_unit is not none and not converts_units {
     fail Complaint.wrong("Write the number alone, or switch on Convert units to give it a unit.")
   }
 
   if amount < 0.0 { fail Complaint.wrong("An uncertainty can't be negative.") }
-  found = match ending {
-    "" => Spread { amount }
-    "%" => Spread { amount: part_of(whole, amount, unit) }
-    else => with_own_unit(amount, ending, unit)
+  found = match own_unit {
+    some(typed) => with_own_unit(amount, typed, unit)
+    none if text.trim().ends_with("%") => Spread { amount: part_of(whole, amount, unit) }
+    none => Spread { amount }
   }
 
   if not found.amount.is_finite() { fail Complaint.wrong("That's too large.") }
   found
+}
+
+// Whether `own` is of the same kind as `unit`, and `bare` is its amount converted by their sizes.
+pub spec fn stands_for(own: OwnUnit, bare: F64, unit: Str) -> Bool {
+  read_unit(own.unit) returns found
+    and read_unit(unit) returns wanted
+    and found.dimension.is_like(wanted.dimension)
+    and identical(own.scale, found.scale)
+    and identical(own.bare_scale, wanted.scale)
+    and identical(bare, own.to_bare(own.amount))
 }
 
 // A plus-or-minus is a difference, so only the size of its unit counts, and °C is just a kelvin.

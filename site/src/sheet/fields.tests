@@ -96,6 +96,9 @@ test "a bare number or a percentage is read as it was before there were units" (
   }
 }
 
+// No kind of space turns a percentage into a unit.
+expect spread(each("2\u{a0}%", "2%\u{a0}"), 45.0, each("", "%"), true) fails Complaint.wrong(_)
+
 // A power in a unit is no figure of the number.
 expect not has_figures(each("0 cm^3", "± 0.0 1/s", "0e5 eV"))
   and has_figures(each("1e-400 m", "5eV"))

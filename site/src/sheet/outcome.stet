@@ -41,8 +41,19 @@ pub fn work_out(sheet: Sheet) -> Outcome {
   // A percentage is never guessed at where the unit is itself a percentage.
   claim if result is :ready(budget) {
     every measurement in budget.model.measurements {
-      not (sheet.entry(measurement.name).unit.has('%')
-        and sheet.entry(measurement.name).uncertainty.trim().ends_with("%"))
+      if sheet.entry(measurement.name).unit.has('%')
+          and sheet.entry(measurement.name).uncertainty.trim().ends_with("%") {
+        measurement.own is some(own) and own.unit != "%"
+      }
+    }
+  }
+
+  // An uncertainty with a unit of its own fits its value, and the budget has it as a bare number.
+  claim if result is :ready(budget) {
+    every measurement in budget.model.measurements {
+      if measurement.own is some(own) {
+        fields.stands_for(own, measurement.uncertainty, sheet.entry(measurement.name).unit)
+      }
     }
   }
 
@@ -58,7 +69,9 @@ pub fn work_out(sheet: Sheet) -> Outcome {
   claim if result is :ready(budget) and not sheet.converts_units {
     budget.model.scale is none
       and budget.model.angles == sheet.angles
-      and every measurement in budget.model.measurements { measurement.converted is none }
+      and every measurement in budget.model.measurements {
+        measurement.converted is none and measurement.own is none
+      }
   }
 
   model = read_model(sheet) catch obstacle { return :blocked(obstacle) }
