@@ -36,10 +36,20 @@ pub fn read_unit(text: Str) -> Unit fails Unreadable {
   while not reader.is_at_end() {
     decreases reader.input.remaining()
 
+    spec left = reader.input.remaining()
     if group.is_started { group.join(edit reader) }
-    while reader.eat("(") { outer.push(replace(edit group, Group {})) }
+    while reader.eat("(") {
+      decreases reader.input.remaining()
+      invariant reader.input.remaining() <= left
+
+      outer.push(replace(edit group, Group {}))
+    }
+
     group.include(reader.word(), reader.power())
     while reader.eat(")") {
+      decreases reader.input.remaining()
+      invariant reader.input.remaining() < left
+
       inner = replace(edit group, outer.pop() else fail Unreadable.malformed)
       group.include(inner.product, reader.power())
     }
@@ -104,10 +114,12 @@ fn Reader.is_at_end(edit self) -> Bool {
 fn Reader.eat(edit self, sign: Str) -> Bool { not @is_at_end() and @input.eat(sign) }
 
 fn Reader.word(edit self) -> Product fails Unreadable {
+  claim if succeeds { @input.remaining() < old @input.remaining() }
+
   if @is_at_end() { fail Unreadable.malformed }
   var word = Text(@input.eat_chars_while(c => not ends_a_word(c)))
-  if word is "deg" | "°" { word += @temperature_scale() }
   if word == "" { fail Unreadable.malformed }
+  if word is "deg" | "°" { word += @temperature_scale() }
   if word == "1" { return Product {} }
   (unit, prefix) = look_up(word) else fail Unreadable.unknown(word)
   @parts.push(unit)
@@ -116,6 +128,8 @@ fn Reader.word(edit self) -> Product fails Unreadable {
 
 // The C of deg C is no coulomb, so a lone C, F or K is read as part of the word before it.
 fn Reader.temperature_scale(edit self) -> Text {
+  claim @input.remaining() <= old @input.remaining()
+
   var ahead = @input
   _ = ahead.eat_chars_while(c => c.is_space())
   letter = with_letters_for_signs(ahead.eat_chars_while(c => not ends_a_word(c)))
@@ -130,6 +144,8 @@ fn ends_a_word(c: Char) -> Bool {
 
 // A power is written as in s⁻², s^-2, m^0.5 or Hz^(1/2), and is 1 if it's left out.
 fn Reader.power(edit self) -> F64 fails Unreadable {
+  claim @input.remaining() <= old @input.remaining()
+
   var raised = ""
   while @input.peek() is some(next) and lowered(next) is some(c) {
     _ = @input.eat("{next}")
