@@ -134,6 +134,20 @@ test "no long unit freezes the page, whether or not it can be read" {
   expect open_tab("/#{sharing.encode(sent)}").texts(css(".answer")) == [answer]
 }
 
+test "nor does an uncertainty's own unit, where every measurement has one and gets an offer" {
+  set_time_limit(60s)
+  var sent = Sheet { ..crowded(), converts_units: true, unit: "in", target: "314 µm" }
+  for _, edit entry in sent.entries {
+    entry = Entry { value: "1", uncertainty: "50 µm", unit: "in" }
+  }
+
+  sent.entries["x0"].uncertainty = "50 " + "(m/m) ".repeat(20_000) + "µm"
+  offers = open_tab("/#{sharing.encode(sent)}").texts(css(".verdicts strong"))
+
+  // √(314² - 39 × 50²) is 33.1.
+  expect offers.count(offer => offer == "Needs ±33 µm") == 39
+}
+
 test "random use never breaks the page" {
   set_time_limit(120s)
   open_tab("/").run_random_steps(60)
