@@ -1,5 +1,6 @@
 import test_tabs { css, open_tab }
 import ../sheet/samples { converting, from_datasheets, gas }
+import ../sheet/sheet { Entry, Sheet }
 import ./helpers { open_sheet }
 
 with test_tabs
@@ -53,21 +54,34 @@ test "an uncertainty isn't blamed for a value's unit that can't be read" {
     and tab.attribute("Unit of d", "aria-invalid") == "true"
 }
 
-test "a long value, uncertainty, unit and target can all be read whole" {
+test "a long value can be read whole beside a long unit, on one line" {
   set_time_limit(120s)
   tab = open_sheet(gas())
   tab.resize(each(390, 1280), 800)
   expect not tab.overflows_horizontally(css("html, input"))
   expect tab.bounding_box("Value of R").y == tab.bounding_box("Unit of R").y
   expect tab.bounding_box("Unit of p").x == tab.bounding_box("Unit of T").x
+}
 
-  tab.type("Uncertainty of R", "0.000015 J/(mol K)")
-  tab.type("Target ±", "0.00000015 kg mol/g")
+test "so can an uncertainty and a target that have long units" {
+  set_time_limit(120s)
+  var sheet = Sheet { ..gas(), target: "0.00000015 kg mol/g" }
+  sheet.entries["R"].uncertainty = "0.000015 J/(mol K)"
+  tab = open_sheet(sheet)
+  tab.resize(each(390, 1280), 800)
+  expect tab.texts(css(".summary")) == ["You're already within ±0.15 mmol."]
   expect not tab.overflows_horizontally(css("html, input"))
+}
 
-  // What's wider than the page is cut off inside its field.
-  for field in ["Target ±", "Value of R", "Uncertainty of R", "Unit of R"] {
-    tab.type(field, "1".repeat(200))
-    expect tab.overflows_horizontally(field) and not tab.overflows_horizontally(css("html"))
+test "what's wider than the page is cut off inside its field" {
+  set_time_limit(120s)
+  long = "0".repeat(200)
+  var sheet = Sheet { ..gas(), target: long }
+  sheet.entries["V"] = Entry { value: long + "250", uncertainty: long, unit: "mL^{long}1" }
+  tab = open_sheet(sheet)
+  tab.resize(each(390, 1280), 800)
+  expect not tab.overflows_horizontally(css("html"))
+  for field in ["Target ±", "Value of V", "Uncertainty of V", "Unit of V"] {
+    expect tab.overflows_horizontally(field)
   }
 }
