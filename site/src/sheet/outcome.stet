@@ -48,6 +48,15 @@ pub fn work_out(sheet: Sheet) -> Outcome {
     }
   }
 
+  // Each uncertainty is the one that's read from its field, with any unit that was typed there.
+  claim if result is :ready(budget) {
+    every measurement in budget.model.measurements {
+      fields.uncertainty(sheet.entry(measurement.name), sheet.converts_units) returns spread
+        and identical(measurement.uncertainty, spread.amount)
+        and identical(measurement.own, spread.own)
+    }
+  }
+
   // An uncertainty with a unit of its own fits its value, and the budget has it as a bare number.
   claim if result is :ready(budget) {
     every measurement in budget.model.measurements {
