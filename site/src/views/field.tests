@@ -1,4 +1,6 @@
 import test_tabs { BrowserTab, css, open_tab }
+import ../sheet/sharing
+import ../sheet/sheet { Entry, Link, Sheet }
 
 with test_tabs
 
@@ -59,4 +61,76 @@ test "they still take back ordinary typing, and put it back" {
   retype(tab, "Value of m", "25")
   seen = undone_and_redone(tab, "Value of m", 4)
   expect seen[3] == "24.31" and seen[7] == "25"
+}
+
+const fields = [
+  "Formula", "Unit of the result", "Value of a", "Uncertainty of a", "Unit of a",
+  "Correlation of a with b", "Target ±", "Readings",
+]
+
+// The address of a calculation that has `text` in one field. Another `b` makes it another one.
+fn link_with(field: Str, text: Str, b: Str) -> Text {
+  [formula, unit, value, uncertainty, own, coefficient, target, readings] = fields.map(
+    other => if other == field { Text(text) } else { "1" }
+  ) else panic("there are eight fields")
+  var sheet = Sheet { formula: if field == "Formula" { formula } else { "a + b" }, unit, target }
+  sheet.entries["a"] = Entry { value, uncertainty, unit: own, readings }
+  sheet.entries["b"] = Entry { value: b, uncertainty: "1" }
+  sheet.links = [Link { first: "a", second: "b", coefficient }]
+  "/#{sharing.encode(sheet)}"
+}
+
+// In a calculation that's just been opened, a field has held only one text. That may be the very
+// text that it had in the last one.
+test "no field gets a text from another calculation, whichever tab opens the next" {
+  set_time_limit(120s)
+  field = fields[each(0..fields.size)]
+  (tab, other) = (open_tab("/"), open_tab("/"))
+  for (opener, next) in [(tab, "7"), (tab, "2"), (other, "7"), (other, "2")] {
+    tab.visit(link_with(field, "0", b: "1"))
+    if field == "Readings" and not tab.is_visible(field) { tab.click("Average readings of a") }
+    tab.press_in(field, "ctrl+a")
+    tab.press("2")
+    opener.visit(link_with(field, next, b: "2"))
+    expect undone_and_redone(tab, field, 2).all(text => text == next)
+  }
+}
+
+test "however a field is filled, undo gives only what it has held, and works for what's typed next" {
+  set_time_limit(120s)
+  (field, way) = each(
+    ("Uncertainty of d", "mean"),
+    ("Correlation of d with h", "slider"),
+    ("Formula", "line break"),
+    ("Formula", "other tab"),
+    ("Unit of d", "other tab"),
+    ("Readings", "other tab"),
+  )
+  tab = open_tab("/")
+  if field == "Readings" { tab.click("Average readings of d") }
+  at_first = tab.value(field)
+  retype(tab, field, "1")
+  match way {
+    "mean" => {
+      tab.click("Average readings of d")
+      tab.paste("Readings", "2 4")
+      tab.click("Use the mean")
+    }
+    "slider" => tab.type("Slider for d with h", "0.25")
+    "line break" => tab.paste(field, "\n+ 2")
+    else => {
+      other = open_tab("/")
+      if field == "Readings" { other.click("Average readings of d") }
+      other.type(field, "m")
+    }
+  }
+
+  filled = tab.value(field)
+  expect filled != "1" and tab.is_focused(field) == (way is "line break" | "other tab")
+  expect undone_and_redone(tab, field, 4)
+    .all(text => text == filled or text == "1" or at_first.starts_with(text))
+
+  tab.press_in(field, "ctrl+end")
+  tab.press("5")
+  expect undone_and_redone(tab, field, 1) == [filled, "{filled}5"]
 }
