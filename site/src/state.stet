@@ -15,6 +15,7 @@ live saved = storage.slot("how-sure", Notebook { current: Example.density.sheet(
 pub live is_unreadable = @saved.is_unreadable
 pub live current = @saved.value.current
 pub live earlier = @saved.value.earlier
+pub live openings = @saved.value.openings
 pub live worked = work_out(@current)
 
 // The unit that the result is shown in, which has a name even if its field is left blank.

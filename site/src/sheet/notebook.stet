@@ -3,12 +3,13 @@ import json { Json }
 import ./examples { Example }
 import ./sheet { Sheet }
 
-// The latest of the earlier sheets comes first.
-pub data Notebook { current: Sheet, earlier: List<Sheet> = [] }
+// The latest of the earlier sheets comes first. `openings` counts the sheets that have been opened,
+// by which any tab can tell another sheet from a change to the same one.
+pub data Notebook { current: Sheet, earlier: List<Sheet> = [], openings: Int = 0 }
 pub Notebook is Json
 
 pub fn Notebook.open(edit self, sheet: Sheet) {
-  claim @current == sheet
+  claim @current == sheet and @openings != old @openings
 
   // Opening one sheet never loses another that someone has worked on.
   claim every kept in old @earlier { kept == sheet or @earlier.has(kept) }
@@ -17,6 +18,7 @@ pub fn Notebook.open(edit self, sheet: Sheet) {
   @earlier.retain(kept => kept != sheet)
   if @current != sheet and not is_untouched(@current) { @earlier.insert(0, @current) }
   @current = sheet
+  @openings += 1
 }
 
 pub fn is_untouched(sheet: Sheet) -> Bool {

@@ -134,3 +134,12 @@ test "however a field is filled, undo gives only what it has held, and works for
   tab.press("5")
   expect undone_and_redone(tab, field, 1) == [filled, "{filled}5"]
 }
+
+test "typing goes on from where a line break was pasted into the formula" {
+  set_time_limit(120s)
+  tab = open_tab("/")
+  tab.press_in("Formula", "ctrl+home")
+  tab.paste("Formula", "\n")
+  tab.press("x")
+  expect tab.value("Formula") == " x{density}"
+}

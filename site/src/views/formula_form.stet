@@ -1,3 +1,4 @@
+import browser
 import widgets/menus
 import ../formula/evaluate { Angles }
 import ../formula/parse { Mistake, parse, uses_angles }
@@ -5,7 +6,7 @@ import ../formula/tree { Formula, Function }
 import ../formula/typeset { typeset }
 import ../sheet/fields
 import ../state
-import ./field { Field, Problem }
+import ./field { Field, Problem, undo_steps }
 import ./printed { Printed }
 
 type Parsed = understood(Formula) | mistaken(Mistake)
@@ -16,6 +17,7 @@ fn try_parse(text: Str) -> Parsed {
 
 pub view FormulaForm() {
   live text = state.current.formula
+  live undo = undo_steps(@text)
   live parsed = try_parse(@text)
   live unit_problem = fields.unit_problem(state.current, state.current.unit)
 
@@ -23,6 +25,7 @@ pub view FormulaForm() {
     <header><h2>"Formula"</h2><Help/></header>
     // A long formula wraps, but it's still one line.
     <textarea
+      key={@undo.key}
       id="formula"
       class="formula"
       aria-label="Formula"
@@ -31,8 +34,12 @@ pub view FormulaForm() {
       autocapitalize="off"
       spellcheck="false"
       value={@text}
+      on.mount={@undo.attach(element)}
       on.keydown={if event.key == "Enter" { event.prevent_default() }}
-      on.input={state.set_formula(value.replace("\n", " "))}
+      on.input={
+        @undo.note_typing(value)
+        state.set_formula(value.replace("\n", " "))
+      }
     ></textarea>
     <div class="unit">
       <label for="unit">"Unit of the result"</label>

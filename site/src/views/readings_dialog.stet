@@ -1,13 +1,16 @@
+import browser
 import widgets/dialog
 import ../sheet/readings { average }
 import ../sheet/sheet { Entry }
 import ../state
+import ./field { undo_steps }
 import ./symbol { Symbol }
 
 pub view ReadingsDialog(name: Str, position: Size, on.close) {
   var at_first = state.current.entry(name).readings
   var last_typed: Text? = none
   live text = state.current.entry(name).readings
+  live undo = undo_steps(@text)
   live averaged = average(@text)
 
   fn keep(readings: Str) {
@@ -36,11 +39,16 @@ pub view ReadingsDialog(name: Str, position: Size, on.close) {
       <label>
         "Type them with spaces between, or paste a column"
         <textarea
+          key={@undo.key}
           aria-label="Readings"
           autofocus
           placeholder="1.902 1.908 1.904"
           value={@text}
-          on.input={keep(value)}
+          on.mount={@undo.attach(element)}
+          on.input={
+            @undo.note_typing(value)
+            keep(value)
+          }
         ></textarea>
       </label>
       <p class="average" role="status">

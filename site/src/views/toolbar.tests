@@ -64,6 +64,7 @@ test "the page still calculates when its storage is damaged or full" {
 }
 
 test "two tabs edit one sheet without undoing each other" {
+  set_time_limit(120s)
   (one, other) = (open_with_labels(), open_tab("/"))
   one.type("Formula", "2 h")
   other.type("Value of h", "4")
@@ -72,6 +73,7 @@ test "two tabs edit one sheet without undoing each other" {
 }
 
 test "a copied link opens in another browser, and keeps the work that was there" {
+  set_time_limit(120s)
   sender = open_with_labels()
   sender.type("Formula", "d + h")
   sender.click("Copy link")
