@@ -103,6 +103,22 @@ test "an uncertainty may have a unit of its own" {
   }
 }
 
+test "a π in a subscript is no factor, although one beside a name is" {
+  for (sheet, expected) in [
+    (
+      converting("A = g_m r_π", "", [("g_m", "40", "1", "mS"), ("r_π", "2.5", "0.1", "kΩ")]),
+      "100.0 ± 4.7",
+    ),
+    (
+      converting("m_π - m", "", [("m_π", "139.57", "0.03", ""), ("m", "105.66", "0.04", "")]),
+      "33.910 ± 0.050",
+    ),
+    (converting("2πr", "", [("r", "4", "1", "")]), "25.1 ± 6.3"),
+  ] {
+    expect answer(sheet) == expected
+  }
+}
+
 test "a shared error cancels exactly, whatever units its two values are in" (size: u16) {
   error = "{Int(size) + 1} µm"
   var sheet = converting("a - b", "mm", [

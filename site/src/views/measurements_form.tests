@@ -85,3 +85,17 @@ test "what's wider than the page is cut off inside its field" {
     expect tab.overflows_horizontally(field)
   }
 }
+
+test "a name with a π in its subscript has its own row, and the π is lowered" {
+  set_time_limit(120s)
+  tab = open_sheet(converting("A = g_m r_π", "", [("g_m", "40", "1", "mS"), ("r", "1", "1", "Ω")]))
+  expect tab.is_visible("r_π needs a value.")
+  for (field, text) in [("Value", "2.5"), ("Uncertainty", "0.1"), ("Unit", "kΩ")] {
+    tab.type("{field} of r_π", text)
+  }
+
+  expect tab.texts(css(".answer")) == ["A = 100.0 ± 4.7"]
+  for place in [".measurement", ".printed"] { expect tab.texts(css("{place} sub")) == ["m", "π"] }
+  tab.click("LaTeX")
+  expect tab.has_text(css(".findings"), `A = g_{\mathrm{m}} r_{\mathrm{{\pi}}} = 100.0 \pm 4.7`)
+}
