@@ -15,3 +15,13 @@ test "any text is split into tokens that follow one another" (text: Text) {
     reached = token.end
   }
 }
+
+test "every Greek letter is part of the name, wherever it is in a subscript" {
+  (stem, before, after) = (each("r", "ρ", "R2"), each("", "a", "1", "a_"), each("", "b", "0"))
+  for code in 0x370..0x400 {
+    name = "{stem}_{before}{Char(code)}{after}"
+    if unicode.is_letter(Char(code)) {
+      expect kinds("2π{name} π") == [:number(2.0), :pi, :name(name), :pi]
+    }
+  }
+}
