@@ -70,12 +70,18 @@ fn read_superscript(edit input: scan.Scanner) -> Kind {
   :superscript(exponent)
 }
 
+// The π of rπ is a factor, but that of r_π belongs to the name.
 fn read_word(edit input: scan.Scanner) -> Kind {
-  word = input.eat_chars_while(c => (unicode.is_letter(c) and c != 'π') or c is '0'..='9' | '_')
+  start = input.offset()
+  _ = input.eat_chars_while(c => is_in_a_name(c) and c is not 'π' | '_')
+  if input.eat("_") { _ = input.eat_chars_while(is_in_a_name) }
+  word = input.text_since(start)
   if Function.from_name(word) is some(function) { return :function(function) }
   name = standard_spelling(word)
   if name == "π" { :pi } else { :name(name) }
 }
+
+fn is_in_a_name(c: Char) -> Bool { unicode.is_letter(c) or c is '0'..='9' | '_' }
 
 table sign(c: Char) -> Kind {
   '+'                      => :operator(:add)

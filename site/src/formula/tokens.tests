@@ -4,6 +4,7 @@ expect kinds(" \t") == []
 expect kinds("2.5e-3 .5 1E+2") == [:number(0.0025), :number(0.5), :number(100.0)]
 expect kinds("2e-x") == [:number(2.0), :name("e"), :operator(:subtract), :name("x")]
 expect kinds("pi rho_w log10 R2") == [:pi, :name("ρ_w"), :function(:log10), :name("R2")]
+expect kinds("rπh") == [:name("r"), :pi, :name("h")]
 expect kinds("r⁻¹²") == [:name("r"), :superscript(-12.0)]
 expect kinds("** × ÷ −") == kinds("^ * / -")
 expect kinds("1.2.3 1e999 $ ⁻") == [:stray, :stray, :stray, :stray]
