@@ -95,12 +95,19 @@ test "an uncertainty may have a unit of its own" {
       "(23.50 ± 0.24) kΩ",
     ),
     (converting("sin(a)", "", [("a", "30", "5 mrad", "°")]), "0.5000 ± 0.0043"),
+    (converting("x", "", [("x", "0.45", "2%", "")]), "0.4500 ± 0.0090"),
     (converting("T", "", [("T", "25", "500 mK", "°C")]), "(298.15 ± 0.50) K"),
     (converting("T", "", [("T", "298.15", "0.5 °C", "K")]), "(298.15 ± 0.50) K"),
     (converting("x", "", [("x", "1", "50 µm", "furlong")]), "The unit of x can't be converted."),
   ] {
     expect answer(sheet) == expected
   }
+}
+
+test "but not while the value has none, however its field is blank" {
+  (typed, blank) = (each("0.5°", "0 mrad", "5 g"), each("", " ", "\u{a0}"))
+  expect work_out(converting("sin(a pi / 180)", "", [("a", "30", typed, blank)]))
+    == :blocked(:uncertainty("a"))
 }
 
 test "a π in a subscript is no factor, although one beside a name is" {

@@ -1,5 +1,6 @@
 import test_tabs { css, open_tab }
 import ../sheet/samples { converting, from_datasheets, gas }
+import ../sheet/sharing
 import ../sheet/sheet { Entry, Sheet }
 import ./helpers { open_sheet }
 
@@ -98,4 +99,20 @@ test "a name with a π in its subscript has its own row, and the π is lowered" 
   for place in [".measurement", ".printed"] { expect tab.texts(css("{place} sub")) == ["m", "π"] }
   tab.click("LaTeX")
   expect tab.has_text(css(".findings"), `A = g_{\mathrm{m}} r_{\mathrm{{\pi}}} = 100.0 \pm 4.7`)
+}
+
+test "an uncertainty's unit is refused while the value has none" {
+  set_time_limit(120s)
+  tab = open_tab("/")
+  for (value, typed) in [("400", "5 ppm"), ("0.5", "5 mrad"), ("30", "0.5°")] {
+    tab.visit("/#{sharing.encode(converting("sin(a)", "", [("a", value, typed, "")]))}")
+    expect tab.texts(css(".answer")) == ["? ± ?"]
+    expect tab.attribute("Uncertainty of a", "aria-invalid") == "true"
+    expect tab.texts(css(".measurement .problem")) == [
+      "Only the uncertainty has a unit. Give the value its unit, or if it has none, type the amount itself or a percentage.",
+    ]
+  }
+
+  tab.type("Unit of a", "°")
+  expect tab.texts(css(".answer")) == ["0.5000 ± 0.0076"] and tab.count(css(".problem")) == 0
 }

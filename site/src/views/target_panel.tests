@@ -120,6 +120,15 @@ test "a target may have a unit of its own, and is shown in the result's" {
   expect tab.texts(css(".summary")) == ["You can reach ±15 kg m⁻³ by improving d alone."]
 }
 
+test "a target may have a unit where the result has none" {
+  tab = open_sheet(Sheet {
+    ..converting("asin(x)", "", [("x", "0.5", "0.01", "")]),
+    target: "0.5°",
+  })
+
+  expect tab.texts(css(".verdicts strong")) == ["Needs ±0.0075"]
+}
+
 test "a target is refused if its unit doesn't fit, or if the switch is off" {
   tab = open_tab("/")
   tab.type("Target ±", "15 kg")
