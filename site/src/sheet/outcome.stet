@@ -66,6 +66,14 @@ pub fn work_out(sheet: Sheet) -> Outcome {
     }
   }
 
+  // A value with no unit may be meant in any, so no result comes from one whose uncertainty has
+  // one.
+  claim if result is :ready(budget) {
+    every measurement in budget.model.measurements {
+      if sheet.entry(measurement.name).unit.is_blank() { measurement.own is none }
+    }
+  }
+
   // With conversion on, no result comes from units that don't fit.
   claim if result is :ready(budget) and sheet.converts_units {
     spec typed = budget.model.measurements
