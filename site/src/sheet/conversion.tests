@@ -255,6 +255,9 @@ test "the same measurements in other units give the same result, shares and advi
         ..mixed.entries[name],
         uncertainty: "{other.uncertainty} {other.unit}",
       }
+
+      // Its value then has to have a unit too, and a pure number's is 1.
+      if mixed.entries[name].unit == "" { with_own_units.entries[name].unit = "1" }
     }
 
     expect findings(mixed) == findings(in_base_units)

@@ -138,8 +138,27 @@ fn ask_for_an_amount(amount: F64, whole: F64?) -> Text {
   }
 }
 
+// What she can type in place of a plus-or-minus whose unit is refused.
+fn without_a_unit(whole: F64?, unit: Str) -> Str {
+  if unit.has('%') or whole == 0.0 {
+    "the amount itself"
+  } else {
+    "the amount itself or a percentage"
+  }
+}
+
 pub fn uncertainty(entry: Entry, converts_units: Bool) -> Spread fails Complaint {
+  claim if succeeds and entry.unit.is_blank() { result.own is none }
+
   value = some(number(entry.value)) catch _ { none }
+
+  // The 30 of 30 ± 0.5° may be in degrees or in radians.
+  if converts_units and entry.unit.is_blank() and number_and_unit(entry.uncertainty).1 is not none {
+    fail Complaint.wrong(
+      "Only the uncertainty has a unit. Give the value its unit, or if it has none, type {without_a_unit(value, entry.unit)}."
+    )
+  }
+
   spread(entry.uncertainty, value, entry.unit, converts_units)
 }
 

@@ -102,3 +102,8 @@ expect spread(each("2\u{a0}%", "2%\u{a0}"), 45.0, each("", "%"), true) fails Com
 // A power in a unit is no figure of the number.
 expect not has_figures(each("0 cm^3", "± 0.0 1/s", "0e5 eV"))
   and has_figures(each("1e-400 m", "5eV"))
+
+test "where the value has no unit and the switch is off, it's the switch that's named" {
+  expect problem(() => uncertainty(Entry { value: "30", uncertainty: "0.5°" }, false))
+    == "Write the number alone, or switch on Convert units to give it a unit."
+}

@@ -131,7 +131,7 @@ test "a measurement whose uncertainty has its own unit is quoted with both" {
   (value, unit, uncertainty, words, math) = each(
     ("19.05", "mm", "50 µm", "19.05 mm ± 50 µm", `19.05\,\mathrm{mm} \pm 50\,\mathrm{{\mu}m}`),
     ("0.75", "in", "± 5e1um", "0.75 in ± 50 um", `0.75\,\mathrm{in} \pm 50\,\mathrm{um}`),
-    ("-0.5", "", "2°", "−0.5 ± 2°", `-0.5 \pm 2\,\mathrm{{}^{\circ}}`),
+    ("-0.5", "rad", "2°", "−0.5 rad ± 2°", `-0.5\,\mathrm{rad} \pm 2\,\mathrm{{}^{\circ}}`),
     (
       "2e-7",
       "m",
