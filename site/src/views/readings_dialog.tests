@@ -44,3 +44,25 @@ test "Cancel takes back this dialog's typing, but not another tab's" {
   one.click("Average readings of d")
   expect one.value("Readings") == "1 2"
 }
+
+test "two pasted columns have no mean, and the first such line is quoted" {
+  set_time_limit(120s)
+  tab = open_tab("/")
+  tab.click("Average readings of d")
+  for (pasted, quoted) in [
+    ("1 1.902\n2 1.908\n3 1.904", "1 1.902"),
+    ("1\t1.902\n2\t1.908\n3\t1.904\n", "1 1.902"),
+    ("9.806 65\n9.806 71\n9.806 59", "9.806 65"),
+  ] {
+    tab.type("Readings", "")
+    tab.paste("Readings", pasted)
+    expect tab.texts(css(".average"))
+      == ["“{quoted}” has more than one number. Put just one reading on each line."]
+    expect tab.is_disabled("Use the mean")
+  }
+
+  tab.type("Readings", "")
+  tab.paste("Readings", "\n1.902\n\n1.908\n1.904\n")
+  expect tab.texts(css(".average")) == ["The mean of 3 readings is 1.90467 ± 0.00176."]
+  expect tab.is_enabled("Use the mean")
+}
