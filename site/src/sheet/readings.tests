@@ -12,6 +12,15 @@ test "there's a mean just when the readings are one row or one column" (counts: 
   } else if filled == 1 or filled == rows.sum() {
     expect found is :found(count, _) and count == rows.sum()
   } else {
-    expect found is not :found(_, _)
+    expect found
+      == :crowded(lines[rows.find_where(count => count > 1) else panic("none is crowded")])
   }
 }
+
+test "a row and a column have the same mean, with or without blank lines around them" {
+  (between, around) = (each(" ", "\n"), each("", "\n", "\n \u{a0}\n"))
+  expect mean_of(around + ["1.902", "1.908", "1.904"].join(between) + around) == "1.90467 ± 0.00176"
+}
+
+// A word that's no number isn't called a second one.
+expect average("1.902 cm\n1.908 cm") == :unreadable("cm")

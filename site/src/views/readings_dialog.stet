@@ -55,6 +55,7 @@ pub view ReadingsDialog(name: Str, position: Size, on.close) {
         match @averaged {
           :too_few => "It takes two readings or more."
           :unreadable(word) => "“{word}” isn't a number. Use a point for decimals."
+          :crowded(line) => "“{line}” has more than one number. Put just one reading on each line."
           :too_large => "These are too large to average."
           :no_scatter => "These are all alike, so take the uncertainty from your instrument instead."
           :found(count, mean) => {
