@@ -8,7 +8,7 @@ import ../rules/target
 import ./caveat { caveats_for }
 import ./fields
 import ./outcome { work_out }
-import ./samples { budget_for, converting }
+import ./samples { budget_for, converting, cylinder }
 import ./sheet { Entry, Link }
 
 test "numbers at the limits of floats are refused, or can be drawn and written up" {
@@ -186,4 +186,25 @@ test "the signs that units have are written in ASCII" {
 
   // It follows both the result and the measurement.
   expect text.split_text(`\,\mathrm{` + written + "}").list().size == 3
+}
+
+fn times_in_latex(typed: Sheet, math: Str) -> Int {
+  as_latex(typed, budget_for(typed), []).split_text(math).list().size - 1
+}
+
+// It follows the result, and each of the three sensitivities.
+expect times_in_latex(cylinder("rho = 4 m / (pi d^2 h)", "g / cm ^ 3"), `g\,/\,cm^{3}`) == 4
+
+test "a power with a space in it is raised, in the result's unit and in a measurement's" {
+  (unit, written) = each(
+    ("g / cm ^ 3", `g\,/\,cm^{3}`),
+    ("g cm^ -3", `g\,cm^{-3}`),
+    ("nV/Hz^(1 / 2)", `nV/Hz^{1/2}`),
+  )
+  typed = Sheet {
+    ..converting("x", unit, [("x", "5", "1", unit)]),
+    converts_units: each(true, false),
+  }
+
+  expect times_in_latex(typed, `\mathrm{` + written + "}") == 2
 }
