@@ -1,3 +1,4 @@
+import random
 import ../charts/bar
 import ../charts/descent
 import ../charts/histogram
@@ -5,6 +6,7 @@ import ../charts/sections
 import ../formula/tokens { lowered }
 import ../rules/curvature
 import ../rules/target
+import ../units/unit { read_unit }
 import ./caveat { caveats_for }
 import ./fields
 import ./outcome { work_out }
@@ -207,4 +209,57 @@ test "a power with a space in it is raised, in the result's unit and in a measur
   }
 
   expect times_in_latex(typed, `\mathrm{` + written + "}") == 2
+}
+
+// Each _ is a place where the page allows a space.
+fn draw_unit(edit rng: random.Rng) -> Text {
+  bases = ["m", "ms", "(_kg_/_K_)"]
+  powers = [
+    "", "²", "⁻¹", "_^_3", "_^_-2", "_^_−1.5", "_^_+.5", "_^_(_2_)", "_^_(_1_/_2_)",
+    "_^_(_-2_/_3_)",
+  ]
+  var shape = ""
+  for joint in ["", [" ", "_*_"][rng.below(2)], "_/_"] {
+    shape += joint + bases[rng.below(bases.size)] + powers[rng.below(powers.size)]
+  }
+
+  spaces = ["", "", " ", "  ", "\t", "\u{a0}", "\u{2009}"]
+  var unit = ""
+  for c in shape.chars {
+    unit += if c == '_' { spaces[rng.below(spaces.size)] } else { "{c}" }
+  }
+
+  unit
+}
+
+// The units in some LaTeX, as they'd be typed by someone who takes only a superscript for a power.
+fn units_in(math: Str) -> List<Text> {
+  math.split_text(`\mathrm{`).list()[1..].flat_map(rest => {
+    var typed = "", is_raised = false
+    for c in rest.replace(`\,`, " ").chars {
+      if c == '}' and not is_raised { break }
+      if c is '{' | '}' { is_raised = c == '{' }
+      typed.push_char(match c {
+        '{' => '('
+        '}' => ')'
+        else => c
+      })
+    }
+
+    typed.split_text(" per ").list().map(unit => Text(unit))
+  })
+}
+
+test "every unit in the LaTeX reads back as the one that the page read" (seed: u64) {
+  var rng = random.new(seed)
+  unit = draw_unit(edit rng)
+  on = converting("x", unit, [("x", "5", "1 {unit}", unit)])
+  off = Sheet { ..converting("x", unit, [("x", "5", "1", unit)]), converts_units: false }
+
+  // With conversion on, the uncertainty has one too, and the sensitivity has two.
+  for (typed, count) in [(on, 5), (off, 2)] {
+    written = units_in(as_latex(typed, budget_for(typed), []))
+    expect written.size == count
+    for one in written { expect read_unit(one) == read_unit(unit) }
+  }
 }
