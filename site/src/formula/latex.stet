@@ -33,7 +33,29 @@ pub fn comment(text: Str) -> Text { "% " + text.words().list().join(" ") }
 
 // For a unit, which keeps a space between its words.
 pub fn upright(text: Str) -> Text {
-  `\mathrm` + group(text.words().list().map(word => from_text(word)).join(`\,`))
+  closed = with_powers_closed_up(text)
+  `\mathrm` + group(closed.words().list().map(word => from_text(word)).join(`\,`))
+}
+
+// Takes the spaces out of each power, so that cm ^ 3 is one word.
+fn with_powers_closed_up(text: Str) -> Text {
+  var input = scan.new(text), closed = ""
+  while not input.is_at_end() {
+    gap = input.eat_chars_while(c => c.is_space())
+    if input.eat("^") {
+      _ = input.eat_chars_while(c => c.is_space())
+      closed += "^("
+      for c in read_exponent(edit input).chars {
+        if not c.is_space() { closed.push_char(c) }
+      }
+
+      closed += ")"
+    } else {
+      closed += gap + input.eat_chars_while(c => c != '^' and not c.is_space())
+    }
+  }
+
+  closed
 }
 
 // An exponent may be written as in s⁻², s^-2, m^0.5 or Hz^(1/2).
@@ -81,6 +103,11 @@ fn read_exponent(edit input: scan.Scanner) -> Text {
 
   start = input.offset()
   _ = input.eat("-") or input.eat("−") or input.eat("+")
+
+  // The 3 of cm^- 3 belongs to the exponent, but the s of e^- s doesn't.
+  var spaced = input
+  _ = spaced.eat_chars_while(c => c.is_space())
+  if spaced.peek() is some('0'..='9') { input = spaced }
   if input.eat_chars_while(c => c.is_digit()) == "" {
     _ = input.eat_chars_while(c => unicode.is_letter(c))
   }

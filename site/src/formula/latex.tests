@@ -6,6 +6,7 @@ expect written("asin(x) - log10(y)") == `\arcsin \left(x\right) - \log_{10} \lef
 expect written("sqrt(abs(x_1)) * 2") == `\sqrt{\left|x_{\mathrm{1}}\right|} {\times} 2`
 
 expect upright("MPa m^0.5") == `\mathrm{MPa\,m^{0.5}}`
+expect upright("cm ^ - 3 e^- s") == `\mathrm{cm^{-3}\,e^{-}\,s}`
 
 test "all of a power is raised, however it's written, and nothing after it is" {
   (sign, raised_sign) = each(("", ""), ("-", "-"), ("−", "-"), ("+", "+"))
