@@ -110,6 +110,17 @@ test "but not while the value has none, however its field is blank" {
     == :blocked(:uncertainty("a"))
 }
 
+test "% and ppm can be in an uncertainty's unit where they're in the value's" {
+  for (value, typed, unit, expected) in [
+    ("24.31", "0.5%", "g", "(24.31 ± 0.12) g"),
+    ("11.5", "0.5 ppm/K", "ppm/K", "(11.50 ± 0.50) ppm/K"),
+    ("10", "2 mV/%", "mV/%", "(10.0 ± 2.0) mV/%"),
+    ("400", "5 ppm", "ppm", "(400.0 ± 5.0) ppm"),
+  ] {
+    expect answer(converting("x", unit, [("x", value, typed, unit)])) == expected
+  }
+}
+
 test "a π in a subscript is no factor, although one beside a name is" {
   for (sheet, expected) in [
     (
@@ -248,8 +259,11 @@ test "the same measurements in other units give the same result, shares and advi
       in_base_units.entries[name] = typed_in(amount[0], value, uncertainty)
       mixed.entries[name] = typed_in(amount[rng.below(amount.size)], value, uncertainty)
 
-      // A percentage would be of the value, so it's no unit for an uncertainty.
-      units = amount.filter(way => way.0 is not "" | "%")
+      // A percentage would be of the value, so it's no unit for an uncertainty. ppm is only one
+      // where it's the value's.
+      units = amount.filter(
+        way => way.0 is not "" | "%" and (way.0 != "ppm" or mixed.entries[name].unit == "ppm")
+      )
       other = typed_in(units[rng.below(units.size)], value, uncertainty)
       with_own_units.entries[name] = Entry {
         ..mixed.entries[name],
@@ -284,7 +298,8 @@ test "an offer in an uncertainty's own unit meets the target if it's typed as it
   var rng = random.new(seed)
   for units in [
     ["mm", "µm", "in", "ft", "Å"],
-    ["°", "mrad", "ppm"],
+    ["°", "mrad", "g/kg"],
+    ["ppm", "ppm m/mm", "ppm °"],
     ["km/h", "m/s", "ft/min"],
     ["eV", "fJ"],
   ] {

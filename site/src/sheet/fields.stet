@@ -68,6 +68,9 @@ pub fn spread(text: Str, whole: F64?, unit: Str, converts_units: Bool) -> Spread
     converts_units and stands_for(own, result.amount, unit)
   }
 
+  // Its % or ppm could mean a part of the value, unless the value is counted in that too.
+  claim if succeeds and result.own is some(own) { has_only_shared_ratios(own.unit, unit) }
+
   // No unit is ever passed over, which would take 50 µm for 50 mm.
   claim if succeeds and number_and_unit(text).1 is some(typed) {
     result.own is some(own) and own.unit == typed
@@ -81,7 +84,7 @@ pub fn spread(text: Str, whole: F64?, unit: Str, converts_units: Bool) -> Spread
 
   if amount < 0.0 { fail Complaint.wrong("An uncertainty can't be negative.") }
   found = match own_unit {
-    some(typed) => with_own_unit(amount, typed, unit)
+    some(typed) => with_own_unit(amount, typed, whole, unit)
     none if text.trim().ends_with("%") => Spread { amount: part_of(whole, amount, unit) }
     none => Spread { amount }
   }
@@ -100,8 +103,21 @@ pub spec fn stands_for(own: OwnUnit, bare: F64, unit: Str) -> Bool {
     and identical(bare, own.to_bare(own.amount))
 }
 
+pub spec fn has_only_shared_ratios(own: Str, unit: Str) -> Bool {
+  (if own.contains("%") { unit.contains("%") })
+    and (if own.contains("ppm") { unit.contains("ppm") })
+}
+
 // A plus-or-minus is a difference, so only the size of its unit counts, and °C is just a kelvin.
-fn with_own_unit(amount: F64, typed: Str, unit: Str) -> Spread fails Complaint {
+fn with_own_unit(amount: F64, typed: Str, whole: F64?, unit: Str) -> Spread fails Complaint {
+  for ratio in ["%", "ppm"] {
+    if typed.contains(ratio) and not unit.contains(ratio) {
+      fail Complaint.wrong(
+        "Here {ratio} could be a unit or a part of the value. Type {without_a_unit(whole, unit)}."
+      )
+    }
+  }
+
   found = read_unit(typed) catch refusal { fail Complaint.wrong(refusal.reason()) }
   wanted = read_unit(unit) catch _ { fail Complaint.waits_for_unit }
   if not found.dimension.is_like(wanted.dimension) {

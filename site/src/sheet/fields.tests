@@ -42,7 +42,7 @@ test "a plus-or-minus may end in any unit, and is the very number that it would 
     ("0.5° C", "mK", 500.0),
     ("20 mK", "deg C", 0.02),
     ("5 mrad", "", 0.005),
-    ("500 ppm", "%", 0.05),
+    ("500 ppm", "ppm m/mm", 0.5),
     ("2 %/h", "%/h", 2.0),
     ("2 mV/%", "V/%", 0.002),
     ("0 m^2", "cm²", 0.0),
@@ -68,11 +68,30 @@ test "one that can't be used is refused, with the reason" {
     ("1e300 Tm", "That's too large."),
     ("5 g", "The units don't fit: this plus-or-minus is a mass (kg), but has to be a length (m)."),
     (
-      "5 ppm",
+      "5 mrad",
       "The units don't fit: this plus-or-minus is a pure number, but has to be a length (m).",
     ),
   ] {
     expect problem(() => spread(typed, 19.05, "mm", true)) == reason
+  }
+}
+
+test "% or ppm is refused in its unit unless the value's has it, and only what's allowed is asked for" {
+  for (value, unit, typed, ratio, wanted) in [
+    ("30", "°", "100 ppm", "ppm", "the amount itself or a percentage"),
+    ("24.31", "g", "0.5% g", "%", "the amount itself or a percentage"),
+    ("10", "V", "20 ppm V", "ppm", "the amount itself or a percentage"),
+    ("10", "V", "20 ppm", "ppm", "the amount itself or a percentage"),
+    ("", "ppm", "2 (%)", "%", "the amount itself or a percentage"),
+    ("400", "ppm", "1% ppm", "%", "the amount itself or a percentage"),
+    ("45", "%", "50 ppm", "ppm", "the amount itself"),
+    ("10", "mV/%", "2 mV/ppm", "ppm", "the amount itself"),
+    ("0", "V", "20 ppm V", "ppm", "the amount itself"),
+  ] {
+    expect problem(() => uncertainty(Entry { value, uncertainty: typed, unit }, true))
+      == "Here {ratio} could be a unit or a part of the value. Type {wanted}."
+    expect (uncertainty(Entry { value, uncertainty: "1%", unit }, true) succeeds)
+      == wanted.ends_with("a percentage")
   }
 }
 

@@ -62,6 +62,7 @@ pub fn work_out(sheet: Sheet) -> Outcome {
     every measurement in budget.model.measurements {
       if measurement.own is some(own) {
         fields.stands_for(own, measurement.uncertainty, sheet.entry(measurement.name).unit)
+          and fields.has_only_shared_ratios(own.unit, sheet.entry(measurement.name).unit)
       }
     }
   }

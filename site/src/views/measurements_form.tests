@@ -34,6 +34,10 @@ test "an uncertainty that can't be used is refused beside its field, and gives n
     ("50 furlong", "“furlong” isn't a known unit."),
     ("-50 µm", "An uncertainty can't be negative."),
     ("µm", "Write a number, such as 2.5 or 3e-6."),
+    (
+      "0.5% mm",
+      "Here % could be a unit or a part of the value. Type the amount itself or a percentage.",
+    ),
     ("5 g", "The units don't fit: this plus-or-minus is a mass (kg), but has to be a length (m)."),
   ] {
     tab.type("Uncertainty of d", typed)

@@ -129,6 +129,19 @@ test "a target may have a unit where the result has none" {
   expect tab.texts(css(".verdicts strong")) == ["Needs ±0.0075"]
 }
 
+test "a target can only be in ppm where the result is" {
+  set_time_limit(120s)
+  tab = open_sheet(Sheet { ..converting("x", "", [("x", "1.5", "0.001", "")]), target: "20 ppm" })
+  expect tab.count(css(".summary, .verdicts")) == 0
+    and tab.texts(css(".problem")) == [
+      "Here ppm could be a unit or a part of the value. Type the amount itself or a percentage.",
+    ]
+
+  in_ppm = Sheet { ..converting("x", "ppm", [("x", "400", "5 ppm", "ppm")]), target: "2 ppm" }
+  tab.visit("/#{sharing.encode(in_ppm)}")
+  expect tab.texts(css(".verdicts strong")) == ["Needs ±2 ppm"]
+}
+
 test "a target is refused if its unit doesn't fit, or if the switch is off" {
   tab = open_tab("/")
   tab.type("Target ±", "15 kg")
