@@ -31,7 +31,7 @@ test "whatever cancels has no sensitivity at all, as far as floats can tell" (se
   var rng = random.new(seed)
   for identity in identities {
     formula = identity.replace("E", any_part(edit rng)).replace("F", any_part(edit rng))
-    budget = any_experiment(edit rng).budget_for(formula)
+    budget = any_experiment(edit rng).budget_with_formula(formula)
     for position, sensitivity in budget.sensitivities {
       expect sensitivity == 0.0 or sensitivity.abs() <= lost_to_rounding(budget.model, position)
     }
@@ -95,7 +95,7 @@ test "a measurement that cancels leaves the others' uncertainty, whatever its ow
   ] {
     var experiment = any_experiment(edit rng)
     experiment.uncertainties[0] = 1e30
-    (budget, of_b) = (experiment.budget_for(formula), experiment.uncertainties[1])
+    (budget, of_b) = (experiment.budget_with_formula(formula), experiment.uncertainties[1])
     expect budget.sensitivities[0] == 0.0 and budget.uncertainty.is_near(of_b, 1e-12 * of_b)
   }
 }

@@ -119,10 +119,11 @@ pub fn experiments(seed: u64) -> List<Experiment> {
 }
 
 // What the page makes of it.
-pub fn Experiment.budget(self) -> Budget { @budget_for(@sketch.typed()) }
+pub fn Experiment.budget(self) -> Budget { @budget_with_formula(@sketch.typed()) }
 
-// The first term lists every name, to give each its own position.
-pub fn Experiment.budget_for(self, formula: Str) -> Budget {
+// The same measurements in another formula. The first term lists every name, to give each its own
+// position.
+pub fn Experiment.budget_with_formula(self, formula: Str) -> Budget {
   readings = List.filled_by(names.size, i => (@values[i], @uncertainties[i]))
   budget_of("0 {names.join(" ")} + ({formula})", readings, linked: @linked)
 }

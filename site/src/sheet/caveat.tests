@@ -1,8 +1,8 @@
 import random
 import ../formula/evaluate { Angles }
-import ./samples { converting }
 import ./outcome { work_out }
-import ./sheet { Entry, Sheet }
+import ./samples { converting, labeled_x, worked_out }
+import ./sheet { Sheet }
 
 // The truth is a few millionths, which floats hold well. Each sheet hides it beside a large number.
 test "a result is as right as it looks, or else it gets a warning" (seed: u64) {
@@ -19,9 +19,8 @@ test "a result is as right as it looks, or else it gets a warning" (seed: u64) {
     ("(x - 1) * {large}", "1.{"0".repeat(zeros)}{small[1..]}"),
     ("{large} ln(exp(x / {large}))", small),
   ] {
-    var sheet = Sheet { formula }
-    sheet.entries["x"] = Entry { value, uncertainty }
-    (budget, is_warned) = (ready(sheet), not headlines(sheet).is_empty())
+    sheet = labeled_x(formula, value, uncertainty)
+    (budget, is_warned) = (worked_out(sheet), not headlines(sheet).is_empty())
 
     if uncertainty != "0" {
       expect is_warned or budget.value.is_near(truth, 0.1 * budget.uncertainty)
@@ -34,15 +33,10 @@ test "a result is as right as it looks, or else it gets a warning" (seed: u64) {
   }
 }
 
-fn ready(sheet: Sheet) -> Budget {
-  :ready(budget) = work_out(sheet) else panic("{sheet.formula} has no answer")
-  budget
-}
-
 // What's said of a result, apart from any curve.
 fn headlines(sheet: Sheet) -> List<Text> {
   straight = Simulation { deviations: [], low: 0.0, high: 0.0, finding: :holds }
-  caveats_for(sheet, ready(sheet), straight).map(caveat => caveat.headline)
+  caveats_for(sheet, worked_out(sheet), straight).map(caveat => caveat.headline)
 }
 
 test "an angle of 30° is right for its label, or else it gets a warning" {
@@ -51,9 +45,8 @@ test "an angle of 30° is right for its label, or else it gets a warning" {
   formula = each("asin(x)", "theta = acos(x) / 2", "atan(x / sqrt(1 - x^2))")
   angles = each(Angles.radians, Angles.degrees)
   for (unit, truth) in in_degrees + in_radians {
-    var sheet = Sheet { formula, unit, angles }
-    sheet.entries["x"] = Entry { value: "0.5", uncertainty: "0.01" }
-    expect headlines(sheet).is_empty() == ready(sheet).value.is_near(truth, 1e-4)
+    sheet = Sheet { ..labeled_x(formula, "0.5", "0.01", result_unit: unit), angles }
+    expect headlines(sheet).is_empty() == worked_out(sheet).value.is_near(truth, 1e-4)
   }
 }
 
@@ -65,15 +58,7 @@ test "a label isn't questioned if the formula makes no angle or has pi, or it's 
     ("asin(x)", "°C"),
     ("asin(x)", ""),
   )
-  var sheet = Sheet { formula, unit }
-  sheet.entries["x"] = Entry { value: "0.5", uncertainty: "0.01" }
-  expect headlines(sheet) == []
-}
-
-fn sheet_of(formula: Str, value: Str, uncertainty: Str) -> Sheet {
-  var sheet = Sheet { formula }
-  sheet.entries["x"] = Entry { value, uncertainty }
-  sheet
+  expect headlines(labeled_x(formula, "0.5", "0.01", result_unit: unit)) == []
 }
 
 fn is_called_too_small(sheet: Sheet, what: Str) -> Bool {
@@ -96,7 +81,7 @@ test "what's never zero on paper is only zero with a note" (seed: u64) {
     formula = wrappers[rng.below(wrappers.size)].replace("#", "({part})")
     power = [rng.below(4), rng.below(650) - 350][rng.below(2)]
     uncertainty = ["0", "1e{power - 2}", "1%", "1e-330"][rng.below(4)]
-    sheet = sheet_of(formula, "{1 + rng.below(999)}e{power - 2}", uncertainty)
+    sheet = labeled_x(formula, "{1 + rng.below(999)}e{power - 2}", uncertainty)
 
     // Some are too large, or have a slope that floats make infinite, and those are refused.
     :ready(budget) = work_out(sheet) else continue
@@ -109,7 +94,7 @@ test "what's never zero on paper is only zero with a note" (seed: u64) {
 test "an uncertainty can be too small although the result isn't" {
   (formula, value) =
     each(("1 + exp(-x)", "800"), ("tanh(x)", "800"), ("atan(x)", "1e200"), ("cos(x^2)", "1e-200"))
-  expect headlines(sheet_of(formula, value, "1%"))
+  expect headlines(labeled_x(formula, value, "1%"))
     == ["This uncertainty is too small for the arithmetic."]
 }
 
@@ -128,7 +113,7 @@ test "what's zero on paper isn't called too small, even beside something that is
     "0 x + exp(-1 / 0)",
     "0 x + 1 / (1 / 0 + 1)",
   )
-  expect not is_called_too_small(sheet_of(formula, "800", "1"), "")
+  expect not is_called_too_small(labeled_x(formula, "800", "1"), "")
 }
 
 test "converting twice is warned of just where a unit and its number meet" {

@@ -5,7 +5,7 @@ import ../rules/budget { Budget }
 import ../rules/curvature
 import ../rules/rounding { whole_percent }
 import ../rules/target
-import ./samples { budget_for, converting, cylinder, gas }
+import ./samples { converting, cylinder, gas, worked_out }
 import ./outcome { summary, work_out }
 import ./sheet { Entry, Link, Sheet }
 import ./underflow
@@ -144,13 +144,13 @@ test "a shared error cancels exactly, whatever units its two values are in" (siz
     ("b", "1", error, each("mm", "in")),
   ])
   sheet.links = [Link { first: "a", second: "b", coefficient: "1" }]
-  expect budget_for(sheet).uncertainty == 0.0
+  expect worked_out(sheet).uncertainty == 0.0
 }
 
 test "the curve is checked in the same units as the result" {
   for (value, uncertainty, unit) in [("0", "50", "°C"), ("273150", "50000", "mK")] {
     simulation =
-      curvature.simulate(budget_for(converting("1 / T", "1/kK", [("T", value, uncertainty, unit)])))
+      curvature.simulate(worked_out(converting("1 / T", "1/kK", [("T", value, uncertainty, unit)])))
 
     // The ends are 1000 / (273.15 ± 1.96 × 50), against 3.661.
     expect simulation.low.is_near(-0.967, 0.002) and simulation.high.is_near(2.048, 0.002)
@@ -168,8 +168,8 @@ test "what converting takes out of the range of floats is refused, or known to b
     ("x", "m", "0", "fm", false),
   ] {
     sheet = converting(formula, wanted, [("x", value, "0", unit)])
-    expect budget_for(sheet).value == 0.0
-      and underflow.hides_result(sheet, budget_for(sheet)) == is_hidden
+    expect worked_out(sheet).value == 0.0
+      and underflow.hides_result(sheet, worked_out(sheet)) == is_hidden
   }
 }
 
@@ -279,18 +279,21 @@ test "the same measurements in other units give the same result, shares and advi
     // An uncertainty with a unit of its own is the very number that it would be without one.
     expect findings(with_own_units) == findings(mixed)
     if work_out(mixed) is :ready(budget) {
-      expect budget_for(with_own_units).effects == budget.effects
+      expect worked_out(with_own_units).effects == budget.effects
     }
 
     // With nothing to convert, the numbers are those that labels would give.
-    labeled = work_out_or_say(Sheet { ..in_base_units, converts_units: false }) catch _ { continue }
-    expect budget_for(mixed).value == labeled.value
-    gross = labeled.effects.sum(effect => effect.abs())
-    expect budget_for(mixed).uncertainty.is_near(labeled.uncertainty, 1e-14 * gross)
+    with_labels = work_out_or_say(Sheet { ..in_base_units, converts_units: false }) catch _ {
+      continue
+    }
+
+    expect worked_out(mixed).value == with_labels.value
+    gross = with_labels.effects.sum(effect => effect.abs())
+    expect worked_out(mixed).uncertainty.is_near(with_labels.uncertainty, 1e-14 * gross)
   }
 }
 
-fn is_met(sheet: Sheet, goal: F64) -> Bool { budget_for(sheet).uncertainty <= goal * (1.0 + 1e-12) }
+fn is_met(sheet: Sheet, goal: F64) -> Bool { worked_out(sheet).uncertainty <= goal * (1.0 + 1e-12) }
 
 test "an offer in an uncertainty's own unit meets the target if it's typed as it's shown" (
   seed: u64,
@@ -309,7 +312,7 @@ test "an offer in an uncertainty's own unit meets the target if it's typed as it
       ("b", "1", "{1 + rng.below(90)} {own}", unit),
     ])
     sheet.links = [Link { first: "a", second: "b", coefficient: ["0", "0.7", "1"][rng.below(3)] }]
-    budget = budget_for(sheet)
+    budget = worked_out(sheet)
     goal = F64(rng.below(10)) / 10.0 * budget.uncertainty
     :reachable(least, most) = target.solve(budget, 0, goal) else continue
     for end in [least, most].filter(end => end > 0.0) {
@@ -330,6 +333,6 @@ test "shares that are equal are shown as equal, in the formula's order" {
     ("a", "1", "0.1", "ft"), ("b", "1", "1.2", "in"), ("c", "1", "30.48", "mm"),
     ("d", "1", "0.03048", "m"), ("f", "1", "6.096", "cm"),
   ])
-  expect bar.sources(budget_for(sheet)).map(source => (source.first, source.share))
+  expect bar.sources(worked_out(sheet)).map(source => (source.first, source.share))
     == [(4, 0.5), (0, 0.125), (1, 0.125), (2, 0.125), (3, 0.125)]
 }

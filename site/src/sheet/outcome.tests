@@ -1,10 +1,6 @@
 import ./examples { Example }
+import ./samples { labeled_x, worked_out }
 import ./sheet { Entry, Link }
-
-fn ready(sheet: Sheet) -> Budget {
-  :ready(budget) = work_out(sheet) else panic("the sheet is blocked")
-  budget
-}
 
 fn link(first: Str, second: Str, coefficient: Str) -> Link { Link { first, second, coefficient } }
 
@@ -14,7 +10,7 @@ test "each example comes out as it does by hand" {
     (2.354, 0.0057446), (222.222, 39.5062),
   ]
   for i, example in Example.all {
-    budget = ready(example.sheet())
+    budget = worked_out(example.sheet())
     expect (budget.value / answers[i].0).is_near(1.0, 1e-5)
     expect (budget.uncertainty / answers[i].1).is_near(1.0, 1e-4)
   }
@@ -23,7 +19,7 @@ test "each example comes out as it does by hand" {
 test "a link is ignored if it's a repeat, joins a name to itself, or has lost a name" {
   var sheet = Example.density.sheet()
   sheet.links += [link("h", "d", "1"), link("m", "m", "1"), link("m", "gone", "nonsense")]
-  expect ready(sheet) == ready(Example.density.sheet())
+  expect worked_out(sheet) == worked_out(Example.density.sheet())
 }
 
 test "whatever is missing is named, and nothing is assumed in its place" {
@@ -54,14 +50,14 @@ test "a name minus itself is accepted, and written as 0 ± 0" (value: F64, uncer
 test "a percentage, however it's written, is refused just where the unit has a % in it" {
   (unit, is_percentage) =
     each(("%", true), (" %RH", true), ("wt% ", true), ("mol %/h", true), ("", false), ("‰", false))
-  var sheet = Sheet { formula: "x", unit: each("", "%") }
-  sheet.entries["x"] = Entry { value: "50", uncertainty: each("4%", "± 4 % ", "0.4e1%"), unit }
+  typed = each("4%", "± 4 % ", "0.4e1%")
+  var sheet = labeled_x("x", "50", typed, unit: unit, result_unit: each("", "%"))
   if is_percentage {
     expect work_out(sheet) == :blocked(:uncertainty("x"))
   } else {
-    expect ready(sheet).uncertainty == 2.0
+    expect worked_out(sheet).uncertainty == 2.0
   }
 
   sheet.entries["x"].uncertainty = "4"
-  expect ready(sheet).uncertainty == 4.0
+  expect worked_out(sheet).uncertainty == 4.0
 }

@@ -1,12 +1,29 @@
+// Sheets that several files' tests start from, and what comes of them.
 import ../rules/budget { Budget }
 import ./outcome { work_out }
 import ./sheet { Entry, Link, Sheet }
 
-// A sheet with conversion on. A row is a name, a value, an uncertainty and a unit.
-pub fn converting(formula: Str, unit: Str, rows: [(Str, Str, Str, Str)]) -> Sheet {
+// A sheet with conversion off. A row is a name, a value, an uncertainty and a unit.
+pub fn labeled(formula: Str, unit: Str, rows: [(Str, Str, Str, Str)]) -> Sheet {
   entries =
     Map.of(rows, row => (Text(row.0), Entry { value: row.1, uncertainty: row.2, unit: row.3 }))
-  Sheet { formula, unit, entries, converts_units: true }
+  Sheet { formula, unit, entries }
+}
+
+// The same, with conversion on.
+pub fn converting(formula: Str, unit: Str, rows: [(Str, Str, Str, Str)]) -> Sheet {
+  Sheet { ..labeled(formula, unit, rows), converts_units: true }
+}
+
+// A sheet with conversion off, whose one measurement is x. `unit` is x's.
+pub fn labeled_x(
+  formula: Str,
+  value: Str,
+  uncertainty: Str,
+  unit: Str = "",
+  result_unit: Str = "",
+) -> Sheet {
+  labeled(formula, result_unit, [("x", value, uncertainty, unit)])
 }
 
 pub fn cylinder(formula: Str, unit: Str) -> Sheet {
@@ -22,15 +39,15 @@ pub fn gas() -> Sheet {
   ])
 }
 
-pub fn budget_for(sheet: Sheet) -> Budget {
-  :ready(budget) = work_out(sheet) else panic("{sheet.formula} has no answer")
-  budget
-}
-
 // The opening density, with each uncertainty as its datasheet has it.
 pub fn from_datasheets() -> Sheet {
   sheet = converting("rho = 4 m / (pi d^2 h)", "g/cm³", [
     ("m", "24.31", "50 mg", "g"), ("d", "19.05", "50 µm", "mm"), ("h", "3.16", "0.1 mm", "cm"),
   ])
   Sheet { ..sheet, links: [Link { first: "d", second: "h", coefficient: "0.4" }], target: "0.5%" }
+}
+
+pub fn worked_out(sheet: Sheet) -> Budget {
+  :ready(budget) = work_out(sheet) else panic("{sheet.formula} has no answer")
+  budget
 }

@@ -10,7 +10,7 @@ import ../units/unit { read_unit }
 import ./caveat { caveats_for }
 import ./fields
 import ./outcome { work_out }
-import ./samples { budget_for, converting, cylinder }
+import ./samples { converting, cylinder, labeled, labeled_x, worked_out }
 import ./sheet { Entry, Link }
 
 test "numbers at the limits of floats are refused, or can be drawn and written up" {
@@ -69,15 +69,10 @@ fn draw_and_write_up(typed: Sheet) {
   expect as_latex(typed, budget, caveats).contains("Warning") == is_doubtful
 }
 
-fn prose_for(typed: Sheet) -> Text {
-  :ready(budget) = work_out(typed) else panic("the sheet is blocked")
-  as_prose(typed, budget, [])
-}
+fn prose_for(typed: Sheet) -> Text { as_prose(typed, worked_out(typed), []) }
 
 test "a write-up quotes the measurements that gave its result" {
-  var typed = Sheet { formula: "a - b" }
-  typed.entries["a"] = Entry { value: "1.44", uncertainty: "0.10" }
-  typed.entries["b"] = Entry { value: "1.35", uncertainty: "0.10" }
+  typed = labeled("a - b", "", [("a", "1.44", "0.10", ""), ("b", "1.35", "0.10", "")])
   expect prose_for(typed).cut_text("This assumes ").1 == "a = 1.44 ± 0.10; b = 1.35 ± 0.10."
 }
 
@@ -87,10 +82,8 @@ test "any measurement can be read back from its write-up, with both numbers endi
 ) {
   value = F64.from_decimal(Int(units.0) * 65_536 + units.1, powers.0)
   uncertainty = F64.from_decimal(units.2, powers.1)
-  var typed = Sheet { formula: "x" }
-  typed.entries["x"] = Entry { value: "{value}", uncertainty: "{uncertainty}" }
 
-  prose = prose_for(typed)
+  prose = prose_for(labeled_x("x", "{value}", "{uncertainty}"))
   quoted = prose[..prose.size - 1].cut_text("x = ").1 else panic("x isn't quoted")
   expect quoted.ends_with(" (exact)") == (uncertainty == 0.0)
   (pair, raised) = quoted.replace(" (exact)", "").cut_text(" × 10")
@@ -122,9 +115,8 @@ test "an exact measurement is called exact, and one that's only very fine isn't"
     ("6.02e23", "± 0.0%", "", "6.02 × 10²³ (exact)", `6.02 {\times} 10^{23}\ \mathrm{(exact)}`),
     ("2.5", "1e-400", "", "2.5 ± 0.0", `2.5 \pm 0.0`),
   )
-  var typed = Sheet { formula: "x" }
-  typed.entries["x"] = Entry { value, uncertainty, unit }
-  :ready(budget) = work_out(typed) else panic("the sheet is blocked")
+  typed = labeled_x("x", value, uncertainty, unit: unit)
+  budget = worked_out(typed)
   expect as_prose(typed, budget, []).ends_with("This assumes x = {words}.")
   expect as_latex(typed, budget, []).contains(`\(x\) & \(` + math + `\) &`)
 }
@@ -144,15 +136,14 @@ test "a measurement whose uncertainty has its own unit is quoted with both" {
     ("2.5", "L", "0 cm^3", "2.5 L (exact)", `2.5\,\mathrm{L}\ \mathrm{(exact)}`),
   )
   typed = converting("d", "", [("d", value, uncertainty, unit)])
-  expect as_prose(typed, budget_for(typed), []).contains("This assumes d = {words}. ")
-  expect as_latex(typed, budget_for(typed), []).contains(`\(d\) & \(` + math + `\) &`)
+  expect as_prose(typed, worked_out(typed), []).contains("This assumes d = {words}. ")
+  expect as_latex(typed, worked_out(typed), []).contains(`\(d\) & \(` + math + `\) &`)
 }
 
 // What LaTeX would run, for a curved formula whose units are all `unit`.
 fn latex_outside_comments(unit: Str) -> Text {
-  var typed = Sheet { formula: "1 / x", unit }
-  typed.entries["x"] = Entry { value: "1", uncertainty: "0.3", unit }
-  :ready(budget) = work_out(typed) else panic("the sheet is blocked")
+  typed = labeled_x("1 / x", "1", "0.3", unit: unit, result_unit: unit)
+  budget = worked_out(typed)
   curved = curvature.Simulation { deviations: [0.0], low: -0.4, high: 1.4, finding: :curves }
   lines = as_latex(typed, budget, caveats_for(typed, budget, curved)).replace("\r", "\n").lines()
   lines.filter(line => not line.starts_with("%")).join("\n")
@@ -180,9 +171,8 @@ test "the signs that units have are written in ASCII" {
     ("\u{212a}", "K"),
     ("\u{212b}", `{\mathring{A}}`),
   )
-  var typed = Sheet { formula: "x", unit }
-  typed.entries["x"] = Entry { value: "5", uncertainty: "0.1", unit }
-  :ready(budget) = work_out(typed) else panic("the sheet is blocked")
+  typed = labeled_x("x", "5", "0.1", unit: unit, result_unit: unit)
+  budget = worked_out(typed)
   text = as_latex(typed, budget, caveats_for(typed, budget, curvature.simulate(budget)))
   expect text.bytes.all(byte => byte < 128)
 
@@ -191,7 +181,7 @@ test "the signs that units have are written in ASCII" {
 }
 
 fn times_in_latex(typed: Sheet, math: Str) -> Int {
-  as_latex(typed, budget_for(typed), []).split_text(math).list().size - 1
+  as_latex(typed, worked_out(typed), []).split_text(math).list().size - 1
 }
 
 // It follows the result, and each of the three sensitivities.
@@ -254,11 +244,11 @@ test "every unit in the LaTeX reads back as the one that the page read" (seed: u
   var rng = random.new(seed)
   unit = draw_unit(edit rng)
   on = converting("x", unit, [("x", "5", "1 {unit}", unit)])
-  off = Sheet { ..converting("x", unit, [("x", "5", "1", unit)]), converts_units: false }
+  off = labeled("x", unit, [("x", "5", "1", unit)])
 
   // With conversion on, the uncertainty has one too, and the sensitivity has two.
   for (typed, count) in [(on, 5), (off, 2)] {
-    written = units_in(as_latex(typed, budget_for(typed), []))
+    written = units_in(as_latex(typed, worked_out(typed), []))
     expect written.size == count
     for one in written { expect read_unit(one) == read_unit(unit) }
   }
