@@ -1,8 +1,8 @@
 import test_tabs { css, open_tab }
 import ./sheet/examples { Example }
-import ./sheet/sharing
+import ./sheet/samples { labeled }
 import ./sheet/sheet { Entry, Sheet }
-import ./views/helpers { open_with_labels }
+import ./views/helpers { address_of, open_sheet, open_with_labels }
 
 with test_tabs
 
@@ -84,15 +84,15 @@ test "the deepest and the widest formulas that are allowed can be drawn" {
     "(".repeat(199) + "m" + ")".repeat(199),
   ] {
     sent = Sheet { ..Example.density.sheet(), formula: text }
-    tab.visit("/#{sharing.encode(Sheet { ..sent, converts_units: false })}")
+    tab.visit(address_of(Sheet { ..sent, converts_units: false }))
     expect tab.texts(css(".answer")) == ["(24.310 ± 0.050) g/cm³"]
-    tab.visit("/#{sharing.encode(Sheet { ..sent, unit: "mg" })}")
+    tab.visit(address_of(Sheet { ..sent, unit: "mg" }))
     expect tab.texts(css(".answer")) == ["(24310 ± 50) mg"]
   }
 
   names = List.filled_by(40, i => "x{i}")
   entries = Map.of(names, name => (name, Entry { value: "1", uncertainty: "1" }))
-  tab.visit("/#{sharing.encode(Sheet { formula: names.join(" + "), entries })}")
+  tab.visit(address_of(Sheet { formula: names.join(" + "), entries }))
   expect tab.texts(css(".answer")) == ["40.0 ± 6.3"] and tab.count(css(".caveat")) == 0
 }
 
@@ -116,7 +116,7 @@ test "no long part of a link freezes the page, with every pair correlated or sti
     else => sent.target = long
   }
 
-  tab = open_tab("/#{sharing.encode(sent)}")
+  tab = open_sheet(sent)
   if not is_linked { tab.click("Add a pair") }
   expect tab.count(css(".ends")) == 780
 }
@@ -131,7 +131,7 @@ test "no long unit freezes the page, whether or not it can be read" {
   var sent = Sheet { ..crowded(), converts_units: true }
   for _, edit entry in sent.entries { entry.unit = "km" }
   sent.entries["x0"].unit = unit
-  expect open_tab("/#{sharing.encode(sent)}").texts(css(".answer")) == [answer]
+  expect open_sheet(sent).texts(css(".answer")) == [answer]
 }
 
 test "nor does an uncertainty's own unit, where every measurement has one and gets an offer" {
@@ -142,7 +142,7 @@ test "nor does an uncertainty's own unit, where every measurement has one and ge
   }
 
   sent.entries["x0"].uncertainty = "50 " + "(m/m) ".repeat(20_000) + "µm"
-  offers = open_tab("/#{sharing.encode(sent)}").texts(css(".verdicts strong"))
+  offers = open_sheet(sent).texts(css(".verdicts strong"))
 
   // √(314² - 39 × 50²) is 33.1.
   expect offers.count(offer => offer == "Needs ±33 µm") == 39
@@ -193,9 +193,7 @@ test "every example fits a phone" {
 }
 
 test "a percentage of a percentage is refused, with both amounts that it might mean" {
-  var humidity = Sheet { formula: "H" }
-  humidity.entries["H"] = Entry { value: "45", uncertainty: "2%", unit: "%RH" }
-  tab = open_tab("/#{sharing.encode(humidity)}")
+  tab = open_sheet(labeled("H", "", [("H", "45", "2%", "%RH")]))
   for is_saved in [false, true] {
     if is_saved { tab.reload() }
     expect tab.texts(css(".answer")) == ["? ± ?"] and tab.value("Uncertainty of H") == "2%"
@@ -211,9 +209,7 @@ test "a percentage of a percentage is refused, with both amounts that it might m
 }
 
 test "two names that look alike are refused, and neither is renamed" {
-  var saved = Sheet { formula: "2 \u{2126}" }
-  saved.entries["\u{2126}"] = Entry { value: "1", uncertainty: "0.1" }
-  tab = open_tab("/#{sharing.encode(saved)}")
+  tab = open_sheet(labeled("2 \u{2126}", "", [("\u{2126}", "1", "0.1", "")]))
   tab.reload()
   expect tab.texts(css(".answer")) == ["2.00 ± 0.20"]
 

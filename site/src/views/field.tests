@@ -1,6 +1,6 @@
 import test_tabs { BrowserTab, css, open_tab }
-import ../sheet/sharing
 import ../sheet/sheet { Entry, Link, Sheet }
+import ./helpers { address_of }
 
 with test_tabs
 
@@ -8,8 +8,8 @@ const density = "rho = 4 m / (pi d^2 h)"
 const undo = "ctrl+z"
 const redo = "ctrl+shift+z"
 
-// Backspaces over all that's in a field, and types `text` there.
-fn retype(tab: BrowserTab, field: Str, text: Str) {
+// This goes key by key, so that the browser records undo steps.
+fn erase_and_type(tab: BrowserTab, field: Str, text: Str) {
   tab.press_in(field, "ctrl+end")
   for _ in tab.value(field).chars { tab.press("backspace") }
   for key in text.chars { tab.press("{key}") }
@@ -36,7 +36,7 @@ test "undo and redo bring nothing from the calculation that was open before" {
   tab.reload()
   kept = tab.value(field)
   open(tab, "Density of a cylinder")
-  retype(tab, field, typed)
+  erase_and_type(tab, field, typed)
   tab.click("Open")
   tab.click(css(".choice", showing: "(3.331 ± 0.024) g/cm³"))
   expect undone_and_redone(tab, field, 4).all(text => text == kept)
@@ -48,7 +48,7 @@ test "undo and redo bring nothing from the calculation that was open before" {
 test "they don't join a mean to what was typed before it" {
   set_time_limit(120s)
   tab = open_tab("/")
-  retype(tab, "Value of d", "1.9")
+  erase_and_type(tab, "Value of d", "1.9")
   tab.click("Average readings of d")
   tab.type("Readings", "1.902 1.908 1.904")
   tab.click("Use the mean")
@@ -58,7 +58,7 @@ test "they don't join a mean to what was typed before it" {
 test "they still take back ordinary typing, and put it back" {
   set_time_limit(120s)
   tab = open_tab("/")
-  retype(tab, "Value of m", "25")
+  erase_and_type(tab, "Value of m", "25")
   seen = undone_and_redone(tab, "Value of m", 4)
   expect seen[3] == "24.31" and seen[7] == "25"
 }
@@ -77,7 +77,7 @@ fn link_with(field: Str, text: Str, b: Str) -> Text {
   sheet.entries["a"] = Entry { value, uncertainty, unit: own, readings }
   sheet.entries["b"] = Entry { value: b, uncertainty: "1" }
   sheet.links = [Link { first: "a", second: "b", coefficient }]
-  "/#{sharing.encode(sheet)}"
+  address_of(sheet)
 }
 
 // In a calculation that's just been opened, a field has held only one text. That may be the very
@@ -109,7 +109,7 @@ test "however a field is filled, undo gives only what it has held, and works for
   tab = open_tab("/")
   if field == "Readings" { tab.click("Average readings of d") }
   at_first = tab.value(field)
-  retype(tab, field, "1")
+  erase_and_type(tab, field, "1")
   match way {
     "mean" => {
       tab.click("Average readings of d")

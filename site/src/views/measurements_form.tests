@@ -1,8 +1,7 @@
 import test_tabs { css, open_tab }
 import ../sheet/samples { converting, from_datasheets, gas }
-import ../sheet/sharing
 import ../sheet/sheet { Entry, Sheet }
-import ./helpers { open_sheet }
+import ./helpers { address_of, copy_address, fill_row, open_sheet }
 
 with test_tabs
 
@@ -11,15 +10,12 @@ test "uncertainties are typed as their datasheets have them, and are saved and s
   tab = open_tab("/")
   expect tab.has_text(css(".inputs"), "An uncertainty can have a unit of its own, such as 50 µm.")
   for name, entry in from_datasheets().entries {
-    tab.type("Value of {name}", entry.value)
-    tab.type("Uncertainty of {name}", entry.uncertainty)
-    tab.type("Unit of {name}", entry.unit)
+    fill_row(tab, name, entry.value, entry.uncertainty, entry.unit)
   }
 
   tab.reload()
-  tab.click("Copy link")
-  link = tab.copied() else panic("nothing was copied")
-  for opened in [tab, open_tab("/#{link.cut('#').1 else ""}", browser: "supervisor")] {
+  address = copy_address(tab)
+  for opened in [tab, open_tab(address, browser: "supervisor")] {
     expect opened.texts(css(".answer")) == ["ρ = (2.699 ± 0.020) g/cm³"]
     expect opened.is_visible("−0.2834 g/cm³ per mm") and opened.value("Uncertainty of d") == "50 µm"
     expect opened.has_text(css(".findings"), "d = 19.05 mm ± 50 µm;")
@@ -95,10 +91,7 @@ test "a name with a π in its subscript has its own row, and the π is lowered" 
   set_time_limit(120s)
   tab = open_sheet(converting("A = g_m r_π", "", [("g_m", "40", "1", "mS"), ("r", "1", "1", "Ω")]))
   expect tab.is_visible("r_π needs a value.")
-  for (field, text) in [("Value", "2.5"), ("Uncertainty", "0.1"), ("Unit", "kΩ")] {
-    tab.type("{field} of r_π", text)
-  }
-
+  fill_row(tab, "r_π", "2.5", "0.1", "kΩ")
   expect tab.texts(css(".answer")) == ["A = 100.0 ± 4.7"]
   for place in [".measurement", ".printed"] { expect tab.texts(css("{place} sub")) == ["m", "π"] }
   tab.click("LaTeX")
@@ -109,7 +102,7 @@ test "an uncertainty's unit is refused while the value has none" {
   set_time_limit(120s)
   tab = open_tab("/")
   for (value, typed) in [("400", "5 ppm"), ("0.5", "5 mrad"), ("30", "0.5°")] {
-    tab.visit("/#{sharing.encode(converting("sin(a)", "", [("a", value, typed, "")]))}")
+    tab.visit(address_of(converting("sin(a)", "", [("a", value, typed, "")])))
     expect tab.texts(css(".answer")) == ["? ± ?"]
     expect tab.attribute("Uncertainty of a", "aria-invalid") == "true"
     expect tab.texts(css(".measurement .problem")) == [

@@ -2,7 +2,8 @@ import test_tabs { BrowserTab, css, open_tab }
 
 with test_tabs
 
-fn open_with(formula: Str, value: Str, uncertainty: Str) -> BrowserTab {
+// Conversion stays on, and so does the density's target.
+fn type_over_the_density(formula: Str, value: Str, uncertainty: Str) -> BrowserTab {
   tab = open_tab("/")
   tab.type("Formula", formula)
   tab.type("Unit of the result", "")
@@ -12,7 +13,7 @@ fn open_with(formula: Str, value: Str, uncertainty: Str) -> BrowserTab {
 }
 
 test "the warning comes and goes with the curve" {
-  tab = open_with("exp(x)", "1", "0.01")
+  tab = type_over_the_density("exp(x)", "1", "0.01")
   expect tab.count(css(".caveat, .rough")) == 0
   tab.type("Uncertainty of x", "0.4")
 
@@ -25,14 +26,14 @@ test "the warning comes and goes with the curve" {
 }
 
 test "a false zero is flagged, and a true one isn't" {
-  tab = open_with("cos(x)", "0", "0.1")
+  tab = type_over_the_density("cos(x)", "0", "0.1")
   expect tab.texts(css(".caveat strong")) == ["The uncertainty isn't really zero."]
   tab.type("Formula", "x - x")
   expect tab.texts(css(".answer")) == ["0 ± 0"] and tab.count(css(".caveat")) == 0
 }
 
 test "a formula that fails near the value, or at it, says so" {
-  tab = open_with("sqrt(x)", "1", "1")
+  tab = type_over_the_density("sqrt(x)", "1", "1")
   expect tab.has_text(css(".caveat"), "It had no answer in 16% of simulated experiments.")
   tab.type("Value of x", "0")
   expect tab.has_text(css(".obstacle"), "no finite slope at this value of x")
@@ -42,7 +43,7 @@ test "a formula that fails near the value, or at it, says so" {
 
 test "a result that floats can't work out to its uncertainty says so" {
   // This is the energy of a kilogram at 10 m/s, which is 50.0 ± 1.0.
-  tab = open_with("299792458^2 (1 / sqrt(1 - (x / 299792458)^2) - 1)", "10", "0.1")
+  tab = type_over_the_density("299792458^2 (1 / sqrt(1 - (x / 299792458)^2) - 1)", "10", "0.1")
   expect tab.texts(css(".caveat strong")) == ["The last figures of this result may be wrong."]
   expect tab.count(css(".judgment")) == 0
   tab.type("Value of x", "100000")
@@ -50,14 +51,14 @@ test "a result that floats can't work out to its uncertainty says so" {
 }
 
 test "a zero that floats can't vouch for says what it may hide" {
-  tab = open_with("(1e17 + 5) x - 1e17 x", "1", "0.1")
+  tab = type_over_the_density("(1e17 + 5) x - 1e17 x", "1", "0.1")
   expect tab.has_text(css(".findings"), "This is zero as far as")
   tab.type("Formula", "x - x")
   expect not tab.has_text(css(".findings"), "This is zero as far as")
 }
 
 test "a half that's worked out rounds as it does on paper" {
-  tab = open_with("3 x", "1.15", "0.15")
+  tab = type_over_the_density("3 x", "1.15", "0.15")
   tab.click("1 figure")
   expect tab.texts(css(".answer")) == ["3.5 ± 0.5"]
 }

@@ -1,9 +1,8 @@
 import test_tabs { css, open_tab }
 import ../sheet/examples { Example }
-import ../sheet/samples { converting, from_datasheets }
-import ../sheet/sharing
+import ../sheet/samples { converting, from_datasheets, labeled }
 import ../sheet/sheet { Entry, Link, Sheet }
-import ./helpers { open_sheet, open_with_labels }
+import ./helpers { address_of, open_sheet, open_with_labels }
 
 with test_tabs
 
@@ -65,10 +64,8 @@ test "a floor or a target isn't rounded past what can be reached" {
 }
 
 test "a target can't be a percentage of a result that is one" {
-  var sent = Sheet { formula: "y = 100 a / b", unit: "%", target: "1%" }
-  sent.entries["a"] = Entry { value: "4.5", uncertainty: "0.1", unit: "g" }
-  sent.entries["b"] = Entry { value: "10", uncertainty: "1%", unit: "g" }
-  tab = open_tab("/#{sharing.encode(sent)}")
+  ratio = labeled("y = 100 a / b", "%", [("a", "4.5", "0.1", "g"), ("b", "10", "1%", "g")])
+  tab = open_sheet(Sheet { ..ratio, target: "1%" })
   expect tab.texts(css(".answer")) == ["y = (45.0 ± 1.1) %"] and tab.value("Target ±") == "1%"
   expect tab.count(css(".summary, .verdicts")) == 0
   expect tab.texts(css(".problem"))
@@ -92,11 +89,10 @@ test "where a finer measurement would miss the target, the offer is a range" {
 }
 
 test "a range whose ends coincide needs exactly that" {
-  var sent = Sheet { formula: "a - b", target: "0.1" }
-  sent.entries["a"] = Entry { value: "1", uncertainty: "0.5" }
-  sent.entries["b"] = Entry { value: "1", uncertainty: "0.3" }
+  var sent = labeled("a - b", "", [("a", "1", "0.5", ""), ("b", "1", "0.3", "")])
+  sent.target = "0.1"
   sent.links = [Link { first: "a", second: "b", coefficient: "1" }]
-  tab = open_tab("/#{sharing.encode(sent)}")
+  tab = open_sheet(sent)
   expect tab.is_visible("Needs ±0.2 to ±0.4")
   tab.type("Correlation of a with b", "0.6")
   tab.type("Target ±", "0.24")
@@ -138,7 +134,7 @@ test "a target can only be in ppm where the result is" {
     ]
 
   in_ppm = Sheet { ..converting("x", "ppm", [("x", "400", "5 ppm", "ppm")]), target: "2 ppm" }
-  tab.visit("/#{sharing.encode(in_ppm)}")
+  tab.visit(address_of(in_ppm))
   expect tab.texts(css(".verdicts strong")) == ["Needs ±2 ppm"]
 }
 

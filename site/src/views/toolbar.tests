@@ -1,7 +1,6 @@
 import test_tabs { css, open_tab }
-import ../sheet/sharing
 import ../sheet/sheet { Sheet }
-import ./helpers { open_with_labels }
+import ./helpers { address_of, copy_address, open_with_labels }
 
 with test_tabs
 
@@ -76,12 +75,11 @@ test "a copied link opens in another browser, and keeps the work that was there"
   set_time_limit(120s)
   sender = open_with_labels()
   sender.type("Formula", "d + h")
-  sender.click("Copy link")
-  link = sender.copied() else panic("nothing was copied")
+  address = copy_address(sender)
 
   reader = open_tab("/", browser: "supervisor")
   reader.type("Formula", "3 m")
-  reader.visit("/#{link.cut('#').1 else ""}")
+  reader.visit(address)
   expect reader.texts(css(".answer")) == ["(5.065 ± 0.013) g/cm³"]
   reader.type("Value of h", "4")
   reader.reload()
@@ -113,7 +111,7 @@ test "saved work that can't be read is announced until it's replaced, and a firs
 
 test "however saved work is damaged, and however the page is opened, she's told" {
   set_time_limit(120s)
-  address = each("/", "/#{sharing.encode(Sheet { formula: "2" })}", "/#broken")
+  address = each("/", address_of(Sheet { formula: "2" }), "/#broken")
   for damaged in ["", `{"current":{"formula":"2 h`, "[]", `{"current":{"figures":0}}`] {
     before = open_tab("/")
     before.store(:local, "how-sure", damaged)

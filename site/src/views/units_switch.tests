@@ -1,20 +1,14 @@
-import test_tabs { BrowserTab, css, open_tab, role }
+import test_tabs { css, open_tab, role }
 import ../sheet/examples { Example }
 import ../sheet/samples { converting, gas }
 import ../sheet/sheet { Sheet }
-import ./helpers { open_sheet }
+import ./helpers { copy_address, fill_row, open_sheet }
 
 with test_tabs
 
-fn retype(tab: BrowserTab, name: Str, value: Str, uncertainty: Str, unit: Str) {
-  tab.type("Value of {name}", value)
-  tab.type("Uncertainty of {name}", uncertainty)
-  tab.type("Unit of {name}", unit)
-}
-
 test "with a diameter in millimeters, each figure is in the unit that it belongs to" {
   tab = open_tab("/")
-  retype(tab, "d", "19.05", "0.05", "mm")
+  fill_row(tab, "d", "19.05", "0.05", "mm")
   expect tab.texts(css(".answer")) == ["ρ = (2.699 ± 0.020) g/cm³"]
   expect tab.texts(css("td")).chunks(4).map(row => row.join(" | ")) == [
     "d | −0.2834 g/cm³ per mm | ±0.014 g/cm³ | 50%",
@@ -55,7 +49,7 @@ test "no unit in the budget is cut off" {
 
 test "a range is offered in the measurement's own unit" {
   tab = open_sheet(Example.weighing.sheet())
-  retype(tab, "m_full", "52481", "8", "mg")
+  fill_row(tab, "m_full", "52481", "8", "mg")
   expect tab.texts(css(".answer")) == ["m = (2.3540 ± 0.0057) g"]
   expect tab.texts(css(".verdicts strong")) == ["Needs ±1.7 to ±5.3 mg", "Unreachable"]
 }
@@ -103,7 +97,7 @@ test "units that don't fit get no result, and the page says which" {
 
 test "the choice of angles gives way to their units, and comes back as it was" {
   tab = open_sheet(Sheet { ..Example.refraction.sheet(), converts_units: false })
-  retype(tab, "θ_2", "0.485", "0.009", "rad")
+  fill_row(tab, "θ_2", "0.485", "0.009", "rad")
   expect tab.count(css(".problem")) == 1
     and not tab.is_visible("An angle with no unit is in radians.")
   tab.click("Convert units")
@@ -163,9 +157,8 @@ test "earlier work and links open with the switch off, and once it's on it stays
   expect not tab.is_checked("Convert units") and tab.texts(css(".answer")) == ["y = (45.0 ± 1.1) %"]
   tab.click("Convert units")
   tab.reload()
-  tab.click("Copy link")
-  link = tab.copied() else panic("nothing was copied")
-  for opened in [tab, open_tab("/#{link.cut('#').1 else ""}", browser: "supervisor")] {
+  address = copy_address(tab)
+  for opened in [tab, open_tab(address, browser: "supervisor")] {
     expect opened.is_checked("Convert units")
     expect opened.texts(css(".answer")) == ["y = (4.50 ± 0.11) × 10³ %"]
   }

@@ -1,8 +1,6 @@
 import test_tabs { BrowserTab, css, open_tab }
-import ../sheet/samples { converting, gas }
-import ../sheet/sharing
-import ../sheet/sheet { Entry, Sheet }
-import ./helpers { open_with_labels }
+import ../sheet/samples { converting, gas, labeled, labeled_x }
+import ./helpers { open_sheet, open_with_labels }
 
 with test_tabs
 
@@ -55,12 +53,6 @@ test "what's copied is rounded as the result is" {
   }
 }
 
-fn open_with(formula: Str, value: Str, uncertainty: Str, unit: Str = "") -> BrowserTab {
-  var sent = Sheet { formula, unit }
-  sent.entries["x"] = Entry { value, uncertainty }
-  open_tab("/#{sharing.encode(sent)}")
-}
-
 // The first sentence of each warning or note by the result, all of which has to be in each
 // write-up.
 fn said_everywhere(tab: BrowserTab) -> List<Text> {
@@ -77,7 +69,7 @@ fn said_everywhere(tab: BrowserTab) -> List<Text> {
 }
 
 test "an angle that's labeled in the other unit keeps its numbers, and gets a warning" {
-  tab = open_with("asin(x)", "0.5", "0.01", unit: "°")
+  tab = open_sheet(labeled_x("asin(x)", "0.5", "0.01", result_unit: "°"))
   expect tab.texts(css(".answer")) == ["(0.524 ± 0.012)°"] and tab.is_visible("95% range")
   expect said_everywhere(tab) == ["This result may be in radians, although it's labeled as degrees"]
   tab.click("degrees")
@@ -88,30 +80,30 @@ test "an angle that's labeled in the other unit keeps its numbers, and gets a wa
 }
 
 test "an angle that's converted with pi gets no warning" {
-  expect said_everywhere(open_with("asin(x) * 180 / pi", "0.5", "0.01", unit: "°")) == []
+  expect said_everywhere(
+    open_sheet(labeled_x("asin(x) * 180 / pi", "0.5", "0.01", result_unit: "°"))
+  ) == []
 }
 
 test "one warning doesn't hide another" {
-  expect said_everywhere(open_with("asin(x)", "0.9", "0.1", unit: "°")) == [
+  expect said_everywhere(open_sheet(labeled_x("asin(x)", "0.9", "0.1", result_unit: "°"))) == [
     "This result may be in radians, although it's labeled as degrees",
     "The formula breaks down within these uncertainties",
   ]
 }
 
 test "a doubtful zero is written up with its note" {
-  var energy = Sheet { formula: "m c^2 (1/sqrt(1 - v^2/c^2) - 1)" }
-  for (name, value) in [("m", "1"), ("c", "299792458"), ("v", "1")] {
-    energy.entries[name] = Entry { value, uncertainty: "0" }
-  }
-
-  tab = open_tab("/#{sharing.encode(energy)}")
+  energy = labeled("m c^2 (1/sqrt(1 - v^2/c^2) - 1)", "", [
+    ("m", "1", "0", ""), ("c", "299792458", "0", ""), ("v", "1", "0", ""),
+  ])
+  tab = open_sheet(energy)
   expect said_everywhere(tab) == ["This is zero as far as arithmetic to 16 figures can tell"]
   expect tab.count(css(".caveat")) == 0 and not (tab.copied() else "").contains("Warning")
 }
 
 test "whatever stands by the result is in both write-ups, alone or beside another" {
   set_time_limit(120s)
-  tab = open_with("x", "1", "0.5")
+  tab = open_sheet(labeled_x("x", "1", "0.5"))
   for (formula, count) in [
     ("x", 0),
     ("x - x", 0),
@@ -130,7 +122,7 @@ test "whatever stands by the result is in both write-ups, alone or beside anothe
 }
 
 test "a zero that's only too small for the arithmetic has a note, and a true one hasn't" {
-  tab = open_with("exp(-x)", "800", "1")
+  tab = open_sheet(labeled_x("exp(-x)", "800", "1"))
   expect said_everywhere(tab)
     == ["This result and its uncertainty are too small for the arithmetic"]
   expect tab.count(css(".caveat")) == 0
@@ -144,7 +136,7 @@ test "a zero that's only too small for the arithmetic has a note, and a true one
 }
 
 test "a gas is written up in its own units, with the note on Celsius" {
-  tab = open_tab("/#{sharing.encode(gas())}")
+  tab = open_sheet(gas())
   expect tab.texts(css(".answer")) == ["n = (10.216 ± 0.049) mmol"]
   expect said_everywhere(tab) == ["A measurement in °C is taken as a temperature"]
   expect (tab.copied() else "").cut_text("This assumes ").1
@@ -167,7 +159,7 @@ test "a gas is written up in its own units, with the note on Celsius" {
 
 test "a percentage that's converted by hand as well gets a warning" {
   ratio = converting("a / b", "%", [("a", "4.5", "0.1", "g"), ("b", "0.01", "1%", "kg")])
-  tab = open_tab("/#{sharing.encode(ratio)}")
+  tab = open_sheet(ratio)
   expect tab.texts(css(".answer")) == ["(45.0 ± 1.1) %"] and said_everywhere(tab) == []
   tab.type("Formula", "100 a / b")
   expect tab.texts(css(".answer")) == ["(4.50 ± 0.11) × 10³ %"] and tab.count(css(".caveat")) == 1
@@ -175,7 +167,7 @@ test "a percentage that's converted by hand as well gets a warning" {
 }
 
 test "an angle that's converted gets no warning, unless that's by hand as well" {
-  tab = open_with("asin(x)", "0.5", "0.01", unit: "°")
+  tab = open_sheet(labeled_x("asin(x)", "0.5", "0.01", result_unit: "°"))
   tab.click("Convert units")
   expect tab.texts(css(".answer")) == ["(30.00 ± 0.66)°"] and said_everywhere(tab) == []
   expect (tab.copied() else "").contains("x = 0.50 ± 0.01; radians for an angle with no unit.")
