@@ -5,15 +5,10 @@ import ../rules/budget { Budget }
 import ../rules/curvature
 import ../rules/rounding { whole_percent }
 import ../rules/target
-import ./samples { converting, cylinder, gas, worked_out }
+import ./samples { answer, converting, cylinder, gas, worked_out }
 import ./outcome { summary, work_out }
 import ./sheet { Entry, Link, Sheet }
 import ./underflow
-
-// The result, or why there's none.
-fn answer(sheet: Sheet) -> Text {
-  if work_out(sheet) is :blocked(obstacle) { obstacle.message() } else { summary(sheet) }
-}
 
 test "the density is in the unit that's asked for, or else in base units" {
   var sheet = cylinder("rho = 4 m / (pi d^2 h)", "g/cm³")
@@ -104,7 +99,7 @@ test "an uncertainty may have a unit of its own" {
   }
 }
 
-test "but not while the value has none, however its field is blank" {
+test "an uncertainty's own unit is refused while the value's unit is any kind of blank" {
   (typed, blank) = (each("0.5°", "0 mrad", "5 g"), each("", " ", "\u{a0}"))
   expect work_out(converting("sin(a pi / 180)", "", [("a", "30", typed, blank)]))
     == :blocked(:uncertainty("a"))
@@ -118,22 +113,6 @@ test "% and ppm can be in an uncertainty's unit where they're in the value's" {
     ("400", "5 ppm", "ppm", "(400.0 ± 5.0) ppm"),
   ] {
     expect answer(converting("x", unit, [("x", value, typed, unit)])) == expected
-  }
-}
-
-test "a π in a subscript is no factor, although one beside a name is" {
-  for (sheet, expected) in [
-    (
-      converting("A = g_m r_π", "", [("g_m", "40", "1", "mS"), ("r_π", "2.5", "0.1", "kΩ")]),
-      "100.0 ± 4.7",
-    ),
-    (
-      converting("m_π - m", "", [("m_π", "139.57", "0.03", ""), ("m", "105.66", "0.04", "")]),
-      "33.910 ± 0.050",
-    ),
-    (converting("2πr", "", [("r", "4", "1", "")]), "25.1 ± 6.3"),
-  ] {
-    expect answer(sheet) == expected
   }
 }
 

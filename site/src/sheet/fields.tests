@@ -2,7 +2,7 @@ fn complaint_about(value: Str, typed: Str) -> Text? {
   problem(() => uncertainty(Entry { value, uncertainty: typed, unit: "%" }, each(false, true)))
 }
 
-test "both amounts that are offered can be typed, and are what she might mean" (
+test "both amounts offered for a percentage of a percentage can be typed, and are right" (
   units: (u16, u16),
   powers: (i8, i8),
 ) {
@@ -17,7 +17,7 @@ test "both amounts that are offered can be typed, and are what she might mean" (
   expect points == amount and (100.0 * part / amount / value).is_near(1.0, 2e-4)
 }
 
-test "no part is offered of a value that's missing, zero or too large" {
+test "only percentage points are offered where the value is missing, zero or too large" {
   expect complaint_about(each("", "4,5", "0", "1e308"), "200%")
     == "The unit is a percentage too. Type 200 for percentage points."
 }
@@ -53,7 +53,7 @@ test "a plus-or-minus may end in any unit, and is the very number that it would 
   }
 }
 
-test "one that can't be used is refused, with the reason" {
+test "a plus-or-minus that can't be used is refused, with the reason" {
   not_a_number = "Write a number, such as 2.5 or 3e-6."
   for (typed, reason) in [
     ("50 furlong", "“furlong” isn't a known unit."),
@@ -76,7 +76,7 @@ test "one that can't be used is refused, with the reason" {
   }
 }
 
-test "% or ppm is refused in its unit unless the value's has it, and only what's allowed is asked for" {
+test "an uncertainty's % or ppm is refused unless the value has it, with advice that works" {
   for (value, unit, typed, ratio, wanted) in [
     ("30", "°", "100 ppm", "ppm", "the amount itself or a percentage"),
     ("24.31", "g", "0.5% g", "%", "the amount itself or a percentage"),
@@ -100,7 +100,7 @@ test "with the switch off, a number with any unit is refused" {
     == "Write the number alone, or switch on Convert units to give it a unit."
 }
 
-test "a bare number or a percentage is read as it was before there were units" (picks: List<u8>) {
+test "a bare number or a percentage is read the same with the switch on or off" (picks: List<u8>) {
   pieces = ["1", "0", "25", ".", "e", "E", "-", "−", "+", " ", "±", "%", ","]
   typed = picks[..min(picks.size, 6)].map(pick => pieces[Int(pick) % pieces.size]).join("")
   bare = typed.trim().strip_prefix("±") else typed.trim()

@@ -1,18 +1,18 @@
 import ./examples { Example }
-import ./samples { labeled_x, worked_out }
+import ./samples { answer, converting, labeled_x, worked_out }
 import ./sheet { Entry, Link }
 
 fn link(first: Str, second: Str, coefficient: Str) -> Link { Link { first, second, coefficient } }
 
 test "each example comes out as it does by hand" {
-  answers = [
+  by_hand = [
     (2.69909, 0.020033), (9.81044, 0.109684), (1.51614, 0.028369), (149.855, 2.59784),
     (2.354, 0.0057446), (222.222, 39.5062),
   ]
   for i, example in Example.all {
     budget = worked_out(example.sheet())
-    expect (budget.value / answers[i].0).is_near(1.0, 1e-5)
-    expect (budget.uncertainty / answers[i].1).is_near(1.0, 1e-4)
+    expect (budget.value / by_hand[i].0).is_near(1.0, 1e-5)
+    expect (budget.uncertainty / by_hand[i].1).is_near(1.0, 1e-4)
   }
 }
 
@@ -60,4 +60,20 @@ test "a percentage, however it's written, is refused just where the unit has a %
 
   sheet.entries["x"].uncertainty = "4"
   expect worked_out(sheet).uncertainty == 4.0
+}
+
+test "a π in a subscript is no factor, although one beside a name is" {
+  for (sheet, expected) in [
+    (
+      converting("A = g_m r_π", "", [("g_m", "40", "1", "mS"), ("r_π", "2.5", "0.1", "kΩ")]),
+      "100.0 ± 4.7",
+    ),
+    (
+      converting("m_π - m", "", [("m_π", "139.57", "0.03", ""), ("m", "105.66", "0.04", "")]),
+      "33.910 ± 0.050",
+    ),
+    (converting("2πr", "", [("r", "4", "1", "")]), "25.1 ± 6.3"),
+  ] {
+    expect answer(sheet) == expected
+  }
 }

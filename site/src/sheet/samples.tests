@@ -1,6 +1,6 @@
 // Sheets that several files' tests start from, and what comes of them.
 import ../rules/budget { Budget }
-import ./outcome { work_out }
+import ./outcome { summary, work_out }
 import ./sheet { Entry, Link, Sheet }
 
 // A sheet with conversion off. A row is a name, a value, an uncertainty and a unit.
@@ -50,4 +50,9 @@ pub fn from_datasheets() -> Sheet {
 pub fn worked_out(sheet: Sheet) -> Budget {
   :ready(budget) = work_out(sheet) else panic("{sheet.formula} has no answer")
   budget
+}
+
+// The result, or why there's none.
+pub fn answer(sheet: Sheet) -> Text {
+  if work_out(sheet) is :blocked(obstacle) { obstacle.message() } else { summary(sheet) }
 }

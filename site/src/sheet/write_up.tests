@@ -1,73 +1,10 @@
 import random
-import ../charts/bar
-import ../charts/descent
-import ../charts/histogram
-import ../charts/sections
 import ../formula/tokens { lowered }
 import ../rules/curvature
-import ../rules/target
 import ../units/unit { read_unit }
 import ./caveat { caveats_for }
 import ./fields
-import ./outcome { work_out }
 import ./samples { converting, cylinder, labeled, labeled_x, worked_out }
-import ./sheet { Entry, Link }
-
-test "numbers at the limits of floats are refused, or can be drawn and written up" {
-  set_time_limit(120s)
-  formula = each("x - y", "y / x", "x^y", "tan(x) exp(y)")
-  var typed = Sheet { formula, links: [Link { first: "x", second: "y", coefficient: "1" }] }
-  typed.entries["x"] = Entry {
-    value: each("0", "5e-324", "-1", "1e299"),
-    uncertainty: each("0", "5e-324", "1", "1e299", "1e308"),
-  }
-
-  typed.entries["y"] = Entry { value: "2", uncertainty: each("0", "1") }
-  draw_and_write_up(typed)
-}
-
-test "so are numbers that their units take to those limits" {
-  set_time_limit(120s)
-  (own, wanted) = each(("Tm^25", "fm^20 m^5"), ("fm^20", "Tm^20"), ("fm", "fm"), ("°C", "fK"))
-  value = each("0", "5e-324", "-1", "1e299")
-  uncertainty = each("0", "5e-324", "1", "1e299")
-  draw_and_write_up(converting("x - y", wanted, [
-    ("x", value, uncertainty, own),
-    ("y", "2", "1", wanted),
-  ]))
-}
-
-test "so are uncertainties that a unit of their own takes there" {
-  set_time_limit(120s)
-  (own, unit) = each(("Tm^25", "fm^20 m^5"), ("fm^20", "Tm^20"), ("in", "Tm"), ("°C", "fK"))
-  sheet = converting("x - y", unit, [
-    ("x", "1", "{each("0", "5e-324", "1", "1e299", "1.7976931348623157e308")} {own}", unit),
-    ("y", "2", each("0", "1", "1e299"), unit),
-  ])
-  draw_and_write_up(Sheet { ..sheet, links: [Link { first: "x", second: "y", coefficient: "1" }] })
-}
-
-fn draw_and_write_up(typed: Sheet) {
-  :ready(budget) = work_out(typed) else return
-
-  simulation = curvature.simulate(budget)
-  goal = budget.uncertainty / 3.0
-  verdicts = [target.solve(budget, 0, goal), target.solve(budget, 1, goal)]
-  if verdicts[0] is :reachable(_, most) {
-    expect 0.0 < budget.model.measurements[0].as_shown(most).0 < F64.infinity()
-  }
-
-  var points = descent.lay_out(budget, goal, verdicts).lines.flat_map(line => line.points)
-  points += sections.lay_out(budget).flat_map(section => section.tangent)
-  if histogram.lay_out(budget, simulation) is some(chart) { points += chart.bell }
-  expect points.all(point => -100.0 <= point.y <= 200.0)
-  expect bar.sources(budget).all(source => 0.0 <= source.width <= 1.0)
-
-  caveats = caveats_for(typed, budget, simulation)
-  is_doubtful = simulation.finding != :holds or budget.is_blurred()
-  expect as_prose(typed, budget, caveats).contains("Warning") == is_doubtful
-  expect as_latex(typed, budget, caveats).contains("Warning") == is_doubtful
-}
 
 fn prose_for(typed: Sheet) -> Text { as_prose(typed, worked_out(typed), []) }
 

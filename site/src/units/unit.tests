@@ -82,7 +82,7 @@ test "a space between a degree and a lone C, F or K is read as if it weren't the
   }
 }
 
-test "anything else still multiplies a degree" {
+test "a degree is multiplied by whatever follows it, other than a lone C, F or K" {
   for (unit, other) in [
     ("deg s", "s"), ("° cd", "cd"), ("deg mK", "mK"), ("deg·C", "C"), ("deg (K)", "K"),
     ("deg^1 F", "F"), ("C deg", "C"), ("deg °C", "K"),

@@ -45,7 +45,7 @@ test "undo and redo bring nothing from the calculation that was open before" {
   expect tab.texts(css(".answer")) == ["ρ = (3.331 ± 0.024) g/cm³"]
 }
 
-test "they don't join a mean to what was typed before it" {
+test "undo and redo don't join a mean to what was typed before it" {
   set_time_limit(120s)
   tab = open_tab("/")
   erase_and_type(tab, "Value of d", "1.9")
@@ -55,7 +55,7 @@ test "they don't join a mean to what was typed before it" {
   expect undone_and_redone(tab, "Value of d", 6).all(text => text == "1.90467")
 }
 
-test "they still take back ordinary typing, and put it back" {
+test "undo takes back ordinary typing, and redo puts it back" {
   set_time_limit(120s)
   tab = open_tab("/")
   erase_and_type(tab, "Value of m", "25")

@@ -1,5 +1,5 @@
 import test_tabs { css, open_tab }
-import ../sheet/samples { converting, from_datasheets, gas }
+import ../sheet/samples { converting, from_datasheets, gas, labeled }
 import ../sheet/sheet { Entry, Sheet }
 import ./helpers { address_of, copy_address, fill_row, open_sheet }
 
@@ -64,7 +64,7 @@ test "a long value can be read whole beside a long unit, on one line" {
   expect tab.bounding_box("Unit of p").x == tab.bounding_box("Unit of T").x
 }
 
-test "so can an uncertainty and a target that have long units" {
+test "an uncertainty and a target that have long units can be read whole" {
   set_time_limit(120s)
   var sheet = Sheet { ..gas(), target: "0.00000015 kg mol/g" }
   sheet.entries["R"].uncertainty = "0.000015 J/(mol K)"
@@ -112,4 +112,29 @@ test "an uncertainty's unit is refused while the value has none" {
 
   tab.type("Unit of a", "°")
   expect tab.texts(css(".answer")) == ["0.5000 ± 0.0076"] and tab.count(css(".problem")) == 0
+}
+
+test "a number that can't be read is explained beside its field" {
+  tab = open_tab("/")
+  tab.type("Value of d", "1,905")
+  tab.type("Uncertainty of h", "-1")
+  expect tab.texts(css(".problem"))
+    == ["Use a point for decimals, and no commas.", "An uncertainty can't be negative."]
+  expect tab.count(css("[aria-invalid=true]")) == 2 and tab.is_visible("d needs a value.")
+}
+
+test "a percentage of a percentage is refused, with both amounts that it might mean" {
+  tab = open_sheet(labeled("H", "", [("H", "45", "2%", "%RH")]))
+  for is_saved in [false, true] {
+    if is_saved { tab.reload() }
+    expect tab.texts(css(".answer")) == ["? ± ?"] and tab.value("Uncertainty of H") == "2%"
+    expect tab.texts(css(".measurement .problem"))
+      == ["The unit is a percentage too. Type 2 for percentage points, or 0.9 for 2% of the value."]
+  }
+
+  tab.type("Uncertainty of H", "2")
+  expect tab.texts(css(".answer")) == ["45.0 ± 2.0"]
+  tab.type("Uncertainty of H", "2%")
+  tab.type("Unit of H", "g")
+  expect tab.texts(css(".answer")) == ["45.00 ± 0.90"]
 }

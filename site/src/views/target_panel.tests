@@ -88,7 +88,7 @@ test "where a finer measurement would miss the target, the offer is a range" {
   }
 }
 
-test "a range whose ends coincide needs exactly that" {
+test "a range whose ends coincide is offered as one exact uncertainty" {
   var sent = labeled("a - b", "", [("a", "1", "0.5", ""), ("b", "1", "0.3", "")])
   sent.target = "0.1"
   sent.links = [Link { first: "a", second: "b", coefficient: "1" }]
@@ -164,14 +164,14 @@ test "an offer is in the unit of the uncertainty, and is rounded in that" {
   expect tab.texts(css(".summary")) == ["You're already within ±0.0135 g/cm³."]
 }
 
-test "so are both ends of a range" {
+test "both ends of a range are in the unit of the uncertainty" {
   tab = open_sheet(Example.weighing.sheet())
   tab.type("Uncertainty of m_full", "8 mg")
   expect tab.texts(css(".answer")) == ["m = (2.3540 ± 0.0057) g"]
   expect tab.texts(css(".verdicts strong")) == ["Needs ±1.7 to ±5.3 mg", "Unreachable"]
 }
 
-test "an offer that's too fine for a float in that unit isn't shown as zero" {
+test "an offer that's too fine for a float in the uncertainty's unit isn't shown as zero" {
   tab = open_sheet(Sheet { ..converting("x", "fm", [("x", "1", "1 km", "fm")]), target: "1e-310" })
   expect tab.texts(css(".verdicts strong")) == ["Needs ±5 × 10⁻³²⁴ fm"]
 }

@@ -110,7 +110,7 @@ test "the choice of angles gives way to their units, and comes back as it was" {
     and tab.attribute("degrees", "aria-pressed") == "true"
 }
 
-test "the switch is on for a new calculation and all but one example, whose answers are as they were" {
+test "the switch is on for a new calculation and all but one example, and each has its answer" {
   set_time_limit(60s)
   tab = open_tab("/")
   for (example, answer) in [
