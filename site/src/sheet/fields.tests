@@ -126,3 +126,19 @@ test "where the value has no unit and the switch is off, it's the switch that's 
   expect problem(() => uncertainty(Entry { value: "30", uncertainty: "0.5°" }, false))
     == "Write the number alone, or switch on Convert units to give it a unit."
 }
+
+test "where an uncertainty has two things wrong with it, just the first is named" {
+  no_unit = "Only the uncertainty has a unit. Give the value its unit, or if it has none, type"
+  switch_off = "Write the number alone, or switch on Convert units to give it a unit."
+  for (value, unit, typed, converts_units, reason) in [
+    ("1", "", "-5 mrad", true, "{no_unit} the amount itself or a percentage."),
+    ("1", "", "1,5 g", true, "{no_unit} the amount itself or a percentage."),
+    ("0", "", "5 mrad", true, "{no_unit} the amount itself."),
+    ("1", "g", "-5 ppm", true, "An uncertainty can't be negative."),
+    ("1", "g", "-5 ppm", false, switch_off),
+    ("0", "%", "2%", true, "The unit is a percentage too. Type 2 for percentage points."),
+  ] {
+    expect problem(() => uncertainty(Entry { value, uncertainty: typed, unit }, converts_units))
+      == reason
+  }
+}

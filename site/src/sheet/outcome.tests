@@ -77,3 +77,9 @@ test "a π in a subscript is no factor, although one beside a name is" {
     expect answer(sheet) == expected
   }
 }
+
+test "2E1 is the number 20, even where E1 is a measurement" {
+  rows = [("E1", "4", "0.1", ""), ("E2", "6", "0.1", "")]
+  expect answer(converting("(E1 + E2) / (2E1)", "", rows)) == "0.5000 ± 0.0071"
+  expect answer(converting("(E1 + E2) / (2 E1)", "", rows)) == "1.250 ± 0.023"
+}

@@ -138,6 +138,16 @@ test "a power with a space in it is raised, in the result's unit and in a measur
   expect times_in_latex(typed, `\mathrm{` + written + "}") == 2
 }
 
+test "a label's powers are raised, and lose any spaces in them" {
+  (unit, written) = each(
+    ("W m^ -2 K ^ -4", `W\,m^{-2}\,K^{-4}`),
+    (`kg^{2} m^n`, `kg^{2}\,m^{n}`),
+    ("m^(1 1/2)", `m^{11/2}`),
+  )
+  typed = labeled_x("x", "5", "1", unit: unit, result_unit: unit)
+  expect times_in_latex(typed, `\mathrm{` + written + "}") == 2
+}
+
 // Each _ is a place where the page allows a space.
 fn draw_unit(edit rng: random.Rng) -> Text {
   bases = ["m", "ms", "(_kg_/_K_)"]

@@ -1,5 +1,7 @@
 import test_tabs { css, open_tab }
-import ./helpers { open_with_labels }
+import ../sheet/samples { converting }
+import ../sheet/sheet { Link, Sheet }
+import ./helpers { open_sheet, open_with_labels }
 
 with test_tabs
 
@@ -66,4 +68,13 @@ test "each segment has the colors of its measurements" {
   expect tab.texts(css(".segment:has(.paint.tint-0) var")) == ["m"]
   expect tab.texts(css(".segment:has(.paint.tint-2) var")) == ["h"]
   expect tab.texts(css(".segment:has(.paint.tint-1 .stripes.tint-2) var")) == ["d", "h"]
+}
+
+test "where errors mostly cancel, shares pass 100% and no measurement is worth taking again" {
+  sheet = converting("a - b", "", [("a", "10", "0.5", ""), ("b", "4", "0.5", "")])
+  tab = open_sheet(Sheet { ..sheet, links: [Link { first: "a", second: "b", coefficient: "0.9" }] })
+  expect tab.texts(css(".answer")) == ["6.00 ± 0.22"]
+  expect tab.texts(css("td:last-child")) == ["500%", "500%", "−900%"]
+  expect tab.texts(css(".advice"))
+    == ["These errors cancel each other, so halving any one of them wouldn't help."]
 }

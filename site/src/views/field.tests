@@ -143,3 +143,13 @@ test "typing goes on from where a line break was pasted into the formula" {
   tab.press("x")
   expect tab.value("Formula") == " x{density}"
 }
+
+test "typing in the middle of a field keeps the caret and the focus, and is undone in one step" {
+  set_time_limit(120s)
+  tab = open_tab("/")
+  tab.press_in("Value of m", "home")
+  for key in ["right", "1", "2", "3"] { tab.press(key) }
+  expect tab.value("Value of m") == "21234.31" and tab.is_focused("Value of m")
+  tab.press(undo)
+  expect tab.value("Value of m") == "24.31"
+}

@@ -1,4 +1,6 @@
 import test_tabs { BrowserTab, css, open_tab }
+import ../sheet/samples { converting }
+import ./helpers { open_sheet }
 
 with test_tabs
 
@@ -61,4 +63,20 @@ test "a half that's worked out rounds as it does on paper" {
   tab = type_over_the_density("3 x", "1.15", "0.15")
   tab.click("1 figure")
   expect tab.texts(css(".answer")) == ["3.5 ± 0.5"]
+}
+
+test "two temperatures in °C share one note, however the unit is spelled" {
+  tab = open_sheet(converting("b - a", "mK", [
+    ("b", "25", "400 mK", "°C"), ("a", "20", "0.3", "deg C"),
+  ]))
+  expect tab.texts(css(".answer")) == ["(5.00 ± 0.50) × 10³ mK"]
+  expect tab.texts(css(".answer ~ p")) == [
+    "A measurement in °C is taken as a temperature. So b is 298.15 K and a is 293.15 K. A difference of temperatures should be typed in K.",
+  ]
+}
+
+test "grams that are divided by 1000 are converted twice, with no warning" {
+  tab = open_sheet(converting("m / 1000", "", [("m", "200", "1", "g")]))
+  expect tab.texts(css(".answer")) == ["(2.000 ± 0.010) × 10⁻⁴ kg"]
+  expect tab.count(css(".answer ~ p")) == 0
 }

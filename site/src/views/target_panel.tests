@@ -175,3 +175,14 @@ test "an offer that's too fine for a float in the uncertainty's unit isn't shown
   tab = open_sheet(Sheet { ..converting("x", "fm", [("x", "1", "1 km", "fm")]), target: "1e-310" })
   expect tab.texts(css(".verdicts strong")) == ["Needs ±5 × 10⁻³²⁴ fm"]
 }
+
+test "a result of zero has no relative uncertainty, so its target has to be an amount" {
+  tab = open_sheet(converting("a - b", "", [("a", "5", "0.3", ""), ("b", "5", "0.4", "")]))
+  expect tab.texts(css(".answer")) == ["0.00 ± 0.50"]
+  expect tab.texts(css(".details dt")) == ["95% range", "To calculate further with"]
+  tab.type("Target ±", "2%")
+  expect tab.texts(css(".problem")) == ["A percentage of zero says nothing, so give an amount."]
+  tab.type("Target ±", "0.45")
+  expect tab.texts(css(".verdicts strong")) == ["Needs ±0.2", "Needs ±0.33"]
+  expect tab.texts(css(".summary")) == ["You can reach ±0.45 by improving a or b alone."]
+}

@@ -121,3 +121,15 @@ test "however saved work is damaged, and however the page is opened, she's told"
     tab.close()
   }
 }
+
+test "unfinished work is kept under Open, even if it has no formula" {
+  tab = open_tab("/")
+  tab.type("Value of m", "")
+  tab.click("New")
+  expect tab.is_visible("Your last calculation is kept under Open.")
+  tab.type("Unit of the result", "g")
+  tab.click("New")
+  tab.click("Open")
+  expect tab.texts(css(".choice"))[6..]
+    == ["No formula Unfinished", "rho = 4 m / (pi d^2 h) Unfinished"]
+}
