@@ -81,41 +81,6 @@ test "a percentage is a hundredth, and one of another is still refused" {
   expect work_out(converting("p", "", [("p", "45", "2%", "%")])) == :blocked(:uncertainty("p"))
 }
 
-test "an uncertainty may have a unit of its own" {
-  for (sheet, expected) in [
-    (converting("x", "mm", [("x", "0.75", "50um", "in")]), "(19.050 ± 0.050) mm"),
-    (converting("E", "eV", [("E", "2.07", "5meV", "eV")]), "(2.0700 ± 0.0050) eV"),
-    (
-      converting("U / I", "kΩ", [("U", "4.70", "± 1e1 mV", "V"), ("I", "200", "2", "uA")]),
-      "(23.50 ± 0.24) kΩ",
-    ),
-    (converting("sin(a)", "", [("a", "30", "5 mrad", "°")]), "0.5000 ± 0.0043"),
-    (converting("x", "", [("x", "0.45", "2%", "")]), "0.4500 ± 0.0090"),
-    (converting("T", "", [("T", "25", "500 mK", "°C")]), "(298.15 ± 0.50) K"),
-    (converting("T", "", [("T", "298.15", "0.5 °C", "K")]), "(298.15 ± 0.50) K"),
-    (converting("x", "", [("x", "1", "50 µm", "furlong")]), "The unit of x can't be converted."),
-  ] {
-    expect answer(sheet) == expected
-  }
-}
-
-test "an uncertainty's own unit is refused while the value's unit is any kind of blank" {
-  (typed, blank) = (each("0.5°", "0 mrad", "5 g"), each("", " ", "\u{a0}"))
-  expect work_out(converting("sin(a pi / 180)", "", [("a", "30", typed, blank)]))
-    == :blocked(:uncertainty("a"))
-}
-
-test "% and ppm can be in an uncertainty's unit where they're in the value's" {
-  for (value, typed, unit, expected) in [
-    ("24.31", "0.5%", "g", "(24.31 ± 0.12) g"),
-    ("11.5", "0.5 ppm/K", "ppm/K", "(11.50 ± 0.50) ppm/K"),
-    ("10", "2 mV/%", "mV/%", "(10.0 ± 2.0) mV/%"),
-    ("400", "5 ppm", "ppm", "(400.0 ± 5.0) ppm"),
-  ] {
-    expect answer(converting("x", unit, [("x", value, typed, unit)])) == expected
-  }
-}
-
 test "a shared error cancels exactly, whatever units its two values are in" (size: u16) {
   error = "{Int(size) + 1} µm"
   var sheet = converting("a - b", "mm", [

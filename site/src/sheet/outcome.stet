@@ -8,6 +8,7 @@ import ../rules/rounding { report }
 import ./conversion { convert, units_fit }
 import ./fields
 import ./sheet { Sheet }
+import ./spread { read_uncertainty }
 
 pub type Obstacle =
   | no_formula
@@ -38,40 +39,16 @@ pub fn work_out(sheet: Sheet) -> Outcome {
     budget.value == 0.0 and budget.uncertainty == 0.0
   }
 
-  // A percentage is never guessed at where the unit is itself a percentage.
+  // Each uncertainty is the one that's read from its field, and keeps the rules for a
+  // plus-or-minus. It has no unit of its own unless its value has one.
   claim if result is :ready(budget) {
     every measurement in budget.model.measurements {
-      if sheet.entry(measurement.name).unit.has('%')
-          and sheet.entry(measurement.name).uncertainty.trim().ends_with("%") {
-        measurement.own is some(own) and own.unit != "%"
-      }
-    }
-  }
-
-  // Each uncertainty is the one that's read from its field, with any unit that was typed there.
-  claim if result is :ready(budget) {
-    every measurement in budget.model.measurements {
-      fields.uncertainty(sheet.entry(measurement.name), sheet.converts_units) returns spread
+      spec entry = sheet.entry(measurement.name)
+      read_uncertainty(entry, sheet.converts_units) returns spread
         and identical(measurement.uncertainty, spread.amount)
         and identical(measurement.own, spread.own)
-    }
-  }
-
-  // An uncertainty with a unit of its own fits its value, and the budget has it as a bare number.
-  claim if result is :ready(budget) {
-    every measurement in budget.model.measurements {
-      if measurement.own is some(own) {
-        fields.stands_for(own, measurement.uncertainty, sheet.entry(measurement.name).unit)
-          and fields.has_only_shared_ratios(own.unit, sheet.entry(measurement.name).unit)
-      }
-    }
-  }
-
-  // A value with no unit may be meant in any, so no result comes from one whose uncertainty has
-  // one.
-  claim if result is :ready(budget) {
-    every measurement in budget.model.measurements {
-      if sheet.entry(measurement.name).unit.is_blank() { measurement.own is none }
+        and spread.is_sound(entry.uncertainty, entry.unit)
+        and (if entry.unit.is_blank() { measurement.own is none })
     }
   }
 
@@ -141,7 +118,7 @@ fn read_measurement(sheet: Sheet, name: Str) -> Measurement fails Obstacle {
 
   entry = sheet.entry(name)
   value = fields.number(entry.value) catch _ { fail Obstacle.value(name) }
-  spread = fields.uncertainty(entry, sheet.converts_units) catch complaint {
+  spread = read_uncertainty(entry, sheet.converts_units) catch complaint {
     if complaint == :waits_for_unit { fail Obstacle.unit(name) }
     fail Obstacle.uncertainty(name)
   }

@@ -6,6 +6,7 @@ import ../formula/tree { Expression, Function, Operator }
 import ../rules/budget { Budget }
 import ./fields { has_figures }
 import ./sheet { Sheet }
+import ./spread { is_exact }
 
 pub fn hides_result(sheet: Sheet, budget: Budget) -> Bool {
   if budget.value != 0.0 { return false }
@@ -19,7 +20,7 @@ pub fn hides_uncertainty(sheet: Sheet, budget: Budget) -> Bool {
   at_rest = Paper(sheet, budget)
   for i, measurement in budget.model.measurements {
     if is_faint(budget.effects[i])
-        and has_figures(sheet.entry(measurement.name).uncertainty)
+        and not is_exact(sheet.entry(measurement.name).uncertainty)
         and at_rest.moving(i).follow(budget.model.expression).has_slope {
       return true
     }

@@ -6,8 +6,8 @@ import ../rules/budget { Budget }
 import ../rules/model { Measurement }
 import ../rules/rounding { Reported, brief, quote, report, whole_percent, with_unit }
 import ./caveat { Caveat }
-import ./fields { has_figures }
 import ./sheet { Sheet }
+import ./spread { is_exact }
 
 const converted = "Units were converted."
 
@@ -94,14 +94,14 @@ fn followed_by(math: Str, words: Str) -> Text {
 
 fn measured_in_words(sheet: Sheet, input: Measurement) -> Text {
   value = with_unit(alone(input.value), input.unit)
-  if is_exact(sheet, input) { return "{value} (exact)" }
+  if is_exact(sheet.entry(input.name).uncertainty) { return "{value} (exact)" }
   if input.own is some(own) { return "{value} ± {with_unit(alone(own.amount), own.unit)}" }
   quote(input.value, input.uncertainty).with_unit(input.unit)
 }
 
 fn measured_in_latex(sheet: Sheet, input: Measurement) -> Text {
   value = followed_by(from_text(alone(input.value)), input.unit)
-  if is_exact(sheet, input) { return value + `\ ` + upright("(exact)") }
+  if is_exact(sheet.entry(input.name).uncertainty) { return value + `\ ` + upright("(exact)") }
   if input.own is some(own) {
     return value + ` \pm ` + followed_by(from_text(alone(own.amount)), own.unit)
   }
@@ -111,8 +111,3 @@ fn measured_in_latex(sheet: Sheet, input: Measurement) -> Text {
 
 // A number with all of its figures, where no other has to end at the same place.
 fn alone(number: F64) -> Text { quote(number, 0.0).value_alone() }
-
-// This goes by what was typed, since an uncertainty of 1e-400 is only zero as a float.
-fn is_exact(sheet: Sheet, input: Measurement) -> Bool {
-  not has_figures(sheet.entry(input.name).uncertainty)
-}

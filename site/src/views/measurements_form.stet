@@ -1,6 +1,7 @@
 import icons { Icon }
 import ../sheet/fields
 import ../sheet/sheet { Entry }
+import ../sheet/spread { read_uncertainty }
 import ../state
 import ./field { Field, Problem }
 import ./readings_dialog { ReadingsDialog }
@@ -44,7 +45,7 @@ view MeasurementRow(name: Str, position: Size) {
   live entry = state.current.entry(name)
   live value_problem = fields.problem(() => fields.number(@entry.value))
   live uncertainty_problem =
-    fields.problem(() => fields.uncertainty(@entry, state.current.converts_units))
+    fields.problem(() => read_uncertainty(@entry, state.current.converts_units))
   live unit_problem = fields.unit_problem(state.current, @entry.unit)
 
   <div class="measurement">

@@ -5,6 +5,7 @@ import ../rules/rounding { brief, percent, with_unit }
 import ../rules/target { Verdict, floor_to_show, solve, target_to_show }
 import ../sheet/fields
 import ../sheet/sheet { Sheet }
+import ../sheet/spread { read_target }
 import ../state
 import ./descent_chart { DescentChart }
 import ./field { Field, Problem }
@@ -61,7 +62,7 @@ pub view TargetPanel(budget: Budget, is_curved: Bool) {
 
 // The target in the result's unit, whichever it was typed in.
 fn read_goal(sheet: Sheet, budget: Budget) -> F64 fails fields.Complaint {
-  fields.spread(sheet.target, budget.value, budget.model.unit, sheet.converts_units).amount
+  read_target(sheet.target, budget.value, budget.model.unit, sheet.converts_units).amount
 }
 
 view Summary(budget: Budget, goal: F64, verdicts: [Verdict]) {

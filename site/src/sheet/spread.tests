@@ -1,5 +1,9 @@
+import ./fields { problem }
+import ./outcome { work_out }
+import ./samples { answer, converting }
+
 fn complaint_about(value: Str, typed: Str) -> Text? {
-  problem(() => uncertainty(Entry { value, uncertainty: typed, unit: "%" }, each(false, true)))
+  problem(() => read_uncertainty(Entry { value, uncertainty: typed, unit: "%" }, each(false, true)))
 }
 
 test "both amounts offered for a percentage of a percentage can be typed, and are right" (
@@ -10,9 +14,9 @@ test "both amounts offered for a percentage of a percentage can be typed, and ar
   amount = F64.from_decimal(Int(units.1) + 1, powers.1)
   message = complaint_about("-{value}", "{amount}%") else panic("it wasn't refused")
   words = message.words().list()
-  [points, part] = words.filter_map(word => some(spread(word, value, "%", true).amount) catch _ {
-    none
-  }) else panic("there aren't two amounts")
+  [points, part] = words.filter_map(
+    word => some(read_target(word, value, "%", true).amount) catch _ { none }
+  ) else panic("there aren't two amounts")
 
   expect points == amount and (100.0 * part / amount / value).is_near(1.0, 2e-4)
 }
@@ -49,7 +53,7 @@ test "a plus-or-minus may end in any unit, and is the very number that it would 
     ("0.12345678901234568 g", "mg", 123.45678901234568),
     ("1e300 Tm", "Gm", 1e303),
   ] {
-    expect spread(typed, 7.0, unit, true).amount == bare
+    expect read_target(typed, 7.0, unit, true).amount == bare
   }
 }
 
@@ -72,7 +76,7 @@ test "a plus-or-minus that can't be used is refused, with the reason" {
       "The units don't fit: this plus-or-minus is a pure number, but has to be a length (m).",
     ),
   ] {
-    expect problem(() => spread(typed, 19.05, "mm", true)) == reason
+    expect problem(() => read_target(typed, 19.05, "mm", true)) == reason
   }
 }
 
@@ -88,16 +92,17 @@ test "an uncertainty's % or ppm is refused unless the value has it, with advice 
     ("10", "mV/%", "2 mV/ppm", "ppm", "the amount itself"),
     ("0", "V", "20 ppm V", "ppm", "the amount itself"),
   ] {
-    expect problem(() => uncertainty(Entry { value, uncertainty: typed, unit }, true))
+    expect problem(() => read_uncertainty(Entry { value, uncertainty: typed, unit }, true))
       == "Here {ratio} could be a unit or a part of the value. Type {wanted}."
-    expect (uncertainty(Entry { value, uncertainty: "1%", unit }, true) succeeds)
+    expect (read_uncertainty(Entry { value, uncertainty: "1%", unit }, true) succeeds)
       == wanted.ends_with("a percentage")
   }
 }
 
 test "with the switch off, a number with any unit is refused" {
-  expect problem(() => spread(each("50 µm", "0.05mm", "-50 µm", "5 furlong"), 19.05, "mm", false))
-    == "Write the number alone, or switch on Convert units to give it a unit."
+  expect problem(
+    () => read_target(each("50 µm", "0.05mm", "-50 µm", "5 furlong"), 19.05, "mm", false)
+  ) == "Write the number alone, or switch on Convert units to give it a unit."
 }
 
 test "a bare number or a percentage is read the same with the switch on or off" (picks: List<u8>) {
@@ -107,23 +112,22 @@ test "a bare number or a percentage is read the same with the switch on or off" 
   before = number(bare.strip_suffix("%") else bare) catch _ { -1.0 }
   for converts_units in [false, true] {
     if before < 0.0 {
-      expect spread(typed, 100.0, "mm", converts_units) fails Complaint
+      expect read_target(typed, 100.0, "mm", converts_units) fails Complaint
     } else {
       amount = if bare.ends_with("%") { before / 100.0 * 100.0 } else { before }
-      expect spread(typed, 100.0, "mm", converts_units) == Spread { amount }
+      expect read_target(typed, 100.0, "mm", converts_units) == Spread { amount }
     }
   }
 }
 
 // No kind of space turns a percentage into a unit.
-expect spread(each("2\u{a0}%", "2%\u{a0}"), 45.0, each("", "%"), true) fails Complaint.wrong(_)
+expect read_target(each("2\u{a0}%", "2%\u{a0}"), 45.0, each("", "%"), true) fails Complaint.wrong(_)
 
 // A power in a unit is no figure of the number.
-expect not has_figures(each("0 cm^3", "± 0.0 1/s", "0e5 eV"))
-  and has_figures(each("1e-400 m", "5eV"))
+expect is_exact(each("0 cm^3", "± 0.0 1/s", "0e5 eV")) and not is_exact(each("1e-400 m", "5eV"))
 
 test "where the value has no unit and the switch is off, it's the switch that's named" {
-  expect problem(() => uncertainty(Entry { value: "30", uncertainty: "0.5°" }, false))
+  expect problem(() => read_uncertainty(Entry { value: "30", uncertainty: "0.5°" }, false))
     == "Write the number alone, or switch on Convert units to give it a unit."
 }
 
@@ -138,7 +142,43 @@ test "where an uncertainty has two things wrong with it, just the first is named
     ("1", "g", "-5 ppm", false, switch_off),
     ("0", "%", "2%", true, "The unit is a percentage too. Type 2 for percentage points."),
   ] {
-    expect problem(() => uncertainty(Entry { value, uncertainty: typed, unit }, converts_units))
-      == reason
+    expect problem(
+      () => read_uncertainty(Entry { value, uncertainty: typed, unit }, converts_units)
+    ) == reason
+  }
+}
+
+test "an uncertainty may have a unit of its own" {
+  for (sheet, expected) in [
+    (converting("x", "mm", [("x", "0.75", "50um", "in")]), "(19.050 ± 0.050) mm"),
+    (converting("E", "eV", [("E", "2.07", "5meV", "eV")]), "(2.0700 ± 0.0050) eV"),
+    (
+      converting("U / I", "kΩ", [("U", "4.70", "± 1e1 mV", "V"), ("I", "200", "2", "uA")]),
+      "(23.50 ± 0.24) kΩ",
+    ),
+    (converting("sin(a)", "", [("a", "30", "5 mrad", "°")]), "0.5000 ± 0.0043"),
+    (converting("x", "", [("x", "0.45", "2%", "")]), "0.4500 ± 0.0090"),
+    (converting("T", "", [("T", "25", "500 mK", "°C")]), "(298.15 ± 0.50) K"),
+    (converting("T", "", [("T", "298.15", "0.5 °C", "K")]), "(298.15 ± 0.50) K"),
+    (converting("x", "", [("x", "1", "50 µm", "furlong")]), "The unit of x can't be converted."),
+  ] {
+    expect answer(sheet) == expected
+  }
+}
+
+test "an uncertainty's own unit is refused while the value's unit is any kind of blank" {
+  (typed, blank) = (each("0.5°", "0 mrad", "5 g"), each("", " ", "\u{a0}"))
+  expect work_out(converting("sin(a pi / 180)", "", [("a", "30", typed, blank)]))
+    == :blocked(:uncertainty("a"))
+}
+
+test "% and ppm can be in an uncertainty's unit where they're in the value's" {
+  for (value, typed, unit, expected) in [
+    ("24.31", "0.5%", "g", "(24.31 ± 0.12) g"),
+    ("11.5", "0.5 ppm/K", "ppm/K", "(11.50 ± 0.50) ppm/K"),
+    ("10", "2 mV/%", "mV/%", "(10.0 ± 2.0) mV/%"),
+    ("400", "5 ppm", "ppm", "(400.0 ± 5.0) ppm"),
+  ] {
+    expect answer(converting("x", unit, [("x", value, typed, unit)])) == expected
   }
 }
