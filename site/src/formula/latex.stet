@@ -2,7 +2,7 @@
 import scan
 import unicode
 import ./names { Greek, with_letters_for_signs }
-import ./tokens { lowered }
+import ./tokens { lowered, read_raised }
 import ./tree { Function }
 import ./typeset { Piece }
 
@@ -25,55 +25,48 @@ pub fn from_piece(piece: Piece) -> Text {
 pub fn from_name(name: Str) -> Text {
   (stem, subscript) = name.cut('_')
   letters = if stem.char_count() > 1 { `\mathit` + group(from_text(stem)) } else { from_text(stem) }
-  if subscript is some(below) { letters + "_" + group(upright(below)) } else { letters }
+  if subscript is some(below) { letters + "_" + group(upright(from_text(below))) } else { letters }
 }
 
 // A line break would end the comment, and LaTeX would run the rest.
 pub fn comment(text: Str) -> Text { "% " + text.words().list().join(" ") }
 
-// For a unit, which keeps a space between its words.
-pub fn upright(text: Str) -> Text {
-  closed = with_powers_closed_up(text)
-  `\mathrm` + group(closed.words().list().map(word => from_text(word)).join(`\,`))
+// Sets math in roman letters, where they would otherwise be in italics.
+pub fn upright(math: Str) -> Text { `\mathrm` + group(math) }
+
+pub fn from_text(text: Str) -> Text { joined(parts_of(text)) }
+
+// A unit is upright, and keeps a thin space between its words.
+pub fn from_unit(unit: Str) -> Text {
+  var words: List<List<Text>> = [[]]
+  for part in parts_of(unit) {
+    // Only an ASCII space is a gap. Any other passes through, as unusual characters do.
+    is_gap = part != "" and part.trim() == ""
+    if is_gap { words.push([]) } else { words[words.size - 1].push(part) }
+  }
+
+  upright(words.filter(word => not word.is_empty()).map(word => joined(word)).join(`\,`))
 }
 
-// Takes the spaces out of each power, so that cm ^ 3 is one word.
-fn with_powers_closed_up(text: Str) -> Text {
-  var input = scan.new(text), closed = ""
+// The LaTeX for each character or power in turn. A power may be written as in s⁻², s^-2, m^0.5 or
+// Hz^(1/2). It takes in the spaces around its ^, so cm ^ 3 has no gap.
+fn parts_of(text: Str) -> List<Text> {
+  plain = with_letters_for_signs(text)
+  var input = scan.new(plain), parts = List<Text>()
   while not input.is_at_end() {
     gap = input.eat_chars_while(c => c.is_space())
     if input.eat("^") {
-      _ = input.eat_chars_while(c => c.is_space())
-      closed += "^("
-      for c in read_exponent(edit input).chars {
-        if not c.is_space() { closed.push_char(c) }
-      }
-
-      closed += ")"
-    } else {
-      closed += gap + input.eat_chars_while(c => c != '^' and not c.is_space())
-    }
-  }
-
-  closed
-}
-
-// An exponent may be written as in s⁻², s^-2, m^0.5 or Hz^(1/2).
-pub fn from_text(text: Str) -> Text {
-  plain = with_letters_for_signs(text)
-  var input = scan.new(plain), parts = List<Text>()
-  while input.peek() is some(next) {
-    if input.eat("^") {
       parts.push(raised(read_exponent(edit input)))
-    } else if lowered(next) is not none {
-      parts.push(raised(input.eat_chars_while(c => lowered(c) is not none)))
-    } else {
-      _ = input.eat("{next}")
-      parts.push(character("{next}"))
+      continue
     }
+
+    word = input.eat_chars_while(c => c != '^' and not c.is_space() and lowered(c) is none)
+    for c in (gap + word).chars { parts.push(character("{c}")) }
+    digits = read_raised(edit input)
+    if digits != "" { parts.push(raised(digits)) }
   }
 
-  joined(parts)
+  parts
 }
 
 // TeX refuses two superscripts on one thing, so the second gets an empty group to stand on. The
@@ -95,6 +88,7 @@ fn joined(parts: [Text]) -> Text {
 }
 
 fn read_exponent(edit input: scan.Scanner) -> Text {
+  _ = input.eat_chars_while(c => c.is_space())
   if input.eat("(") or input.eat("\{") {
     inside = input.eat_chars_while(c => c is not ')' | '}')
     _ = input.eat(")") or input.eat("}")
@@ -120,7 +114,10 @@ fn read_exponent(edit input: scan.Scanner) -> Text {
 
 fn raised(exponent: Str) -> Text {
   var parts = List<Text>()
-  for c in exponent.chars { parts.push(character("{lowered(c) else c}")) }
+  for c in exponent.chars {
+    if not c.is_space() { parts.push(character("{lowered(c) else c}")) }
+  }
+
   if parts.is_empty() { "" } else { "^" + group(joined(parts)) }
 }
 
@@ -143,7 +140,6 @@ fn character(c: Str) -> Text {
     "℃" => degree + "C"
     "‰" => `{{}^{0}\!/_{00}}`
     "Å" => `{\mathring{A}}`
-    "\u{b5}" => `{\mu}`
     "\\" => `{\backslash}`
     "^" => `{\wedge}`
     "%" | "&" | "#" | "$" | "_" | "\{" | "}" => "\\{c}"
@@ -162,4 +158,4 @@ fn function_name(function: Function) -> Text {
 }
 
 expect from_name("Δt_a_b") == `\mathit{{\Delta}t}_{\mathrm{a\_b}}`
-expect upright("kΩ s^-1 cm⁻³ %") == `\mathrm{k{\Omega}\,s^{-1}\,cm^{-3}\,\%}`
+expect from_unit("kΩ s^-1 cm⁻³ %") == `\mathrm{k{\Omega}\,s^{-1}\,cm^{-3}\,\%}`

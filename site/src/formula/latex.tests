@@ -5,8 +5,8 @@ fn written(text: Str) -> Text { from_piece(typeset.typeset(parse(text))) }
 expect written("asin(x) - log10(y)") == `\arcsin \left(x\right) - \log_{10} \left(y\right)`
 expect written("sqrt(abs(x_1)) * 2") == `\sqrt{\left|x_{\mathrm{1}}\right|} {\times} 2`
 
-expect upright("MPa m^0.5") == `\mathrm{MPa\,m^{0.5}}`
-expect upright("cm ^ - 3 e^- s") == `\mathrm{cm^{-3}\,e^{-}\,s}`
+expect from_unit("MPa m^0.5") == `\mathrm{MPa\,m^{0.5}}`
+expect from_unit("cm ^ - 3 e^- s") == `\mathrm{cm^{-3}\,e^{-}\,s}`
 
 test "all of a power is raised, however it's written, and nothing after it is" {
   (sign, raised_sign) = each(("", ""), ("-", "-"), ("−", "-"), ("+", "+"))
@@ -47,12 +47,12 @@ test "any unit that's made of known signs is ASCII, with no double superscript" 
     "\u{b5}", "Ω", "·", "⁻", "m", "_", " ",
   ]
   text = picks.map(pick => pieces[Int(pick) % pieces.size]).join("")
-  math = upright(text)
+  math = from_unit(text)
   expect not has_double_superscript(math)
   expect math.bytes.all(byte => byte < 128)
 }
 
-expect upright("±g") == `\mathrm{\pm g}`
+expect from_unit("±g") == `\mathrm{\pm g}`
 
 test "no character's command takes in the letter that follows it" {
   for code in 33..0x2300 {

@@ -55,8 +55,8 @@ pub fn Greek.capital_name(self) -> Text { @name[..1].upper_ascii() + @name[1..] 
 
 // Gives one spelling to names that are drawn alike, so that rho_w and ρ_w are one measurement.
 pub fn standard_spelling(name: Str) -> Text {
-  // Keyboards have the micro sign, which only looks like the Greek letter.
-  typed = name.replace("\u{b5}", "μ")
+  // Keyboards have the micro sign. The other signs stay, since saved names may have them.
+  typed = UnitSign.micro.as_letter_in(name)
   (stem, subscript) = typed.cut('_')
   letter = greek_letter(stem) else stem
   if subscript is some(below) and below != "" { "{letter}_{below}" } else { letter }
@@ -64,14 +64,17 @@ pub fn standard_spelling(name: Str) -> Text {
 
 // These are drawn just like a letter, but are other characters.
 pub table UnitSign | sign: Str  | letter: Str {
+  micro            | "\u{b5}"   | "μ"
   ohm              | "\u{2126}" | "Ω"
   kelvin           | "\u{212a}" | "K"
   angstrom         | "\u{212b}" | "Å"
 }
 
+fn UnitSign.as_letter_in(self, text: Str) -> Text { text.replace(@sign, @letter) }
+
 pub fn with_letters_for_signs(text: Str) -> Text {
   var plain = Text(text)
-  for unit in UnitSign.all { plain = plain.replace(unit.sign, unit.letter) }
+  for unit in UnitSign.all { plain = unit.as_letter_in(plain) }
   plain
 }
 

@@ -60,13 +60,7 @@ fn read_number(edit input: scan.Scanner) -> Kind {
 }
 
 fn read_superscript(edit input: scan.Scanner) -> Kind {
-  var plain = ""
-  while input.peek() is some(raised) and lowered(raised) is some(c) {
-    _ = input.eat("{raised}")
-    plain.push_char(c)
-  }
-
-  exponent = plain.to_float() else return :stray
+  exponent = read_raised(edit input).to_float() else return :stray
   :superscript(exponent)
 }
 
@@ -94,6 +88,17 @@ table sign(c: Char) -> Kind {
   ')'                      => :close
   '='                      => :equals
   else                     => :stray
+}
+
+// Reads any raised digits that come next, and gives them as plain ones, so ⁻¹² is -12.
+pub fn read_raised(edit input: scan.Scanner) -> Text {
+  var plain = ""
+  while input.peek() is some(raised) and lowered(raised) is some(c) {
+    _ = input.eat("{raised}")
+    plain.push_char(c)
+  }
+
+  plain
 }
 
 pub fn lowered(raised: Char) -> Char? {

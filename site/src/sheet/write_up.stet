@@ -1,5 +1,5 @@
 // The calculation as text to paste into a thesis. Any warning or note about it goes along.
-import ../formula/latex { comment, from_name, from_piece, from_text, upright }
+import ../formula/latex { comment, from_name, from_piece, from_text, from_unit, upright }
 import ../formula/parse { parse, uses_angles }
 import ../formula/typeset { typeset }
 import ../rules/budget { Budget }
@@ -88,8 +88,8 @@ fn quantity(number: Reported, unit: Str) -> Text {
   followed_by(enclosed, unit)
 }
 
-fn followed_by(math: Str, words: Str) -> Text {
-  if words == "" { math } else { math + `\,` + upright(words) }
+fn followed_by(math: Str, unit: Str) -> Text {
+  if unit == "" { math } else { math + `\,` + from_unit(unit) }
 }
 
 fn measured_in_words(sheet: Sheet, input: Measurement) -> Text {

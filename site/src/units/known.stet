@@ -68,7 +68,7 @@ pub fn Known.dimension(self) -> Dimension {
 
 // Returns the unit that a word names, and the power of ten that its prefix stands for.
 pub fn look_up(typed: Str) -> (Known, Int)? {
-  word = with_letters_for_signs(typed).replace("\u{b5}", "μ").replace("℃", "°C")
+  word = with_letters_for_signs(typed).replace("℃", "°C")
   for unit in Known.all {
     before = before_symbol(word, unit) else continue
     if before == "" { return (unit, 0) }

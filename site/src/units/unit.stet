@@ -1,7 +1,7 @@
 // Reads a unit such as J/(mol K), and works out its size and its kind.
 import scan
 import ../formula/names { with_letters_for_signs }
-import ../formula/tokens { lowered }
+import ../formula/tokens { lowered, read_raised }
 import ./dimension { Dimension, pure_number }
 import ./known { Known, look_up }
 
@@ -146,12 +146,7 @@ fn ends_a_word(c: Char) -> Bool {
 fn Reader.power(edit self) -> F64 fails Unreadable {
   claim @input.remaining() <= old @input.remaining()
 
-  var raised = ""
-  while @input.peek() is some(next) and lowered(next) is some(c) {
-    _ = @input.eat("{next}")
-    raised.push_char(c)
-  }
-
+  raised = read_raised(edit @input)
   if raised != "" { return raised.to_float() else fail Unreadable.malformed }
   if not @eat("^") { return 1.0 }
   if not @eat("(") { return @number() }
