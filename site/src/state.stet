@@ -18,9 +18,6 @@ pub live earlier = @saved.value.earlier
 pub live openings = @saved.value.openings
 pub live worked = work_out(@current)
 
-// The unit that the result is shown in, which has a name even if its field is left blank.
-pub live unit: Text = if @worked is :ready(budget) { budget.model.unit } else { "" }
-
 pub fn set_formula(text: Str) { @saved.change(it => it.current.formula = text) }
 pub fn set_unit(text: Str) { @saved.change(it => it.current.unit = text) }
 pub fn set_target(text: Str) { @saved.change(it => it.current.target = text) }

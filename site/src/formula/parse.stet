@@ -105,20 +105,6 @@ pub fn uses_angles(text: Str) -> Bool {
     .any(token => token.kind is :function(:sin | :cos | :tan | :asin | :acos | :atan))
 }
 
-// Whether there's an inverse trigonometric function, and no pi that might convert its angle.
-pub fn gives_an_unconverted_angle(text: Str) -> Bool {
-  kinds = tokens.split(text).map(token => token.kind)
-  kinds.any(kind => kind is :function(:asin | :acos | :atan)) and not kinds.has(:pi)
-}
-
-pub fn first_number_among(text: Str, wanted: [F64]) -> F64? {
-  for token in tokens.split(text) {
-    if token.kind is :number(number) and wanted.has(number) { return number }
-  }
-
-  none
-}
-
 fn Parser.result_name(edit self) -> Text? {
   [Token { kind: :name(name), .. }, Token { kind: :equals, .. }, ..] = @tokens else return none
   @at = 2

@@ -39,7 +39,8 @@ pub fn Measurement.as_shown(self, bare: F64) -> (F64, Str) {
   (bare, @unit)
 }
 
-// `unit` is the result's. Where units are converted, `scale` is its size in SI base units.
+// `unit` is the one that the result is shown in. Where units are converted, it has a name even if
+// its field is blank, and `scale` is its size in SI base units.
 pub data Model {
   expression: Expression,
   angles: Angles,

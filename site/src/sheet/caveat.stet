@@ -1,12 +1,10 @@
 // Puts into words any reason not to trust a result.
-import ../formula/parse { first_number_among }
 import ../rules/budget { Budget }
 import ../rules/curvature { Simulation, coverage }
 import ../rules/rounding { brief, percent, range, with_unit }
-import ../units/known { Known }
-import ../units/unit { Unit, read_unit }
 import ./sheet { Sheet }
 import ./underflow
+import ./unit_checks { celsius_temperatures, has_mislabeled_result, number_that_converts_twice }
 
 pub table Weight | label: Str {
   warning        | "Warning"
@@ -22,18 +20,21 @@ pub fn caveats_for(sheet: Sheet, budget: Budget, simulation: Simulation) -> List
   claim result.any(caveat => caveat.weight == :warning)
     == (simulation.finding != :holds
       or budget.is_blurred()
-      or sheet.has_mislabeled_result()
-      or by_hand(sheet, budget, :percent, [100.0]) is not none
-      or by_hand(sheet, budget, :degree, [90.0, 180.0, 360.0]) is not none)
+      or has_mislabeled_result(sheet)
+      or number_that_converts_twice(sheet, budget, :percent, [100.0]) is not none
+      or number_that_converts_twice(sheet, budget, :degree, [90.0, 180.0, 360.0]) is not none)
 
-  unit = budget.model.unit
   var caveats = List<Caveat>()
-  if about_the_label(sheet) is some(warning) { caveats.push(warning) }
+  if about_a_mislabeled_angle(sheet) is some(warning) { caveats.push(warning) }
   if about_percent_twice(sheet, budget) is some(warning) { caveats.push(warning) }
   if about_degrees_twice(sheet, budget) is some(warning) { caveats.push(warning) }
-  if about_the_figures(budget, simulation, unit) is some(warning) {
+
+  // Of these three, only the gravest is given.
+  if about_a_curve(budget, simulation) is some(warning) {
     caveats.push(warning)
-  } else if about_a_doubtful_zero(budget, unit) is some(note) {
+  } else if about_lost_figures(budget) is some(warning) {
+    caveats.push(warning)
+  } else if about_a_doubtful_zero(budget) is some(note) {
     caveats.push(note)
   }
 
@@ -42,8 +43,8 @@ pub fn caveats_for(sheet: Sheet, budget: Budget, simulation: Simulation) -> List
   caveats
 }
 
-fn about_the_label(sheet: Sheet) -> Caveat? {
-  if not sheet.has_mislabeled_result() { return none }
+fn about_a_mislabeled_angle(sheet: Sheet) -> Caveat? {
+  if not has_mislabeled_result(sheet) { return none }
   (chosen, other) =
     (sheet.angles.name, if sheet.angles == :radians { "degrees" } else { "radians" })
   Caveat {
@@ -53,7 +54,7 @@ fn about_the_label(sheet: Sheet) -> Caveat? {
 }
 
 fn about_percent_twice(sheet: Sheet, budget: Budget) -> Caveat? {
-  _ = try by_hand(sheet, budget, :percent, [100.0])
+  _ = try number_that_converts_twice(sheet, budget, :percent, [100.0])
   Caveat {
     headline: "A percentage may be converted twice.",
     detail: "The page already takes 1% as 0.01, so the formula needs no 100 for that.",
@@ -61,26 +62,15 @@ fn about_percent_twice(sheet: Sheet, budget: Budget) -> Caveat? {
 }
 
 fn about_degrees_twice(sheet: Sheet, budget: Budget) -> Caveat? {
-  number = try by_hand(sheet, budget, :degree, [90.0, 180.0, 360.0])
+  number = try number_that_converts_twice(sheet, budget, :degree, [90.0, 180.0, 360.0])
   Caveat {
     headline: "An angle may be converted twice.",
     detail: "The page already converts degrees, and takes the formula's {brief(number)} as a pure number, or as radians.",
   }
 }
 
-// The formula's first of these numbers, with which people convert a unit that the page converts
-// too.
-fn by_hand(sheet: Sheet, budget: Budget, unit: Known, numbers: [F64]) -> F64? {
-  if not sheet.converts_units { return none }
-  number = try first_number_among(sheet.formula, numbers)
-  typed = budget.model.measurements.map(measurement => measurement.unit) + [sheet.unit]
-  if typed.any(text => as_converted(text).parts.has(unit)) { number } else { none }
-}
-
 fn about_celsius(sheet: Sheet, budget: Budget) -> Caveat? {
-  if not sheet.converts_units { return none }
-  in_kelvins = budget.model.measurements
-    .filter(measurement => as_converted(measurement.unit).is_celsius_alone())
+  in_kelvins = celsius_temperatures(sheet, budget)
     .map(measurement => "{measurement.name} is {brief(measurement.input().value, figures: 15)} K")
   if in_kelvins.is_empty() { return none }
   Caveat {
@@ -90,19 +80,11 @@ fn about_celsius(sheet: Sheet, budget: Budget) -> Caveat? {
   }
 }
 
-fn as_converted(unit: Str) -> Unit {
-  read_unit(unit) catch _ { panic("a unit that was converted can be read") }
-}
+fn about_a_curve(budget: Budget, simulation: Simulation) -> Caveat? {
+  claim (result is none) == (simulation.finding == :holds)
 
-fn about_the_figures(budget: Budget, simulation: Simulation, unit: Str) -> Caveat? {
-  claim (result is none) == (simulation.finding == :holds and not budget.is_blurred())
-
-  simulated = "The simulated 95% range is {simulated_range(budget, simulation, unit)}."
+  simulated = "The simulated 95% range is {simulated_range(budget, simulation)}."
   match simulation.finding {
-    :holds if budget.is_blurred() => Caveat {
-      headline: "The last figures of this result may be wrong.",
-      detail: "It needs more than the 16 figures that the arithmetic keeps. Look for a small difference between large numbers.",
-    }
     :holds => none
     :curves => Caveat {
       headline: "The formula curves too much for a plus-or-minus.",
@@ -119,12 +101,22 @@ fn about_the_figures(budget: Budget, simulation: Simulation, unit: Str) -> Cavea
   }
 }
 
-fn about_a_doubtful_zero(budget: Budget, unit: Str) -> Caveat? {
+fn about_lost_figures(budget: Budget) -> Caveat? {
+  claim (result is none) == not budget.is_blurred()
+
+  if not budget.is_blurred() { return none }
+  Caveat {
+    headline: "The last figures of this result may be wrong.",
+    detail: "It needs more than the 16 figures that the arithmetic keeps. Look for a small difference between large numbers.",
+  }
+}
+
+fn about_a_doubtful_zero(budget: Budget) -> Caveat? {
   is_doubtful = budget.value == 0.0 and budget.uncertainty == 0.0 and budget.most_hidden() > 0.0
   if not is_doubtful { return none }
   Caveat {
     headline: "This is zero as far as arithmetic to 16 figures can tell.",
-    detail: "It could miss anything below about {with_unit(brief(budget.most_hidden(), figures: 1), unit)}.",
+    detail: "It could miss anything below about {with_unit(brief(budget.most_hidden(), figures: 1), budget.model.unit)}.",
     weight: :note,
   }
 }
@@ -147,12 +139,12 @@ fn about_underflow(sheet: Sheet, budget: Budget) -> Caveat? {
   }
 }
 
-pub fn simulated_range(budget: Budget, simulation: Simulation, unit: Str) -> Text {
+pub fn simulated_range(budget: Budget, simulation: Simulation) -> Text {
   if simulation.deviations.is_empty() { return "undefined" }
-  with_unit(range(budget.value + simulation.low, budget.value + simulation.high), unit)
+  with_unit(range(budget.value + simulation.low, budget.value + simulation.high), budget.model.unit)
 }
 
-pub fn approximate_range(budget: Budget, unit: Str) -> Text {
+pub fn approximate_range(budget: Budget) -> Text {
   reach = coverage * budget.uncertainty
-  with_unit(range(budget.value - reach, budget.value + reach), unit)
+  with_unit(range(budget.value - reach, budget.value + reach), budget.model.unit)
 }

@@ -1,6 +1,6 @@
 // A calculation exactly as it was typed, which may be unfinished or wrong.
 import ../formula/evaluate { Angles }
-import ../formula/parse { gives_an_unconverted_angle, measurement_names, parse }
+import ../formula/parse { measurement_names, parse }
 import ../rules/rounding { Figures }
 
 // `readings` are kept so that more can be added to an average. No result depends on them.
@@ -30,24 +30,6 @@ pub fn Sheet.result_name(self) -> Text? {
 }
 
 pub fn Sheet.entry(self, name: Str) -> Entry { @entries.get(name) else Entry {} }
-
-// While units are only labels, an angle that's labeled in the other unit would silently be misread.
-pub fn Sheet.mislabeled_angle(self) -> Text? {
-  @names().first_where(name => @is_other_angle_unit(@entry(name).unit))
-}
-
-pub fn Sheet.has_mislabeled_result(self) -> Bool {
-  @is_other_angle_unit(@unit) and gives_an_unconverted_angle(@formula)
-}
-
-fn Sheet.is_other_angle_unit(self, typed: Str) -> Bool {
-  if @converts_units { return false }
-  unit = typed.trim().lower_ascii()
-  match @angles {
-    :radians => unit is "°" | "deg" | "degree" | "degrees"
-    :degrees => unit is "rad" | "radian" | "radians"
-  }
-}
 
 pub fn Link.title(self) -> Text { "{@first} with {@second}" }
 

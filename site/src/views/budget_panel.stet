@@ -52,7 +52,7 @@ view Advice(budget: Budget) {
       cut = budget.steadied(1.0 - after / budget.uncertainty)
       <span>
         <strong>"Measure " <Names budget={budget} positions={winners}/> " again."</strong>
-        " Halving its uncertainty would cut yours by {percent(cut)}, to {plus_or_minus(after, state.unit)}."
+        " Halving its uncertainty would cut yours by {percent(cut)}, to {plus_or_minus(after, budget.model.unit)}."
       </span>
     } else {
       <span>"These errors cancel each other, so halving any one of them wouldn't help."</span>
@@ -143,7 +143,7 @@ view BudgetTable(budget: Budget, sources: [Source]) {
           <SourceName budget={budget} source={line.source}/>
         </span>
         "sensitivity" => "{line.sensitivity.map(slope => with_unit(brief(slope, figures: 4), line.per)) else "–"}"
-        "effect" => "{line.effect.map(effect => plus_or_minus(effect, state.unit)) else "–"}"
+        "effect" => "{line.effect.map(effect => plus_or_minus(effect, budget.model.unit)) else "–"}"
         else => "{whole_percent(line.source.share)}"
       }
     }

@@ -4,7 +4,6 @@ import ../charts/sections
 import ../rules/budget { Budget }
 import ../rules/curvature { Simulation, most_bent, trials }
 import ../sheet/caveat { approximate_range, simulated_range }
-import ../state
 import ./symbol { Name, tint }
 
 pub view CurvaturePanel(budget: Budget, simulation: Simulation) {
@@ -18,10 +17,10 @@ pub view CurvaturePanel(budget: Budget, simulation: Simulation) {
     <figure>
       <Bars chart={chart}/>
       <Range span={chart.simulated} class="simulated">
-        "95% of simulated results: {simulated_range(budget, simulation, state.unit)}"
+        "95% of simulated results: {simulated_range(budget, simulation)}"
       </Range>
       <Range span={chart.approximate} class="approximate">
-        "95% by the plus-or-minus: {approximate_range(budget, state.unit)}"
+        "95% by the plus-or-minus: {approximate_range(budget)}"
       </Range>
     </figure>
     <Sections budget={budget}/>

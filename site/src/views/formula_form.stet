@@ -5,6 +5,7 @@ import ../formula/parse { Mistake, parse, uses_angles }
 import ../formula/tree { Formula, Function }
 import ../formula/typeset { typeset }
 import ../sheet/fields
+import ../sheet/unit_checks { mislabeled_measurement }
 import ../state
 import ./field { Field, Problem, undo_steps }
 import ./printed { Printed }
@@ -91,7 +92,7 @@ view AngleChoice() {
       }
     </div>
   </div>
-  if state.current.mislabeled_angle() is some(name) {
+  if mislabeled_measurement(state.current) is some(name) {
     <Problem message="The unit of {name} suggests that your angles aren't in {state.current.angles.name}."/>
   }
 }

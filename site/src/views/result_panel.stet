@@ -21,7 +21,7 @@ pub view ResultPanel(budget: Budget, caveats: [Caveat], is_curved: Bool) {
     <header><h2>"Your result"</h2><FiguresChoice/></header>
     <p class="answer" role="status">
       if state.current.result_name() is some(name) { <Symbol name={name}/>" = " }
-      {@reported.with_unit(state.unit)}
+      {@reported.with_unit(budget.model.unit)}
     </p>
     for caveat in caveats key caveat.headline { <Remark caveat={caveat}/> }
     if budget.uncertainty > 0.0 and not is_curved and not budget.is_blurred() {
@@ -59,7 +59,7 @@ view Details(budget: Budget) {
     }
     <div>
       <dt>"95% range"</dt>
-      <dd>{approximate_range(budget, state.unit)}</dd>
+      <dd>{approximate_range(budget)}</dd>
     </div>
     <div>
       <dt>"To calculate further with"</dt>

@@ -68,7 +68,7 @@ fn read_goal(sheet: Sheet, budget: Budget) -> F64 fails fields.Complaint {
 view Summary(budget: Budget, goal: F64, verdicts: [Verdict]) {
   able = List.filled_by(verdicts.size, i => Size(i)).filter(i => verdicts[i] is :reachable(_, _))
   can_be_met = verdicts.any(verdict => verdict is not :unreachable(_))
-  wanted = in_full(target_to_show(goal, can_be_met), state.unit)
+  wanted = in_full(target_to_show(goal, can_be_met), budget.model.unit)
 
   <p class="summary">
     if verdicts.has(:already_met) {
@@ -99,7 +99,7 @@ view Prospect(budget: Budget, position: Size, goal: F64, verdict: Verdict) {
       <div>
         <strong>"Unreachable"</strong>
         <p class="note">
-          "The result can't get below {in_full(floor_to_show(floor, goal), state.unit)}."
+          "The result can't get below {in_full(floor_to_show(floor, goal), budget.model.unit)}."
         </p>
       </div>
     }
