@@ -3,8 +3,11 @@ import json { Json }
 import ./examples { Example }
 import ./sheet { Sheet }
 
-// The latest of the earlier sheets comes first. `openings` counts the sheets that have been opened,
-// by which any tab can tell another sheet from a change to the same one.
+// The latest of the earlier sheets comes first.
+//
+// `openings` is only for undo, which mustn't carry typing from one sheet into the next. It counts
+// the sheets that have been opened, and when it changes, every tab drops its fields' undo steps
+// (views/field.stet). It's saved so that a tab can tell another sheet from a change to this one.
 pub data Notebook { current: Sheet, earlier: List<Sheet> = [], openings: Int = 0 }
 pub Notebook is Json
 

@@ -2,9 +2,10 @@ import browser
 import ../state
 
 // A browser keeps a field's undo steps when the page fills it, and would apply them to the new
-// text. They only go with the element. So every text field takes its `key` from one of these, and
-// is replaced once it has a text that wasn't typed there, or belongs to another calculation.
-pub helper undo_steps(text: Str) {
+// text. They only go with the element. So a field is replaced once it has a text that wasn't typed
+// there, or belongs to another calculation. Field and TextArea see to that, so use one of them
+// wherever there's text to type.
+helper undo_steps(text: Str) {
   var field: HTMLElement? = none
   var had_focus = false
   var typed = Text(text)
@@ -13,16 +14,12 @@ pub helper undo_steps(text: Str) {
 
   pub fn note_typing(value: Str) { @typed = value }
 
-  pub fn attach(element: HTMLElement) {
+  // If the element replaces one that had the focus, it takes the focus, and this returns that one.
+  pub fn attach(element: HTMLElement) -> HTMLElement? {
     replaced = replace(edit @field, element)
-    if not @had_focus { return }
+    if not @had_focus { return none }
     element.focus()
-
-    // She may be in the middle of a formula, where she has just pasted a line break.
-    if replaced?.as<HTMLTextAreaElement>() is some(before)
-        and element.as<HTMLTextAreaElement>() is some(area) {
-      area.set_selection_range(before.selection_start, before.selection_end)
-    }
+    replaced
   }
 
   task drop_when_filled {
@@ -47,13 +44,33 @@ pub view Field(text: Str, is_wrong: Bool = false, on.typed: Text, ...input) {
     spellcheck="false"
     aria-invalid={if is_wrong { "true" }}
     value={text}
-    on.mount={@undo.attach(element)}
+    on.mount={_ = @undo.attach(element)}
     on.input={
       @undo.note_typing(value)
       on.typed(value)
     }
     ...
   />
+}
+
+// A field for a longer text. It keeps its caret when it's replaced, since she may be in the middle.
+pub view TextArea(text: Str, on.typed: Text, ...textarea) {
+  live undo = undo_steps(text)
+
+  <textarea
+    key={@undo.key}
+    value={text}
+    on.mount={
+      if @undo.attach(element)?.as<HTMLTextAreaElement>() is some(replaced) {
+        element.set_selection_range(replaced.selection_start, replaced.selection_end)
+      }
+    }
+    on.input={
+      @undo.note_typing(value)
+      on.typed(value)
+    }
+    ...
+  ></textarea>
 }
 
 pub view Problem(message: Str?) {

@@ -1,4 +1,3 @@
-import browser
 import widgets/menus
 import ../formula/evaluate { Angles }
 import ../formula/parse { Mistake, parse, uses_angles }
@@ -7,7 +6,7 @@ import ../formula/typeset { typeset }
 import ../sheet/fields
 import ../sheet/unit_checks { mislabeled_measurement }
 import ../state
-import ./field { Field, Problem, undo_steps }
+import ./field { Field, Problem, TextArea }
 import ./printed { Printed }
 
 type Parsed = understood(Formula) | mistaken(Mistake)
@@ -18,15 +17,13 @@ fn try_parse(text: Str) -> Parsed {
 
 pub view FormulaForm() {
   live text = state.current.formula
-  live undo = undo_steps(@text)
   live parsed = try_parse(@text)
   live unit_problem = fields.unit_problem(state.current, state.current.unit)
 
   <section>
     <header><h2>"Formula"</h2><Help/></header>
     // A long formula wraps, but it's still one line.
-    <textarea
-      key={@undo.key}
+    <TextArea
       id="formula"
       class="formula"
       aria-label="Formula"
@@ -34,14 +31,10 @@ pub view FormulaForm() {
       autocomplete="off"
       autocapitalize="off"
       spellcheck="false"
-      value={@text}
-      on.mount={@undo.attach(element)}
+      text={@text}
       on.keydown={if event.key == "Enter" { event.prevent_default() }}
-      on.input={
-        @undo.note_typing(value)
-        state.set_formula(value.replace("\n", " "))
-      }
-    ></textarea>
+      on.typed={state.set_formula(value.replace("\n", " "))}
+    />
     <div class="unit">
       <label for="unit">"Unit of the result"</label>
       <Field

@@ -1,16 +1,14 @@
-import browser
 import widgets/dialog
 import ../sheet/readings { average }
 import ../sheet/sheet { Entry }
 import ../state
-import ./field { undo_steps }
+import ./field { TextArea }
 import ./symbol { Symbol }
 
 pub view ReadingsDialog(name: Str, position: Size, on.close) {
   var at_first = state.current.entry(name).readings
   var last_typed: Text? = none
   live text = state.current.entry(name).readings
-  live undo = undo_steps(@text)
   live averaged = average(@text)
 
   fn keep(readings: Str) {
@@ -38,18 +36,13 @@ pub view ReadingsDialog(name: Str, position: Size, on.close) {
       <h2>"Repeated readings of " <Symbol name={name} position={position}/></h2>
       <label>
         "Type them with spaces between, or paste a column"
-        <textarea
-          key={@undo.key}
+        <TextArea
           aria-label="Readings"
           autofocus
           placeholder="1.902 1.908 1.904"
-          value={@text}
-          on.mount={@undo.attach(element)}
-          on.input={
-            @undo.note_typing(value)
-            keep(value)
-          }
-        ></textarea>
+          text={@text}
+          on.typed={keep(value)}
+        />
       </label>
       <p class="average" role="status">
         match @averaged {
