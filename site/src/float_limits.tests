@@ -4,7 +4,7 @@ import ./charts/descent
 import ./charts/histogram
 import ./charts/sections
 import ./rules/curvature
-import ./rules/target
+import ./rules/target { solve }
 import ./sheet/caveat { caveats_for }
 import ./sheet/outcome { work_out }
 import ./sheet/samples { converting }
@@ -26,11 +26,11 @@ test "numbers at the limits of floats are refused, or can be drawn and written u
 
 test "numbers that their units take to the limits of floats are refused, or can be shown" {
   set_time_limit(120s)
-  (own, wanted) = each(("Tm^25", "fm^20 m^5"), ("fm^20", "Tm^20"), ("fm", "fm"), ("°C", "fK"))
+  (unit, wanted) = each(("Tm^25", "fm^20 m^5"), ("fm^20", "Tm^20"), ("fm", "fm"), ("°C", "fK"))
   value = each("0", "5e-324", "-1", "1e299")
   uncertainty = each("0", "5e-324", "1", "1e299")
   draw_and_write_up(converting("x - y", wanted, [
-    ("x", value, uncertainty, own),
+    ("x", value, uncertainty, unit),
     ("y", "2", "1", wanted),
   ]))
 }
@@ -49,13 +49,13 @@ fn draw_and_write_up(typed: Sheet) {
   :ready(budget) = work_out(typed) else return
 
   simulation = curvature.simulate(budget)
-  goal = budget.uncertainty / 3.0
-  verdicts = [target.solve(budget, 0, goal), target.solve(budget, 1, goal)]
+  target = budget.uncertainty / 3.0
+  verdicts = [solve(budget, 0, target), solve(budget, 1, target)]
   if verdicts[0] is :reachable(_, most) {
     expect 0.0 < budget.model.measurements[0].as_shown(most).0 < F64.infinity()
   }
 
-  var points = descent.lay_out(budget, goal, verdicts).lines.flat_map(line => line.points)
+  var points = descent.lay_out(budget, target, verdicts).lines.flat_map(line => line.points)
   points += sections.lay_out(budget).flat_map(section => section.tangent)
   if histogram.lay_out(budget, simulation) is some(chart) { points += chart.bell }
   expect points.all(point => -100.0 <= point.y <= 200.0)

@@ -12,14 +12,14 @@ pub data Line { points: List<Point>, arrival: Point?, label_y: F64 }
 // There's a line for each measurement. A target that's above the chart has no place in it.
 pub data Descent { lines: List<Line>, now_y: F64, target_y: F64? }
 
-pub fn lay_out(budget: Budget, goal: F64?, verdicts: [Verdict]) -> Descent {
+pub fn lay_out(budget: Budget, target: F64?, verdicts: [Verdict]) -> Descent {
   // A line can rise where errors cancel, and is then highest at its end.
   ends = List.filled_by(budget.effects.size, i => budget.uncertainty_if(i, 0.0))
   upright = Axis { start: 1.08 * max(budget.uncertainty, ends.max() else 0.0), end: 0.0 }
 
   var lines = List.filled_by(ends.size, i => line(budget, i, upright, verdicts.get(i)))
   spread_labels(edit lines)
-  target_y = if goal is some(height) and height <= upright.start {
+  target_y = if target is some(height) and height <= upright.start {
     upright.place(height)
   } else {
     none

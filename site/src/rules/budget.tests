@@ -24,18 +24,18 @@ test "one measurement used twice isn't two that look alike" {
 }
 
 test "a shared error adds up in a sum, and cancels in a difference or a ratio" {
-  readings = [(30.0, 0.3), (40.0, 0.4)]
-  expect budget_of("a + b", readings, linked: [(0, 1, 1.0)]).uncertainty.is_near(0.7, 1e-12)
-  expect budget_of("a / b", readings, linked: [(0, 1, 1.0)]).uncertainty == 0.0
+  measured = [(30.0, 0.3), (40.0, 0.4)]
+  expect budget_of("a + b", measured, linked: [(0, 1, 1.0)]).uncertainty.is_near(0.7, 1e-12)
+  expect budget_of("a / b", measured, linked: [(0, 1, 1.0)]).uncertainty == 0.0
 
-  difference = budget_of("a - b", readings, linked: [(0, 1, 1.0)])
+  difference = budget_of("a - b", measured, linked: [(0, 1, 1.0)])
   expect difference.uncertainty.is_near(0.1, 1e-12)
   expect difference.share_of_pair(difference.model.correlations.pairs[0]).is_near(-24.0, 1e-9)
 }
 
 test "the resistance in annex H.2 of the GUM comes out as it does there" {
-  readings = [(4.999, 0.00320936), (1.04446, 0.00075206), (0.019661, 0.00000947101)]
-  budget = budget_of("V cos(phi) / I", readings, linked: [
+  measured = [(4.999, 0.00320936), (1.04446, 0.00075206), (0.019661, 0.00000947101)]
+  budget = budget_of("V cos(phi) / I", measured, linked: [
     (0, 1, 0.8576), (0, 2, -0.3553), (1, 2, -0.6451),
   ])
   expect budget.value.is_near(127.732, 0.0005) and budget.uncertainty.is_near(0.071, 0.0005)
@@ -64,8 +64,8 @@ expect budget_of("x^n", [(-3.0, 0.5), (2.0, 0.0)]).uncertainty == 3.0
 expect budget_of("x", [(1e-200, 1e-201)]).uncertainty == 1e-201
 
 test "a small error survives beside two large ones that cancel" {
-  readings = [(1.0, 1.0), (1.0, 1.0), (1.0, 1e-9)]
-  expect budget_of("a - b + c", readings, linked: [(0, 1, 1.0)]).uncertainty == 1e-9
+  measured = [(1.0, 1.0), (1.0, 1.0), (1.0, 1e-9)]
+  expect budget_of("a - b + c", measured, linked: [(0, 1, 1.0)]).uncertainty == 1e-9
 }
 
 test "a sensitivity is the sum of the slopes for each use of its measurement" (seed: u64) {
@@ -94,7 +94,7 @@ test "the uncertainty is the textbook's, as it is and with one measurement chang
 }
 
 test "a balance's scale error cancels from a ratio of weighings" {
-  readings = [(52.481, 0.52481), (50.127, 0.50127), (2.5, 0.025)]
-  budget = budget_of("(a - b) / c", readings, linked: [(0, 1, 1.0), (0, 2, 1.0), (1, 2, 1.0)])
+  measured = [(52.481, 0.52481), (50.127, 0.50127), (2.5, 0.025)]
+  budget = budget_of("(a - b) / c", measured, linked: [(0, 1, 1.0), (0, 2, 1.0), (1, 2, 1.0)])
   expect budget.uncertainty == 0.0
 }

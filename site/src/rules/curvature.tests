@@ -1,7 +1,7 @@
 import ./helpers { budget_of }
 
-fn finding(text: Str, readings: [(F64, F64)]) -> Finding {
-  simulate(budget_of(text, readings)).finding
+fn finding(text: Str, measured: [(F64, F64)]) -> Finding {
+  simulate(budget_of(text, measured)).finding
 }
 
 test "a straight formula passes, however large or correlated its errors" {

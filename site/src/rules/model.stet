@@ -4,8 +4,8 @@ import ../formula/tree { Expression }
 import ./correlations { Correlations }
 import ./own_unit { OwnUnit }
 
-// A measurement as the formula gets it. `value` moves by `scale` for each of the measurement's own
-// units, and `noise` is how far floats may have it from what was typed.
+// A measurement as the formula gets it. `value` moves by `scale` for each unit that it was
+// typed in, and `noise` is how far floats may have it from what was typed.
 pub data Input { value: F64, scale: F64, noise: F64 }
 
 // `uncertainty` is a standard uncertainty. It and `value` are in `unit`, which is only a label
@@ -78,9 +78,9 @@ pub fn Model.unit_ratio(self, position: Size) -> F64 {
 
 // As in "g/cm³ per mm". Units that are only labels give a sensitivity none.
 pub fn Model.sensitivity_unit(self, position: Size) -> Text {
-  own = @measurements[position].unit
+  value_unit = @measurements[position].unit
   if @scale is none { return "" }
-  if own.is_blank() { @unit } else { "{@unit} per {own}".trim() }
+  if value_unit.is_blank() { @unit } else { "{@unit} per {value_unit}".trim() }
 }
 
 // How fast the result changes with one measurement, counting every place where that's used.

@@ -124,8 +124,8 @@ pub fn Experiment.budget(self) -> Budget { @budget_with_formula(@sketch.typed())
 // The same measurements in another formula. The first term lists every name, to give each its own
 // position.
 pub fn Experiment.budget_with_formula(self, formula: Str) -> Budget {
-  readings = List.filled_by(names.size, i => (@values[i], @uncertainties[i]))
-  budget_of("0 {names.join(" ")} + ({formula})", readings, linked: @linked)
+  measured = List.filled_by(names.size, i => (@values[i], @uncertainties[i]))
+  budget_of("0 {names.join(" ")} + ({formula})", measured, linked: @linked)
 }
 
 pub fn Experiment.sensitivities(self) -> List<F64> {

@@ -24,8 +24,8 @@ test "a target that needs a perfect measurement is unreachable" {
 
 test "correlations that offset each other don't put perfection within reach" {
   // 0.6 × 0.3 is 0.45 × 0.4, so the variance is 0.25 plus that of a.
-  readings = [(1.0, 1.0), (1.0, 0.3), (1.0, 0.4)]
-  budget = budget_of("a + b + c", readings, linked: [(0, 1, 0.6), (0, 2, -0.45)])
+  measured = [(1.0, 1.0), (1.0, 0.3), (1.0, 0.4)]
+  budget = budget_of("a + b + c", measured, linked: [(0, 1, 0.6), (0, 2, -0.45)])
   expect solve(budget, 0, 0.5) is :unreachable(_)
 }
 

@@ -132,9 +132,9 @@ test "converting twice is warned of just where a unit and its number meet" {
     ("1000 x + 0.01", "%", "%", []),
     ("57.3 x", "", "°", []),
   ]
-  for (formula, own, wanted, warnings) in cases {
+  for (formula, unit, wanted, warnings) in cases {
     // A measurement that the formula no longer has doesn't count.
-    sheet = converting(formula, wanted, [("x", "2", "0.1", own), ("gone", "1", "1", "% °")])
+    sheet = converting(formula, wanted, [("x", "2", "0.1", unit), ("gone", "1", "1", "% °")])
     expect headlines(sheet) == warnings
     expect headlines(Sheet { ..sheet, converts_units: false }) == []
   }

@@ -1,4 +1,4 @@
-// Has a model work in SI base units, if its units fit. All that's typed and shown keeps its own
+// Has a model work in SI base units, if its units fit. All that's typed and shown stays in its
 // unit.
 import ../formula/evaluate { typed_noise }
 import ../formula/tree { Expression }
@@ -36,7 +36,7 @@ pub fn convert(model: Model) -> Model fails Obstacle {
   claim if succeeds { is_fit }
   claim if is_fit { succeeds or fails :breakdown(:too_large) }
 
-  // No typed number is rewritten, and each is scaled by its own unit.
+  // No typed number is rewritten, and each is scaled by its value's unit.
   claim if succeeds {
     identical(result.expression, model.expression)
       and result.measurements.size == model.measurements.size
@@ -45,8 +45,8 @@ pub fn convert(model: Model) -> Model fails Obstacle {
           ..typed,
           converted: result.measurements[i].converted,
         })
-          and read_unit(typed.unit) returns own
-          and identical(result.measurements[i].input().scale, own.scale)
+          and read_unit(typed.unit) returns value_unit
+          and identical(result.measurements[i].input().scale, value_unit.scale)
       }
   }
 

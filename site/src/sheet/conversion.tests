@@ -4,7 +4,7 @@ import ../formula/evaluate { Angles }
 import ../rules/budget { Budget }
 import ../rules/curvature
 import ../rules/rounding { whole_percent }
-import ../rules/target
+import ../rules/target { floor_to_show, solve }
 import ./samples { answer, converting, cylinder, gas, worked_out }
 import ./outcome { summary, work_out }
 import ./sheet { Entry, Link, Sheet }
@@ -144,7 +144,7 @@ fn typed_in(way: (Text, Int, Int), value: Int, uncertainty: Int) -> Entry {
   }
 }
 
-// The result, the shares in order, and the advice. An offer is in its own unit, so it's left out.
+// The result, the shares in order, and the advice. An offer's unit varies, so it's left out.
 fn findings(sheet: Sheet) -> List<Text> {
   budget = work_out_or_say(sheet) catch obstacle { return [obstacle.message()] }
   var found: List<Text> = [summary(sheet), budget.most_worth_retaking().map(i => "{i}").join(" ")]
@@ -154,12 +154,12 @@ fn findings(sheet: Sheet) -> List<Text> {
 
   for fraction in [0.5, 0.8] {
     // A target is typed, so it's the same in any units. It's often right at a floor.
-    goal = round_to_figures(fraction * budget.uncertainty, 8)
+    target = round_to_figures(fraction * budget.uncertainty, 8)
     for position in 0..budget.effects.size {
-      found.push(match target.solve(budget, position, goal) {
+      found.push(match solve(budget, position, target) {
         :already_met => "met"
         :reachable(least, _) => if least == 0.0 { "an offer" } else { "a range" }
-        :unreachable(floor) => "{target.floor_to_show(floor, goal)}"
+        :unreachable(floor) => "{floor_to_show(floor, target)}"
       })
     }
   }
@@ -237,7 +237,9 @@ test "the same measurements in other units give the same result, shares and advi
   }
 }
 
-fn is_met(sheet: Sheet, goal: F64) -> Bool { worked_out(sheet).uncertainty <= goal * (1.0 + 1e-12) }
+fn is_met(sheet: Sheet, target: F64) -> Bool {
+  worked_out(sheet).uncertainty <= target * (1.0 + 1e-12)
+}
 
 test "an offer in an uncertainty's own unit meets the target if it's typed as it's shown" (
   seed: u64,
@@ -257,17 +259,17 @@ test "an offer in an uncertainty's own unit meets the target if it's typed as it
     ])
     sheet.links = [Link { first: "a", second: "b", coefficient: ["0", "0.7", "1"][rng.below(3)] }]
     budget = worked_out(sheet)
-    goal = F64(rng.below(10)) / 10.0 * budget.uncertainty
-    :reachable(least, most) = target.solve(budget, 0, goal) else continue
+    target = F64(rng.below(10)) / 10.0 * budget.uncertainty
+    :reachable(least, most) = solve(budget, 0, target) else continue
     for end in [least, most].filter(end => end > 0.0) {
       (amount, shown_in) = budget.model.measurements[0].as_shown(end)
       sheet.entries["a"].uncertainty = "{amount} {shown_in}"
-      expect shown_in == own and is_met(sheet, goal)
+      expect shown_in == own and is_met(sheet, target)
 
       // It's rounded in that unit, and asks for at most a tenth more than it must.
       if least < most { expect round_to_figures(amount, 4) == amount }
       sheet.entries["a"].uncertainty = "{amount * if end == most { 1.12 } else { 0.88 }} {own}"
-      expect not is_met(sheet, goal)
+      expect not is_met(sheet, target)
     }
   }
 }

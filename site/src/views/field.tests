@@ -70,11 +70,11 @@ const fields = [
 
 // The address of a calculation that has `text` in one field. Another `b` makes it another one.
 fn link_with(field: Str, text: Str, b: Str) -> Text {
-  [formula, unit, value, uncertainty, own, coefficient, target, readings] = fields.map(
+  [formula, unit, value, uncertainty, value_unit, coefficient, target, readings] = fields.map(
     other => if other == field { Text(text) } else { "1" }
   ) else panic("there are eight fields")
   var sheet = Sheet { formula: if field == "Formula" { formula } else { "a + b" }, unit, target }
-  sheet.entries["a"] = Entry { value, uncertainty, unit: own, readings }
+  sheet.entries["a"] = Entry { value, uncertainty, unit: value_unit, readings }
   sheet.entries["b"] = Entry { value: b, uncertainty: "1" }
   sheet.links = [Link { first: "a", second: "b", coefficient }]
   address_of(sheet)

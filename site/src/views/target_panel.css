@@ -1,8 +1,8 @@
-.goal { display: flex; gap: 0.5rem; align-items: center; white-space: nowrap }
-.goal :global(input) { width: 7.5rem }
+.target { display: flex; gap: 0.5rem; align-items: center; white-space: nowrap }
+.target :global(input) { width: 7.5rem }
 
 @supports (field-sizing: content) {
-  .goal :global(input) { field-sizing: content; width: auto; min-width: 7.5rem; max-width: 13rem }
+  .target :global(input) { field-sizing: content; width: auto; min-width: 7.5rem; max-width: 13rem }
 }
 
 .summary { font-size: 1.02rem }

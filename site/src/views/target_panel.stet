@@ -2,7 +2,7 @@ import ../charts/descent
 import ../rules/budget { Budget }
 import ../rules/model { Measurement }
 import ../rules/rounding { brief, percent, with_unit }
-import ../rules/target { Verdict, floor_to_show, solve, target_to_show }
+import ../rules/target { Verdict, common_fraction, floor_to_show, solve, target_to_show }
 import ../sheet/fields
 import ../sheet/sheet { Sheet }
 import ../sheet/spread { read_target }
@@ -13,15 +13,16 @@ import ./symbol { Name, Names }
 
 pub view TargetPanel(budget: Budget, is_curved: Bool) {
   live typed = state.current.target
-  live problem = fields.problem(() => read_goal(state.current, budget))
-  live goal: F64? = some(read_goal(state.current, budget)) catch _ { none }
-  live verdicts: List<Verdict> =
-    @goal.map(wanted => List.filled_by(budget.effects.size, i => solve(budget, i, wanted))) else []
+  live problem = fields.problem(() => target_amount(state.current, budget))
+  live target: F64? = some(target_amount(state.current, budget)) catch _ { none }
+  live verdicts: List<Verdict> = @target.map(
+    wanted => List.filled_by(budget.effects.size, i => solve(budget, i, wanted))
+  ) else []
 
   <section class="panel">
     <header>
       <h2>"What would reach your target"</h2>
-      <label class="goal">
+      <label class="target">
         "Target ±"
         <Field
           placeholder="0.01 or 1%"
@@ -31,21 +32,21 @@ pub view TargetPanel(budget: Budget, is_curved: Bool) {
         />
       </label>
     </header>
-    if @goal is some(goal) {
-      <Summary budget={budget} goal={goal} verdicts={@verdicts}/>
+    if @target is some(target) {
+      <Summary budget={budget} target={target} verdicts={@verdicts}/>
     } else if @problem is not none {
       <Problem message={@problem}/>
     } else {
       <p>"Enter the uncertainty that you need, to see how precise one measurement must be."</p>
     }
     <div class="plan">
-      <DescentChart budget={budget} chart={descent.lay_out(budget, @goal, @verdicts)}/>
-      if @goal is some(goal) and @verdicts.any(verdict => verdict != :already_met) {
+      <DescentChart budget={budget} chart={descent.lay_out(budget, @target, @verdicts)}/>
+      if @target is some(target) and @verdicts.any(verdict => verdict != :already_met) {
         <ul class="verdicts">
           for position, verdict in @verdicts key position {
             <li>
               <Name budget={budget} position={position}/>
-              <Prospect budget={budget} position={position} goal={goal} verdict={verdict}/>
+              <Prospect budget={budget} position={position} target={target} verdict={verdict}/>
             </li>
           }
         </ul>
@@ -61,14 +62,14 @@ pub view TargetPanel(budget: Budget, is_curved: Bool) {
 }
 
 // The target in the result's unit, whichever it was typed in.
-fn read_goal(sheet: Sheet, budget: Budget) -> F64 fails fields.Complaint {
+fn target_amount(sheet: Sheet, budget: Budget) -> F64 fails fields.Complaint {
   read_target(sheet.target, budget.value, budget.model.unit, sheet.converts_units).amount
 }
 
-view Summary(budget: Budget, goal: F64, verdicts: [Verdict]) {
+view Summary(budget: Budget, target: F64, verdicts: [Verdict]) {
   able = List.filled_by(verdicts.size, i => Size(i)).filter(i => verdicts[i] is :reachable(_, _))
   can_be_met = verdicts.any(verdict => verdict is not :unreachable(_))
-  wanted = in_full(target_to_show(goal, can_be_met), budget.model.unit)
+  wanted = in_full(target_to_show(target, can_be_met), budget.model.unit)
 
   <p class="summary">
     if verdicts.has(:already_met) {
@@ -77,14 +78,14 @@ view Summary(budget: Budget, goal: F64, verdicts: [Verdict]) {
       "You can reach {wanted} by improving " <Names budget={budget} positions={able}/> " alone."
     } else {
       <strong>"{wanted} is unreachable by improving any one measurement."</strong>
-      if target.common_fraction(budget, goal) is some(fraction) {
+      if common_fraction(budget, target) is some(fraction) {
         " You'd get there if every uncertainty fell to {percent(fraction)} of what it is."
       }
     }
   </p>
 }
 
-view Prospect(budget: Budget, position: Size, goal: F64, verdict: Verdict) {
+view Prospect(budget: Budget, position: Size, target: F64, verdict: Verdict) {
   measurement = budget.model.measurements.get(position) else return
 
   match verdict {
@@ -99,7 +100,7 @@ view Prospect(budget: Budget, position: Size, goal: F64, verdict: Verdict) {
       <div>
         <strong>"Unreachable"</strong>
         <p class="note">
-          "The result can't get below {in_full(floor_to_show(floor, goal), budget.model.unit)}."
+          "The result can't get below {in_full(floor_to_show(floor, target), budget.model.unit)}."
         </p>
       </div>
     }

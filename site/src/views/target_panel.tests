@@ -82,8 +82,8 @@ test "where a finer measurement would miss the target, the offer is a range" {
   expect tab.is_visible(
     "That's 21% to 66% of its uncertainty now. A finer measurement would cancel less of the shared error."
   )
-  for (goal, offer) in [("0.0055", "Needs ±0.0076 g"), ("0.005", "Needs ±0.007 g")] {
-    tab.type("Target ±", goal)
+  for (target, offer) in [("0.0055", "Needs ±0.0076 g"), ("0.005", "Needs ±0.007 g")] {
+    tab.type("Target ±", target)
     expect tab.is_visible(offer) and not tab.has_text(css(".verdicts"), "A finer measurement")
   }
 }

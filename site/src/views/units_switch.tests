@@ -47,7 +47,7 @@ test "no unit in the budget is cut off" {
   expect not tab.overflows_horizontally(css("td, td > *"))
 }
 
-test "a range is offered in the measurement's own unit" {
+test "a range is offered in the unit of the measurement's value" {
   tab = open_sheet(Example.weighing.sheet())
   fill_row(tab, "m_full", "52481", "8", "mg")
   expect tab.texts(css(".answer")) == ["m = (2.3540 ± 0.0057) g"]

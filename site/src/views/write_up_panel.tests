@@ -135,7 +135,7 @@ test "a zero that's only too small for the arithmetic has a note, and a true one
   expect said_everywhere(tab) == ["This uncertainty is too small for the arithmetic"]
 }
 
-test "a gas is written up in its own units, with the note on Celsius" {
+test "a gas is written up in the units that were typed, with the note on Celsius" {
   tab = open_sheet(gas())
   expect tab.texts(css(".answer")) == ["n = (10.216 ± 0.049) mmol"]
   expect said_everywhere(tab) == ["A measurement in °C is taken as a temperature"]
