@@ -127,7 +127,8 @@ pub fn Budget.is_blurred(self) -> Bool {
 pub fn Budget.most_hidden(self) -> F64 { 2.0 * @noise }
 
 // A fraction that's to be shown. Each unit that's converted leaves its own trace in the last
-// figures, which mustn't tip a half or break a tie.
+// figures, which mustn't tip a half or break a tie. A formula can magnify that trace, so only 10
+// figures are kept. That's still far more than are shown.
 pub fn Budget.steadied(self, fraction: F64) -> F64 {
   if @model.scale is none or not fraction.is_finite() { return fraction }
   round_to_figures(fraction, 10)

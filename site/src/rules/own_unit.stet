@@ -9,6 +9,7 @@ pub data OwnUnit { amount: F64, unit: Text, scale: F64, bare_scale: F64 }
 pub fn OwnUnit.to_bare(self, amount: F64) -> F64 { rescaled(amount, @scale, @bare_scale) }
 
 // An amount that `to_bare` was given comes back with no trace of the journey in its last figures.
+// Two conversions can spoil the 15th, so 14 are kept, and only if they convert back exactly.
 pub fn OwnUnit.from_bare(self, bare: F64) -> F64 {
   rough = rescaled(bare, @bare_scale, @scale)
   if not rough.is_finite() { return rough }
@@ -24,7 +25,8 @@ fn rescaled(amount: F64, from: F64, to: F64) -> F64 {
   tens = place + raised - lowered
   if above == below { return F64.from_decimal(units, tens) }
 
-  // A short number that's within the rounding of floats is what it would be on paper.
+  // A short number that's within the rounding of floats is what it would be on paper. One with 12
+  // figures is that near by chance at most twice in a thousand times, and one with 15 often is.
   rough = F64(units) * F64(above) / F64(below)
   short = round_to_figures(rough, 12)
   tidy = if short.is_near(rough, 4.0 * F64.epsilon() * rough.abs()) { short } else { rough }

@@ -103,7 +103,9 @@ pub fn report(value: F64, uncertainty: F64, figures: Figures) -> Reported {
   }
 }
 
-// Floats make 3 × 1.15 a little less than 3.45, which would then round the wrong way.
+// Floats make 3 × 1.15 a little less than 3.45, which would then round the wrong way. The move is
+// too small to matter beside the uncertainty, so this can try all 15 figures that a float is sure
+// to keep. `round_to_figures` says why others like it stop sooner.
 fn tidied(number: F64, uncertainty: F64) -> F64 {
   claim identical(result, number)
     or number - 1e-9 * uncertainty <= result <= number + 1e-9 * uncertainty
@@ -183,6 +185,12 @@ pub fn range(low: F64, high: F64) -> Text {
   ends.map(end => end.value_alone()).join(" to ")
 }
 
+// Several places move a float to the number that it would be on paper. Each keeps as many figures
+// as it can trust, which depends on what the float has been through, and what checks the move.
+// - 15 in `tidied`, where the uncertainty bounds the move.
+// - 14 in `OwnUnit.from_bare`, which undoes a conversion, and confirms that by doing it again.
+// - 12 in `rescaled` and `in_base_units`, which have only a number's shortness to go by.
+// - 10 in `Budget.steadied`, which comes after a whole formula, and has no check.
 pub fn round_to_figures(number: F64, figures: Figures) -> F64 {
   shortest(number, figures).to_float()
 }

@@ -106,6 +106,8 @@ fn in_base_units(value: F64, unit: Unit) -> Input fails Obstacle {
   tidy = round_within(rough, rough - doubt, rough + doubt)
 
   // A short number that comes from another is no accident, and is as good as one that was typed.
+  // Short is 12 figures, as in `rescaled`, since a longer one too often falls within doubt by
+  // chance.
   is_sure = [value, tidy].all(number => round_to_figures(number, 12) == number)
   Input {
     value: tidy,
