@@ -94,8 +94,7 @@ pub fn Model.sensitivity(self, position: Size) -> F64 {
 
   // So x + x counts twice, and x + y - x doesn't count at all. No formula has over 400 uses.
   claim if @expression.uses().size <= 400 and @expression.net_uses(position) is some(net) {
-    (if ratio == 1.0 { result == F64(net) })
-      and (if ratio.is_finite() { result == F64(net) * ratio })
+    if ratio.is_finite() { result == F64(net) * ratio }
   }
 
   claim if @expression.is_minus_itself() { result == 0.0 or result.is_nan() }
