@@ -110,7 +110,15 @@ fn read_model(sheet: Sheet) -> Model fails Obstacle {
     unit: sheet.unit.trim(),
   }
 
-  if sheet.converts_units { convert(model) } else { model }
+  if not sheet.converts_units { return model }
+  converted = convert(model)
+
+  // For `work_out`'s claim that the units fit: converting leaves each as it was typed.
+  prove every i, typed in model.measurements {
+    converted.measurements[i].name == typed.name and converted.measurements[i].unit == typed.unit
+  }
+
+  converted
 }
 
 fn read_measurement(sheet: Sheet, name: Str) -> Measurement fails Obstacle {
