@@ -1,7 +1,7 @@
 import test_tabs { css, open_tab }
 import ./sheet/examples { Example }
 import ./sheet/sheet { Entry, Sheet }
-import ./views/helpers { address_of, open_sheet, open_with_labels }
+import ./views/helpers { address_of, fill_row, open_sheet, open_with_labels }
 
 with test_tabs
 
@@ -11,6 +11,26 @@ test "the page opens on a worked density" {
   expect tab.texts(css(".details dd")) == ["0.74%", "2.660 to 2.738 g/cm³", "2.69909 ± 0.02003"]
   tab.click("1 figure")
   expect tab.texts(css(".answer")) == ["ρ = (2.70 ± 0.02) g/cm³"]
+}
+
+test "the README's worked example runs as it's shown" {
+  set_time_limit(120s)
+  tab = open_tab("/")
+  tab.click("New")
+  tab.type("Formula", "rho = 4 m / (pi d^2 h)")
+  tab.type("Unit of the result", "g/cm^3")
+  fill_row(tab, "m", "24.31", "0.05", "g")
+  fill_row(tab, "d", "19.05", "50 um", "mm")
+  fill_row(tab, "h", "3.16", "0.01", "cm")
+  expect tab.texts(css(".answer")) == ["ρ = (2.699 ± 0.017) g/cm^3"]
+  expect tab.texts(css(".advice"))
+    == ["Measure d again. Halving its uncertainty would cut yours by 29%, to ±0.012 g/cm^3."]
+  expect tab.texts(css("td:last-child")) == ["66%", "24%", "10%"]
+
+  tab.type("Target ±", "0.5%")
+  expect tab.texts(css(".summary")) == ["You can reach ±0.0135 g/cm^3 by improving d alone."]
+  expect tab.texts(css(".verdicts strong")) == ["Unreachable", "Needs ±31 um", "Unreachable"]
+  expect tab.texts(css(".verdicts .note"))[0] == "The result can't get below ±0.0165 g/cm^3."
 }
 
 test "a new formula asks for each number in turn, and then answers" {
